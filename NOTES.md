@@ -19,3 +19,7 @@
    matches the plain version to the minute.
 5. A promise holds until it expires, and no longer.
 6. Every label that changed is reported, and no other.
+
+## Other rules
+- Of two equal arrivals, the one that expires later is promised. If that ties too, it's the shelf's.
+- A courier who comes at the very minute of opening or closing can collect.

@@ -3,14 +3,30 @@
 
 pub module
 
+import ./core/chain as records
 import ./core/hours
 import ./core/minutes
+import ./core/plain
 
 pub type Minute = minutes.Minute
 pub type Opening = hours.Opening
 pub type Hours = hours.Hours
+pub type Stock = records.Stock
+pub type Run = records.Run
+pub type Site = records.Site
+pub type Branch = records.Branch
+pub type Chain = records.Chain
+pub type Source = records.Source
+pub type Promise = records.Promise
 
 // Rounds up to a whole minute. Returns none for a moment before 1970 or after the year 6053.
 pub fn minute_of(moment: Moment) -> Minute? { minutes.minute_of(moment) }
 
 pub fn moment_of(minute: Minute) -> Moment { minutes.moment_of(minute) }
+
+// Works out one promise by the plain version, as for a last check before an order is paid for.
+// Returns none if no courier can deliver the product. It panics if the chain lacks the branch, its
+// warehouse or their records of the product.
+pub fn promise_for(chain: Chain, branch: Size, product: Size, now: Minute) -> Promise? {
+  plain.promise_for(chain, branch, product, now)
+}

@@ -1,0 +1,28 @@
+// The data that promises are worked out from. Products, branches and warehouses are known by their
+// positions in these lists.
+
+import ./hours { Hours }
+import ./minutes { Minute }
+
+// One product at one branch or warehouse. Reservations that exceed what's on hand come out of the
+// restock. `restock_at` is when the incoming units will be ready to pack.
+pub data Stock { on_hand: u32 = 0, reserved: u32 = 0, incoming: u32 = 0, restock_at: Minute = 0 }
+
+// One trip by a courier, who collects at `cutoff` and reaches the customer by `arrival`.
+pub data Run { cutoff: Minute, arrival: Minute, is_cooled: Bool } where cutoff <= arrival
+
+// A place that holds stock and packs orders. `stock` has a record for every product.
+pub data Site { hours: Hours, packing_minutes: u32, stock: List<Stock> }
+
+// A branch's customers are served from its shelf, or straight from its warehouse. The runs may be
+// in any order.
+pub data Branch { shelf: Site, shelf_runs: List<Run>, warehouse: Size, warehouse_runs: List<Run> }
+
+// `must_stay_cold` has an item for every product.
+pub data Chain { must_stay_cold: List<Bool>, warehouses: List<Site>, branches: List<Branch> }
+
+pub type Source = shelf | warehouse
+
+// An order that's placed at `order_by` or sooner arrives by `arrival`. After that the promise has
+// expired.
+pub data Promise { arrival: Minute, order_by: Minute, source: Source }
