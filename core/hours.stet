@@ -38,6 +38,10 @@ pub fn Hours.deadline(self, cutoff: Minute, packing_minutes: u32) -> Minute? {
   claim if result is some(start) { start + packing_minutes <= cutoff }
   claim if result is not none { @openings.any(each => each.opens <= cutoff <= each.closes) }
 
+  claim if @openings.any(each => each.opens + packing_minutes <= cutoff <= each.closes) {
+    result is some(start) and start + packing_minutes == cutoff
+  }
+
   begun = @openings.partition_point(each => each.opens <= cutoff)
   if begun == 0 or @openings[begun - 1].closes < cutoff { return none }
 

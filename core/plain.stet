@@ -32,6 +32,12 @@ fn better(best: Promise?, other: Promise?) -> Promise? {
   if b.arrival < a.arrival or (b.arrival == a.arrival and b.order_by > a.order_by) { b } else { a }
 }
 
+spec fn is_no_worse(first: Promise?, second: Promise?) -> Bool {
+  b = second else return true
+  a = first else return false
+  a.arrival < b.arrival or (a.arrival == b.arrival and a.order_by >= b.order_by)
+}
+
 fn best_offer(
   site: Site,
   stock: Stock,
@@ -40,8 +46,20 @@ fn best_offer(
   source: Source,
   now: Minute,
 ) -> Promise? {
+  claim result is none
+    or any run in runs { result == offer(site, stock, is_cold, run, source, now) }
+  claim every run in runs {
+    is_no_worse(result, offer(site, stock, is_cold, run, source, now))
+  }
+
   var best: Promise? = none
-  for run in runs {
+  for at, run in runs {
+    invariant best is none
+      or any i in 0..at { best == offer(site, stock, is_cold, runs[i], source, now) }
+    invariant every i in 0..at {
+      is_no_worse(best, offer(site, stock, is_cold, runs[i], source, now))
+    }
+
     best = better(best, offer(site, stock, is_cold, run, source, now))
   }
 
@@ -50,6 +68,12 @@ fn best_offer(
 
 // Returns the promise for one product at one branch, or none if no courier can deliver it.
 pub fn promise_for(chain: Chain, branch: Size, product: Size, now: Minute) -> Promise? {
+  claim if result is some(promise) {
+    now <= promise.order_by and is_backed_by_chain(promise, chain, branch, product)
+  }
+
+  claim every source: Source { misses_no_run(result, chain, branch, product, source, now) }
+
   is_cold = chain.must_stay_cold[product]
   here = chain.branches[branch]
   warehouse = chain.warehouses[here.warehouse]
@@ -57,4 +81,98 @@ pub fn promise_for(chain: Chain, branch: Size, product: Size, now: Minute) -> Pr
     best_offer(here.shelf, here.shelf.stock[product], is_cold, here.shelf_runs, :shelf, now),
     best_offer(warehouse, warehouse.stock[product], is_cold, here.warehouse_runs, :warehouse, now),
   )
+}
+
+// Whether a real courier and an unreserved unit stand behind a promise. This is worded apart from
+// `offer`, and calls none of the code.
+spec fn is_backed(promise: Promise, site: Site, stock: Stock, is_cold: Bool, runs: [Run]) -> Bool {
+  any run in runs {
+    run.arrival == promise.arrival
+      and (run.is_cooled or not is_cold)
+      and site.hours.openings.any(each => each.opens <= run.cutoff <= each.closes)
+      and promise.order_by + site.packing_minutes <= run.cutoff
+      and stock.reserved < units_by(stock, run.cutoff - site.packing_minutes)
+  }
+}
+
+spec fn is_backed_by_chain(promise: Promise, chain: Chain, branch: Size, product: Size) -> Bool {
+  if not has_record(chain, branch, product) { return false }
+  (site, runs) = route_of(chain, branch, promise.source)
+  is_backed(promise, site, site.stock[product], chain.must_stay_cold[product], runs)
+}
+
+// Whether the promise is at least as soon as each run that an order could plainly catch, with a
+// unit that's free now and packing that isn't interrupted.
+spec fn misses_no_run(
+  promise: Promise?,
+  chain: Chain,
+  branch: Size,
+  product: Size,
+  source: Source,
+  now: Minute,
+) -> Bool {
+  if not has_record(chain, branch, product) { return false }
+  (site, runs) = route_of(chain, branch, source)
+  stock = site.stock[product]
+  every run in runs {
+    start = run.cutoff - site.packing_minutes
+    can_catch = stock.on_hand > stock.reserved
+      and now <= start
+      and (run.is_cooled or not chain.must_stay_cold[product])
+      and site.hours.openings.any(each => each.opens <= start and run.cutoff <= each.closes)
+    if can_catch { promise is some(made) and made.arrival <= run.arrival }
+  }
+}
+
+spec fn route_of(chain: Chain, branch: Size, source: Source) -> (Site, [Run]) {
+  require branch < chain.branches.size, chain.branches[branch].warehouse < chain.warehouses.size
+
+  here = chain.branches[branch]
+  match source {
+    :shelf => (here.shelf, here.shelf_runs)
+    :warehouse => (chain.warehouses[here.warehouse], here.warehouse_runs)
+  }
+}
+
+spec fn units_by(stock: Stock, minute: Int) -> Int {
+  if stock.restock_at <= minute { stock.on_hand + stock.incoming } else { stock.on_hand }
+}
+
+// Whether the chain has the branch, its warehouse and their records of the product.
+spec fn has_record(chain: Chain, branch: Size, product: Size) -> Bool {
+  here = chain.branches.get(branch) else return false
+  warehouse = chain.warehouses.get(here.warehouse) else return false
+  product < min(chain.must_stay_cold.size, min(here.shelf.stock.size, warehouse.stock.size))
+}
+
+pub proof fn ordering_later_is_never_sooner(
+  chain: Chain,
+  branch: Size,
+  product: Size,
+  now: Minute,
+  later: Minute,
+) {
+  require has_record(chain, branch, product), now <= later
+  claim if promise_for(chain, branch, product, later) is some(second) {
+    promise_for(chain, branch, product, now) is some(first) and first.arrival <= second.arrival
+  }
+}
+
+pub proof fn a_promise_holds_until_it_expires(
+  chain: Chain,
+  branch: Size,
+  product: Size,
+  now: Minute,
+  later: Minute,
+) {
+  require has_record(chain, branch, product), now <= later
+  claim if promise_for(chain, branch, product, now) is some(first) {
+    if later <= first.order_by {
+      promise_for(chain, branch, product, later) == first
+    } else {
+      if promise_for(chain, branch, product, later) is some(second) {
+        second.arrival > first.arrival
+      }
+    }
+  }
 }
