@@ -1,0 +1,35 @@
+import ./hours { Hours, Opening }
+
+fn all_day_site() -> Site {
+  Site { hours: Hours([Opening { opens: 0, closes: 9000 }]), packing_minutes: 5, stock: [] }
+}
+
+test "stock that's free now gets the earliest arrival, with the latest deadline for it" {
+  runs = [
+    Run { cutoff: 40, arrival: 60, is_cooled: false },
+    Run { cutoff: 14, arrival: 20, is_cooled: true },
+    Run { cutoff: 20, arrival: 70, is_cooled: true },
+    Run { cutoff: 30, arrival: 60, is_cooled: false },
+  ]
+
+  timetable = Timetable(all_day_site(), runs, 10)
+  expect timetable.ambient == Offer { arrival: 60, order_by: 35 }
+  expect timetable.cold == Offer { arrival: 70, order_by: 15 }
+}
+
+// Runs leave every 10 minutes, and every third is cooled.
+test "a restock gets the first run that it's ready for, in a table of any size" {
+  count = each(0, 1, 15, 16, 17, 255, 256, 257, 600)
+  runs = List.filled_by(count, i => {
+    Run { cutoff: Minute(10 * i + 5), arrival: Minute(10 * i + 30), is_cooled: i % 3 == 0 }
+  })
+
+  timetable = Timetable(all_day_site(), runs, 0)
+  for ready in 0..10 * count + 20 {
+    for is_cold in [false, true] {
+      first = ready.ceil_div(10).round_up(if is_cold { 3 } else { 1 })
+      expected = if first < count { i32(10 * first + 30) } else { no_time }
+      expect timetable.arrival_from(i32(ready), is_cold) == expected
+    }
+  }
+}
