@@ -3,6 +3,7 @@
 
 pub module
 
+import ./core/board
 import ./core/chain as records
 import ./core/hours
 import ./core/minutes
@@ -18,6 +19,8 @@ pub type Branch = records.Branch
 pub type Chain = records.Chain
 pub type Source = records.Source
 pub type Promise = records.Promise
+pub type Board = board.Board
+pub type Problem = board.Problem
 
 // Rounds up to a whole minute. Returns none for a moment before 1970 or after the year 6053.
 pub fn minute_of(moment: Moment) -> Minute? { minutes.minute_of(moment) }

@@ -1,0 +1,49 @@
+import promises { Board, Problem, Stock, promise_for }
+import ./model { modeled }
+import ./town { aspirin, at, town }
+import ./worlds { World }
+
+test "a board agrees with the plain version, on either side of a block's edge" (seed: u32) {
+  var world = World(seed), board = Board()
+  for _ in 0..3 {
+    branches = world.below(3)
+    products = [0, 1, 63, 64, 65, 128, 150][world.below(7)]
+    chain = world.chain(branches, products)
+    now = world.minute()
+    _ = board.refresh(chain, now)
+    for branch in 0..branches {
+      for product in 0..products {
+        expect board.promise(branch, product) == promise_for(chain, branch, product, now)
+      }
+    }
+  }
+}
+
+test "a board agrees with the model" (seed: u32) {
+  var world = World(seed), board = Board()
+  chain = world.chain(2, 4)
+  now = world.minute()
+  _ = board.refresh(chain, now)
+  for branch in 0..2 {
+    for product in 0..4 {
+      expect board.promise(branch, product) == modeled(chain, branch, product, now)
+    }
+  }
+}
+
+test "a chain whose lists don't fit is refused, and the promises stay" {
+  var board = Board(), chain = town(Stock { on_hand: 1 }, Stock {})
+  _ = board.refresh(chain, at(9))
+
+  problem: Problem = each(:warehouse_stock_size(0), :branch_stock_size(0), :unknown_warehouse(0))
+  match problem {
+    :warehouse_stock_size(_) => chain.warehouses[0].stock.push(Stock {})
+    :branch_stock_size(_) => chain.branches[0].shelf.stock.truncate(1)
+    :unknown_warehouse(_) => chain.branches[0].warehouse = 1
+  }
+
+  var refused: Problem? = none
+  _ = board.refresh(chain, at(15)) catch e { refused = e }
+  expect refused == problem
+  expect board.promise(0, aspirin)?.arrival == at(11)
+}
