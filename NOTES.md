@@ -23,3 +23,5 @@
 ## Other rules
 - Of two equal arrivals, the one that expires later is promised. If that ties too, it's the shelf's.
 - A courier who comes at the very minute of opening or closing can collect.
+- A product or a branch that's new to the end of its list has all its labels reported. One that's
+  dropped from the end isn't reported.

@@ -5,6 +5,7 @@ pub module
 
 import ./core/board
 import ./core/chain as records
+import ./core/changes
 import ./core/hours
 import ./core/minutes
 import ./core/plain
@@ -20,6 +21,7 @@ pub type Chain = records.Chain
 pub type Source = records.Source
 pub type Promise = records.Promise
 pub type Board = board.Board
+pub type Changes = changes.Changes
 pub type Problem = board.Problem
 
 // Rounds up to a whole minute. Returns none for a moment before 1970 or after the year 6053.

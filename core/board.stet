@@ -2,6 +2,7 @@
 
 import ./block { Block, Readiness, lanes, readiness_of }
 import ./chain { Branch, Chain, Promise, Site, Stock }
+import ./changes { Changes, changes_of }
 import ./minutes { Minute }
 import ./plain
 import ./timetable { Timetable }
@@ -37,8 +38,9 @@ pub fn Board.promise(self, branch: Size, product: Size) -> Promise? {
   row.blocks[product / lanes].promise(product % lanes)
 }
 
-// Works out every promise for an order that's placed at `now`. A failure changes nothing.
-pub fn Board.refresh(edit self, chain: Chain, now: Minute) fails Problem {
+// Works out every promise for an order that's placed at `now`, and returns the labels whose arrival
+// differs from the last refresh's, or that it didn't cover. A failure changes nothing.
+pub fn Board.refresh(edit self, chain: Chain, now: Minute) -> Changes fails Problem {
   claim if fails { identical(self, old self) }
   tested claim if succeeds {
     every branch in 0..chain.branches.size {
@@ -56,9 +58,12 @@ pub fn Board.refresh(edit self, chain: Chain, now: Minute) fails Problem {
 
   @rows.truncate(chain.branches.size)
   @rows.grow_to(chain.branches.size, Row {})
+  var changed = List<List<u64>>()
   for at, branch in chain.branches {
-    @rows[at].refresh(branch, chain.warehouses[branch.warehouse], common, now)
+    changed.push(@rows[at].refresh(branch, chain.warehouses[branch.warehouse], common, now))
   }
+
+  changes_of(changed)
 }
 
 fn check_sizes(chain: Chain) fails Problem {
@@ -73,17 +78,27 @@ fn check_sizes(chain: Chain) fails Problem {
   }
 }
 
-simd fn Row.refresh(edit self, branch: Branch, warehouse: Site, common: Shared, now: Minute) {
+// Returns a mask of the changed labels for each block.
+simd fn Row.refresh(
+  edit self,
+  branch: Branch,
+  warehouse: Site,
+  common: Shared,
+  now: Minute,
+) -> List<u64> {
   shelf_route = Timetable(branch.shelf, branch.shelf_runs, now)
   warehouse_route = Timetable(warehouse, branch.warehouse_runs, now)
   warehouse_ready = common.warehouse_ready[branch.warehouse]
 
+  known = @products
   @products = branch.shelf.stock.size
   @blocks.truncate(common.is_cold.size)
   @blocks.grow_to(common.is_cold.size, Block.empty())
+
+  var changed = List.filled(@blocks.size, u64(0))
   for at in 0..@blocks.size {
     shelf_ready = readiness_at(branch.shelf.stock, at, now)
-    _ = @blocks[at].refresh(
+    changed[at] = @blocks[at].refresh(
       common.is_cold[at],
       shelf_route,
       shelf_ready,
@@ -91,6 +106,14 @@ simd fn Row.refresh(edit self, branch: Branch, warehouse: Site, common: Shared, 
       warehouse_ready[at],
     )
   }
+
+  // A new product's label is always reported, and a spare lane never is.
+  for product in known..@products { changed[product / lanes] |= u64(1) << (product % lanes) }
+  if @products % lanes != 0 {
+    changed[@products / lanes] &= (u64(1) << (@products % lanes)) - 1
+  }
+
+  changed
 }
 
 simd fn all_readiness(stock: [Stock], now: Minute) -> List<Readiness> {
