@@ -1,0 +1,85 @@
+// Follows three products at one branch in Mexico City through a day, and prints the labels that the
+// website would have to update.
+
+import promises { Board, Branch, Chain, Hours, Minute, Opening, Promise, Run, Site, Stock }
+import time
+
+const names: List<Text> = ["Paracetamol", "Insulin", "Salbutamol"]
+const weekdays: List<Text> = ["Thu", "Fri", "Sat"]
+const first_day = time.Date { year: 2027, month: 1, day: 7 }
+const behind_utc = 6h
+
+// A time on the branch's clock, with days counted from the first.
+fn local(day: Int, hour: Int, minute: Int = 0) -> Minute {
+  moment = first_day.start_of_day() + behind_utc + 24h * day + 1h * hour + 1m * minute
+  promises.minute_of(moment) else panic("the demo's dates are in range")
+}
+
+fn clock_text(minute: Minute) -> Text {
+  since = Int(minute) - local(0, 0)
+  "{weekdays[since / 1440]} {(since / 60 % 24).zero_pad(2)}:{(since % 60).zero_pad(2)}"
+}
+
+fn label(promise: Promise?) -> Text {
+  made = promise else return "unavailable"
+  "{clock_text(made.arrival)} from the {made.source}, if ordered by {clock_text(made.order_by)}"
+}
+
+fn sample_chain() -> Chain {
+  var openings = List<Opening>(), shelf_runs = List<Run>(), warehouse_runs = List<Run>()
+  for day in 0..weekdays.size {
+    openings.push(Opening { opens: local(day, 8), closes: local(day, 21) })
+    for hour in [10, 14, 18] {
+      // Only the two o'clock courier has a cool box.
+      shelf_runs.push(Run {
+        cutoff: local(day, hour),
+        arrival: local(day, hour + 1),
+        is_cooled: hour == 14,
+      })
+    }
+
+    warehouse_runs.push(Run { cutoff: local(day, 6), arrival: local(day, 12), is_cooled: true })
+  }
+
+  shelf = Site {
+    hours: Hours(openings),
+    packing_minutes: 15,
+    stock: [
+      Stock { on_hand: 40, reserved: 2 },
+      Stock { on_hand: 1 },
+      Stock { incoming: 12, restock_at: local(0, 16) },
+    ],
+  }
+
+  warehouse = Site {
+    hours: Hours([Opening { opens: local(0, 0), closes: local(weekdays.size, 0) }]),
+    packing_minutes: 90,
+    stock: [Stock { on_hand: 9000 }, Stock { on_hand: 300 }, Stock {}],
+  }
+
+  Chain {
+    must_stay_cold: [false, true, false],
+    warehouses: [warehouse],
+    branches: [Branch { shelf, shelf_runs, warehouse: 0, warehouse_runs }],
+  }
+}
+
+fn publish(edit board: Board, chain: Chain, now: Minute, news: Str) {
+  Console.print("{clock_text(now)}: {news}")
+  for (branch, product) in board.refresh(chain, now) {
+    Console.print("  {names[product].pad_end(12)} {label(board.promise(branch, product))}")
+  }
+}
+
+fn main() {
+  var chain = sample_chain(), board = Board()
+  publish(edit board, chain, local(0, 9), "the first refresh")
+  publish(edit board, chain, local(0, 9, 50), "it's too late to pack for the 10:00 courier")
+
+  chain.branches[0].shelf.stock[1].reserved = 1
+  publish(edit board, chain, local(0, 11), "the branch's last insulin is reserved")
+  publish(edit board, chain, local(0, 16, 5), "the salbutamol is late")
+
+  chain.branches[0].shelf.stock[2] = Stock { on_hand: 12 }
+  publish(edit board, chain, local(0, 16, 30), "the salbutamol is booked in")
+}
