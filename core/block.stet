@@ -12,6 +12,9 @@ pub type Readiness = [i32; lanes]
 
 const free_now: i32 = -1
 
+// For each product, 1 if it must stay cold and 0 if not. A loop that reads Bools isn't vectorized.
+pub type ColdFlags = [u8; lanes]
+
 // The promises for 64 products. A lane whose arrival is `no_time` has none.
 pub type Block {
   arrivals: [i32; lanes] = [no_time; lanes],
@@ -40,12 +43,12 @@ pub inline fn readiness_of(stock: [Stock], now: Minute) -> Readiness {
   ready
 }
 
-inline fn offers_of(route: Timetable, ready: Readiness, is_cold: [Bool; lanes]) -> Offers {
+inline fn offers_of(route: Timetable, ready: Readiness, is_cold: ColdFlags) -> Offers {
   (ambient, cold) = (route.ambient, route.cold)
   var offers = Offers { arrivals: [no_time; lanes], order_by: [no_time; lanes] }
   for k in 0..lanes {
-    arrival = if is_cold[k] { cold.arrival } else { ambient.arrival }
-    order_by = if is_cold[k] { cold.order_by } else { ambient.order_by }
+    arrival = if is_cold[k] != 0 { cold.arrival } else { ambient.arrival }
+    order_by = if is_cold[k] != 0 { cold.order_by } else { ambient.order_by }
     offers.arrivals[k] = if ready[k] == free_now { arrival } else { no_time }
     offers.order_by[k] = if ready[k] == free_now { order_by } else { ready[k] }
   }
@@ -54,7 +57,7 @@ inline fn offers_of(route: Timetable, ready: Readiness, is_cold: [Bool; lanes]) 
   var waiting = masks.bitmask_x64(k => (ready[k] != free_now) & (ready[k] != no_time))
   while waiting != 0 {
     k = masks.first_set_bit(waiting)
-    offers.arrivals[k] = route.arrival_from(ready[k], is_cold[k])
+    offers.arrivals[k] = route.arrival_from(ready[k], is_cold[k] != 0)
     waiting = masks.clear_first_set_bit(waiting)
   }
 
@@ -64,7 +67,7 @@ inline fn offers_of(route: Timetable, ready: Readiness, is_cold: [Bool; lanes]) 
 // Replaces the promises, and returns a bit for each lane whose arrival changed.
 pub inline fn Block.refresh(
   edit self,
-  is_cold: [Bool; lanes],
+  is_cold: ColdFlags,
   shelf_route: Timetable,
   shelf_ready: Readiness,
   warehouse_route: Timetable,

@@ -8,8 +8,8 @@ test "each lane has the plain version's promise, and says if its arrival changed
     now = world.minute()
     branch = chain.branches[0]
     warehouse = chain.warehouses[branch.warehouse]
-    var is_cold = [false; lanes]
-    is_cold[..].copy_from(chain.must_stay_cold)
+    var is_cold = [u8(0); lanes]
+    is_cold[..].copy_from(chain.must_stay_cold.map(each => u8(each)))
 
     before = block
     changed = block.refresh(

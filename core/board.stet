@@ -1,6 +1,6 @@
 // Keeps every branch's promises, and refreshes them a block at a time.
 
-import ./block { Block, Readiness, lanes, readiness_of }
+import ./block { Block, ColdFlags, Readiness, lanes, readiness_of }
 import ./chain { Branch, Chain, Promise, Site, Stock }
 import ./changes { Changes, changes_of }
 import ./minutes { Minute }
@@ -27,7 +27,7 @@ pub type Board { rows: List<Row> }
 type Row { products: Size = 0, blocks: List<Block> = [] }
 
 // What all the branches share, worked out once for each refresh.
-type Shared { is_cold: List<[Bool; lanes]>, warehouse_ready: List<List<Readiness>> }
+type Shared { is_cold: List<ColdFlags>, warehouse_ready: List<List<Readiness>> }
 
 pub fn Board.new() -> Board { Board { rows: [] } }
 
@@ -52,7 +52,7 @@ pub fn Board.refresh(edit self, chain: Chain, now: Minute) -> Changes fails Prob
 
   check_sizes(chain)
   common = Shared {
-    is_cold: chain.must_stay_cold.chunks(lanes).map(part => padded(part, false)),
+    is_cold: chain.must_stay_cold.chunks(lanes).map(part => padded(part.map(each => u8(each)), 0)),
     warehouse_ready: chain.warehouses.map(site => all_readiness(site.stock, now)),
   }
 

@@ -1,6 +1,7 @@
 // Boils a route's hours, packing time and runs down to one sorted table, which is made once for all
 // of a branch's products.
 
+import masks
 import ./chain { Run, Site }
 import ./minutes { Minute, no_time }
 
@@ -10,9 +11,18 @@ pub data Offer { arrival: i32, order_by: i32 }
 
 const no_offer = Offer { arrival: no_time, order_by: no_time }
 
+// A search compares this many deadlines at once.
+const page_size = 16
+
+type Page = [i32; page_size]
+
 pub type Timetable {
-  // The last minutes to start packing, in order. The last is `no_time`, so every search finds one.
-  deadlines: List<i32>,
+  // The last minutes to start packing, in order. At least the last is `no_time`, so every search
+  // finds one.
+  deadlines: List<Page>,
+
+  // The last deadline of each of those pages.
+  page_ends: List<Page>,
 
   // For each deadline, the earliest arrival by that run or a later one: by any courier, and then by
   // a cooled one.
@@ -44,10 +54,26 @@ pub fn Timetable.new(site: Site, runs: [Run], now: Minute) -> Timetable {
     arrivals[at] = [ambient.arrival, cold.arrival]
   }
 
-  Timetable { deadlines, arrivals, ambient, cold }
+  pages = pages_of(deadlines)
+  page_ends = pages_of(pages.map(page => page[page_size - 1]))
+  Timetable { deadlines: pages, page_ends, arrivals, ambient, cold }
+}
+
+fn pages_of(minutes: [i32]) -> List<Page> {
+  minutes.chunks(page_size).map(part => {
+    var page = [no_time; page_size]
+    page[..part.size].copy_from(part)
+    page
+  })
 }
 
 // Returns the earliest arrival for stock that can be packed from `ready` on, or `no_time`.
 pub inline fn Timetable.arrival_from(self, ready: i32, is_cold: Bool) -> i32 {
-  @arrivals[@deadlines.partition_point(deadline => deadline < ready)][Int(is_cold)]
+  var page = 0
+  for ends in @page_ends { page += count_before(ends, ready) }
+  @arrivals[page * page_size + count_before(@deadlines[page], ready)][Int(is_cold)]
+}
+
+inline fn count_before(page: Page, minute: i32) -> Int {
+  masks.bitmask_x16(k => page[k] < minute).count_ones()
 }
