@@ -75,15 +75,23 @@ pub inline fn Block.refresh(
 ) -> u64 {
   shelf = offers_of(shelf_route, shelf_ready, is_cold)
   warehouse = offers_of(warehouse_route, warehouse_ready, is_cold)
-  changed = masks.bitmask_x64(k => min(shelf.arrivals[k], warehouse.arrivals[k]) != @arrivals[k])
-  @from_warehouse = masks.bitmask_x64(k => beats(warehouse, shelf, k))
+  var chosen = copy shelf
   for k in 0..lanes {
-    @arrivals[k] = min(shelf.arrivals[k], warehouse.arrivals[k])
-    @order_by[k] = if beats(warehouse, shelf, k) {
+    chosen.arrivals[k] = min(shelf.arrivals[k], warehouse.arrivals[k])
+    chosen.order_by[k] = if beats(warehouse, shelf, k) {
       warehouse.order_by[k]
     } else {
       shelf.order_by[k]
     }
+  }
+
+  from_warehouse = masks.bitmask_x64(k => beats(warehouse, shelf, k))
+  changed = masks.bitmask_x64(k => chosen.arrivals[k] != @arrivals[k])
+  moved = masks.bitmask_x64(k => chosen.order_by[k] != @order_by[k])
+
+  // A refresh is limited by memory, and most blocks stay as they were, so those aren't written.
+  if changed | moved | (from_warehouse ^ @from_warehouse) != 0 {
+    self = Block { arrivals: chosen.arrivals, order_by: chosen.order_by, from_warehouse }
   }
 
   changed

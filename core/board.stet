@@ -1,5 +1,6 @@
 // Keeps every branch's promises, and refreshes them a block at a time.
 
+import parallel
 import ./block { Block, ColdFlags, Readiness, lanes, readiness_of }
 import ./chain { Branch, Chain, Promise, Site, Stock }
 import ./changes { Changes, changes_of }
@@ -58,10 +59,12 @@ pub fn Board.refresh(edit self, chain: Chain, now: Minute) -> Changes fails Prob
 
   @rows.truncate(chain.branches.size)
   @rows.grow_to(chain.branches.size, Row {})
-  var changed = List<List<u64>>()
-  for at, branch in chain.branches {
-    changed.push(@rows[at].refresh(branch, chain.warehouses[branch.warehouse], common, now))
-  }
+  edit rows = @rows[..]
+  var changed = List.filled(rows.size, List<u64>())
+  parallel.each_index(rows.size, at => {
+    branch = chain.branches[at]
+    changed[at] = rows[at].refresh(branch, chain.warehouses[branch.warehouse], common, now)
+  })
 
   changes_of(changed)
 }

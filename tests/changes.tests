@@ -33,6 +33,15 @@ test "a new expiry for the same arrival is kept, but isn't a changed label" {
   expect board.promise(0, aspirin)?.order_by == at(9, 30)
 }
 
+test "a new source for the same arrival and expiry is kept, but isn't a changed label" {
+  var board = Board(), chain = town(Stock { on_hand: 1 }, Stock { on_hand: 1 })
+  chain.branches[0].warehouse_runs = [Run { cutoff: at(10, 45), arrival: at(11), is_cooled: false }]
+  _ = board.refresh(chain, at(9))
+  chain.branches[0].shelf.stock[aspirin].reserved = 1
+  expect board.refresh(chain, at(9)).count() == 0
+  expect board.promise(0, aspirin)?.source == :warehouse
+}
+
 fn labels(chain: Chain, now: Minute) -> Map<(Size, Size), Minute?> {
   var all = Map<(Size, Size), Minute?>()
   for branch in 0..chain.branches.size {
