@@ -32,11 +32,16 @@ type Shared { is_cold: List<ColdFlags>, warehouse_ready: List<List<Readiness>> }
 
 pub fn Board.new() -> Board { Board { rows: [] } }
 
-// Returns none if no courier can deliver the product. The last refresh must have covered it.
+// Whether the last refresh had this branch and product.
+pub fn Board.covers(self, branch: Int, product: Int) -> Bool {
+  0 <= branch < @rows.size and 0 <= product < @rows[branch].products
+}
+
+// Returns none if no courier can deliver the product.
 pub fn Board.promise(self, branch: Size, product: Size) -> Promise? {
-  row = @rows[branch]
-  if product >= row.products { panic("the last refresh didn't cover this product") }
-  row.blocks[product / lanes].promise(product % lanes)
+  require @covers(branch, product)
+
+  @rows[branch].blocks[product / lanes].promise(product % lanes)
 }
 
 // Works out every promise for an order that's placed at `now`, and returns the labels whose arrival

@@ -47,3 +47,11 @@ test "a chain whose lists don't fit is refused, and the promises stay" {
   expect refused == problem
   expect board.promise(0, aspirin)?.arrival == at(11)
 }
+
+test "a board covers just the branches and products of its last refresh" {
+  var board = Board()
+  expect not board.covers(0, 0)
+  _ = board.refresh(town(Stock {}, Stock {}), at(9))
+  (branch, product) = (each(-1..2), each(-1..3))
+  expect board.covers(branch, product) == (branch == 0 and product is 0 | 1)
+}
