@@ -5,5 +5,8 @@ set -e
 
 mkdir -p tmp
 stet build bench/main.stet -o tmp/bench
-tmp/bench 2000 10000 5
-tmp/bench 200 10001 100
+stet build bench/main.stet --no-avx512 -o tmp/bench-avx2
+for bench in tmp/bench tmp/bench-avx2; do
+  "$bench" 2000 10000 5
+  "$bench" 200 10001 100
+done
