@@ -1,4 +1,99 @@
 # promises
 
 A Stet package that works out the earliest honest delivery time for every product at every branch
-of a pharmacy chain. SPEC.md has the brief, and NOTES.md the rules.
+of a pharmacy chain. For each one it compares the branch's shelf with its warehouse, allowing for
+stock, restocks, opening hours, courier cutoffs and refrigeration. A refresh gives you every promise,
+when it expires, and the labels that changed.
+
+## Using it
+Add it to your program with `stet add PATH_TO_THIS_FOLDER pharmacy/promises`.
+
+```stet
+import pharmacy/promises { Board, Branch, Chain, Hours, Opening, Run, Site, Stock }
+
+fn main() {
+  // Times are minutes since 1970 in UTC. These are small to be easy to read: 600 is 10:00.
+  hours = Hours([Opening { opens: 480, closes: 1260 }])
+
+  // Product 0 is paracetamol, and product 1 is insulin.
+  warehouse = Site { hours, packing_minutes: 60, stock: [Stock {}, Stock { on_hand: 50 }] }
+  branch = Branch {
+    shelf: Site { hours, packing_minutes: 15, stock: [Stock { on_hand: 9 }, Stock { on_hand: 2 }] },
+    shelf_runs: [Run { cutoff: 600, arrival: 660, is_cooled: false }],
+    warehouse: 0,
+    warehouse_runs: [Run { cutoff: 720, arrival: 1020, is_cooled: true }],
+  }
+
+  chain = Chain { must_stay_cold: [false, true], warehouses: [warehouse], branches: [branch] }
+
+  var board = Board()  // Keep it for the next refresh.
+  for (at, product) in board.refresh(chain, 540) {
+    match board.promise(at, product) {
+      some(promise) => Console.print("{product}: {promise.arrival}, order by {promise.order_by}")
+      none => Console.print("{product}: unavailable")
+    }
+  }
+}
+```
+```text
+0: 660, order by 585
+1: 1020, order by 660
+```
+
+| Call | What it does |
+|-|-|
+| `board.refresh(chain, now)` | Works out every promise, and returns the `(branch, product)` of each label whose arrival changed. The first refresh returns them all. It fails with a `Problem`, and changes nothing, if the chain's lists don't fit together. |
+| `board.promise(branch, product)` | Returns the `arrival`, its `source`, and `order_by`, after which it has expired. It's none if nothing can deliver. Ask `board.covers` first about numbers from outside. |
+| `promise_for(chain, branch, product, now)` | Works out one promise by the plain version, with no board. |
+| `minute_of(moment)`, `moment_of(minute)` | Convert times. `minute_of` rounds up, so use it for `now`. |
+
+- **Openings and runs are dated, not weekly.** Give as many days as you want to promise for, and
+  nothing is promised beyond them. Time zones, summer time and holidays are just in those dates.
+- **A courier collects at its cutoff,** so the site must be open then, and must have had
+  `packing_minutes` of open time since the order came and a unit was free.
+- **A board doesn't watch the clock.** Don't show a promise after its `order_by`. Refresh instead.
+- **A promise is for one unit, and doesn't reserve it.**
+- **Building an opening that doesn't close after it opens, or a run that arrives before its cutoff,
+  panics,** so check times that come from outside.
+
+The demo follows a branch in Mexico City through a day, with real dates:
+
+    stet build demo/main.stet -o tmp/demo && tmp/demo
+
+## Speed
+Each branch's couriers become a small sorted table. Vector code then does 64 products at a time, and
+the branches are spread over the cores. The board takes about 9 bytes a record.
+
+    stet build bench/main.stet -o tmp/bench && tmp/bench 2000 10000 5
+
+That's 2,000 branches of 10,000 products, with two weeks of couriers and 5% of records waiting for a
+restock. On a Xeon with AVX-512:
+
+| 20 million records | One core | Four cores |
+|-|-:|-:|
+| The first refresh | 150 ms | 45 ms |
+| A later refresh | 75 ms | 21 ms |
+| The plain version, with the comparison | 13 s | 3.6 s |
+
+## What's proved, and what's tested
+These are proved of the plain version, `promise_for`, for every chain:
+- A promise is the arrival of a real run, which is cooled if the product must stay cold, and which
+  collects while the site is open, at least the packing time after `order_by`.
+- The units on hand, with any restock that's due at least the packing time before that run's cutoff,
+  exceed the reserved ones.
+- Ordering later never gives an earlier arrival from the same data.
+- A promise stays the same through `order_by`. After that the arrival is later, or there's none.
+- If a unit is free now and can be packed in one stretch just before an allowed run, the promise is
+  no later than that run's arrival.
+
+It's also proved that a refresh that fails leaves the board as it was.
+
+These are only tested:
+- **The board's vector code gives exactly the plain version's promises,** and so keeps the rules
+  above. The two are compared on generated chains, and on all 20 million records of the benchmark.
+- Exactly the labels that changed are reported.
+- Overlapping openings are joined, packing pauses while a site is shut, a late restock isn't
+  counted, and a restock gets the earliest run that it can. These are compared with a model that
+  follows an order minute by minute.
+
+NOTES.md has the questions that SPEC.md leaves open, and what was decided.

@@ -1,5 +1,6 @@
 // Works out the earliest honest delivery time for every product at every branch of a pharmacy
-// chain.
+// chain. Describe the chain in a Chain, keep a Board, and call its `refresh` whenever stock or the
+// time has moved on. README.md has an example.
 
 pub module
 
@@ -24,7 +25,7 @@ pub type Board = board.Board
 pub type Changes = changes.Changes
 pub type Problem = board.Problem
 
-// Rounds up to a whole minute. Returns none for a moment before 1970 or after the year 6053.
+// Rounds up to a whole minute. Returns none if that's before 1970 or past early 6053.
 pub fn minute_of(moment: Moment) -> Minute? { minutes.minute_of(moment) }
 
 pub fn moment_of(minute: Minute) -> Moment { minutes.moment_of(minute) }

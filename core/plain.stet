@@ -1,4 +1,5 @@
-// The plain version of the rules. It works out one promise at a time, by trying every courier.
+// The plain version of the rules. It works out one promise at a time, by trying every courier. The
+// vector code is checked against it, so the two mustn't be merged.
 
 import ./chain { Chain, Promise, Run, Site, Source, Stock }
 import ./minutes { Minute }
