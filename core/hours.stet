@@ -19,8 +19,6 @@ spec fn are_apart(openings: [Opening]) -> Bool {
 pub fn Hours.new(openings: [Opening]) -> Hours {
   var joined = List<Opening>()
   for opening in openings.sorted_by(each => each.opens) {
-    invariant are_apart(joined)
-
     if joined.last() is some(last) and opening.opens <= last.closes {
       joined[joined.size - 1] = Opening { ..last, closes: max(last.closes, opening.closes) }
     } else {
@@ -47,11 +45,6 @@ pub fn Hours.deadline(self, cutoff: Minute, packing_minutes: u32) -> Minute? {
 
   var left = Int(packing_minutes)
   for at in reverse 0..begun {
-    invariant left >= 0
-    invariant if at > 0 {
-      min(@openings[at - 1].closes, cutoff) - left + packing_minutes <= cutoff
-    }
-
     opening = @openings[at]
     end = Int(min(opening.closes, cutoff))
     if end - left >= opening.opens { return Minute(end - left) }

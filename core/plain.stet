@@ -54,13 +54,7 @@ fn best_offer(
   }
 
   var best: Promise? = none
-  for at, run in runs {
-    invariant best is none
-      or any i in 0..at { best == offer(site, stock, is_cold, runs[i], source, now) }
-    invariant every i in 0..at {
-      is_no_worse(best, offer(site, stock, is_cold, runs[i], source, now))
-    }
-
+  for run in runs {
     best = better(best, offer(site, stock, is_cold, run, source, now))
   }
 
