@@ -3,7 +3,7 @@
 import masks
 import ./chain { Promise, Stock }
 import ./minutes { Minute, no_time }
-import ./timetable { Timetable }
+import ./timetable { Offer, Timetable }
 
 pub const lanes = 64
 
@@ -24,6 +24,17 @@ pub type Block {
 
 type Offers { arrivals: [i32; lanes], order_by: [i32; lanes] }
 
+// A timetable, with its offers for stock that's free now.
+pub type Route { timetable: read Timetable, ambient: Offer, cold: Offer }
+
+pub fn Route.new(timetable: Timetable, now: Minute) -> Route {
+  Route {
+    timetable,
+    ambient: timetable.offer_from(now, false),
+    cold: timetable.offer_from(now, true),
+  }
+}
+
 pub fn Block.empty() -> Block { Block {} }
 
 pub inline fn readiness_of(stock: [Stock], now: Minute) -> Readiness {
@@ -43,7 +54,7 @@ pub inline fn readiness_of(stock: [Stock], now: Minute) -> Readiness {
   ready
 }
 
-inline fn offers_of(route: Timetable, ready: Readiness, is_cold: ColdFlags) -> Offers {
+inline fn offers_of(route: Route, ready: Readiness, is_cold: ColdFlags) -> Offers {
   (ambient, cold) = (route.ambient, route.cold)
   var offers = Offers { arrivals: [no_time; lanes], order_by: [no_time; lanes] }
   for k in 0..lanes {
@@ -57,7 +68,7 @@ inline fn offers_of(route: Timetable, ready: Readiness, is_cold: ColdFlags) -> O
   var waiting = masks.bitmask_x64(k => (ready[k] != free_now) & (ready[k] != no_time))
   while waiting != 0 {
     k = masks.first_set_bit(waiting)
-    offers.arrivals[k] = route.arrival_from(ready[k], is_cold[k] != 0)
+    offers.arrivals[k] = route.timetable.offer_from(ready[k], is_cold[k] != 0).arrival
     waiting = masks.clear_first_set_bit(waiting)
   }
 
@@ -68,9 +79,9 @@ inline fn offers_of(route: Timetable, ready: Readiness, is_cold: ColdFlags) -> O
 pub inline fn Block.refresh(
   edit self,
   is_cold: ColdFlags,
-  shelf_route: Timetable,
+  shelf_route: Route,
   shelf_ready: Readiness,
-  warehouse_route: Timetable,
+  warehouse_route: Route,
   warehouse_ready: Readiness,
 ) -> u64 {
   shelf = offers_of(shelf_route, shelf_ready, is_cold)

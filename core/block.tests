@@ -11,12 +11,14 @@ test "each lane has the plain version's promise, and says if its arrival changed
     var is_cold = [u8(0); lanes]
     is_cold[..].copy_from(chain.must_stay_cold.map(each => u8(each)))
 
+    shelf_timetable = Timetable(branch.shelf, branch.shelf_runs)
+    warehouse_timetable = Timetable(warehouse, branch.warehouse_runs)
     before = block
     changed = block.refresh(
       is_cold,
-      Timetable(branch.shelf, branch.shelf_runs, now),
+      Route(shelf_timetable, now),
       readiness_of(branch.shelf.stock, now),
-      Timetable(warehouse, branch.warehouse_runs, now),
+      Route(warehouse_timetable, now),
       readiness_of(warehouse.stock, now),
     )
 

@@ -1,7 +1,7 @@
 // Keeps every branch's promises, and refreshes them a block at a time.
 
 import parallel
-import ./block { Block, ColdFlags, Readiness, lanes, readiness_of }
+import ./block { Block, ColdFlags, Readiness, Route, lanes, readiness_of }
 import ./chain { Branch, Chain, Promise, Site, Stock }
 import ./changes { Changes, changes_of }
 import ./minutes { Minute }
@@ -25,7 +25,12 @@ Problem is Shown {
 pub type Board { rows: List<Row> }
 
 // One branch's promises. The last block's spare lanes are never shown.
-type Row { products: Size = 0, blocks: List<Block> = [] }
+type Row {
+  products: Size = 0,
+  blocks: List<Block> = [],
+  shelf_timetable: Timetable = Timetable.empty(),
+  warehouse_timetable: Timetable = Timetable.empty(),
+}
 
 // What all the branches share, worked out once for each refresh.
 type Shared { is_cold: List<ColdFlags>, warehouse_ready: List<List<Readiness>> }
@@ -94,8 +99,16 @@ simd fn Row.refresh(
   common: Shared,
   now: Minute,
 ) -> List<u64> {
-  shelf_route = Timetable(branch.shelf, branch.shelf_runs, now)
-  warehouse_route = Timetable(warehouse, branch.warehouse_runs, now)
+  if not @shelf_timetable.is_made_from(branch.shelf, branch.shelf_runs) {
+    @shelf_timetable = Timetable(branch.shelf, branch.shelf_runs)
+  }
+
+  if not @warehouse_timetable.is_made_from(warehouse, branch.warehouse_runs) {
+    @warehouse_timetable = Timetable(warehouse, branch.warehouse_runs)
+  }
+
+  shelf_route = Route(@shelf_timetable, now)
+  warehouse_route = Route(@warehouse_timetable, now)
   warehouse_ready = common.warehouse_ready[branch.warehouse]
 
   known = @products

@@ -1,79 +1,93 @@
-// Boils a route's hours, packing time and runs down to one sorted table, which is made once for all
-// of a branch's products.
+// Boils a route's hours, packing time and runs down to sorted tables, which serve all of a branch's
+// products for as long as those stay the same.
 
 import masks
 import ./chain { Run, Site }
-import ./minutes { Minute, no_time }
+import ./hours { Hours, Opening }
+import ./minutes { no_time }
 
 // What an order gets, as plain numbers that fit in lanes. The arrival is `no_time` if no run is
 // left.
 pub data Offer { arrival: i32, order_by: i32 }
 
-const no_offer = Offer { arrival: no_time, order_by: no_time }
+pub const no_offer = Offer { arrival: no_time, order_by: no_time }
 
 // A search compares this many deadlines at once.
 const page_size = 16
 
-type Page = [i32; page_size]
+// A deadline is the last minute to start packing for a run.
+type Page { deadlines: [i32; page_size], arrivals: [i32; page_size] }
 
 pub type Timetable {
-  // The last minutes to start packing, in order. At least the last is `no_time`, so every search
-  // finds one.
-  deadlines: List<Page>,
+  // The runs that are worth catching, by any courier and then by a cooled one. Deadlines and
+  // arrivals both rise. Each list ends with `no_offer`, so every search finds something.
+  pages: [List<Page>; 2],
 
-  // The last deadline of each of those pages.
-  page_ends: List<Page>,
-
-  // For each deadline, the earliest arrival by that run or a later one: by any courier, and then by
-  // a cooled one.
-  arrivals: List<[i32; 2]>,
-
-  // The offers for stock that's free now.
-  pub readonly ambient: Offer,
-  pub readonly cold: Offer,
+  // What the pages were made from.
+  openings: List<Opening>,
+  packing_minutes: u32,
+  runs: List<u64>,
 }
 
-pub fn Timetable.new(site: Site, runs: [Run], now: Minute) -> Timetable {
-  var catchable = List<(Minute, Run)>()
+pub fn Timetable.new(site: Site, runs: [Run]) -> Timetable {
+  var catchable = List<(Offer, Bool)>()
   for run in runs {
     deadline = site.hours.deadline(run.cutoff, site.packing_minutes) else continue
-    if deadline >= now { catchable.push((deadline, run)) }
+    catchable.push((Offer { arrival: run.arrival, order_by: deadline }, run.is_cooled))
   }
 
-  catchable.sort_by(each => each.0)
+  catchable.sort_by(each => each.0.order_by)
+  Timetable {
+    pages: [pages_of(catchable, false), pages_of(catchable, true)],
+    openings: site.hours.openings,
+    packing_minutes: site.packing_minutes,
+    runs: runs.map(packed),
+  }
+}
 
-  var deadlines = List.filled(catchable.size + 1, no_time)
-  var arrivals = List.filled(catchable.size + 1, [no_time; 2])
-  var ambient = no_offer, cold = no_offer
-  for at, (deadline, run) in reverse catchable {
-    // The later deadline is met first, so it keeps a tie.
-    offer = Offer { arrival: run.arrival, order_by: deadline }
-    if offer.arrival < ambient.arrival { ambient = offer }
-    if offer.arrival < cold.arrival and run.is_cooled { cold = offer }
-    deadlines[at] = deadline
-    arrivals[at] = [ambient.arrival, cold.arrival]
+pub fn Timetable.empty() -> Timetable {
+  Timetable(Site { hours: Hours([]), packing_minutes: 0, stock: [] }, [])
+}
+
+// Leaves out each run that arrives no sooner than one with a later deadline.
+fn pages_of(catchable: [(Offer, Bool)], is_cold: Bool) -> List<Page> {
+  var latest_first: List<Offer> = [no_offer]
+  var soonest = no_time
+  for (offer, is_cooled) in reverse catchable {
+    if offer.arrival < soonest and (is_cooled or not is_cold) {
+      latest_first.push(offer)
+      soonest = offer.arrival
+    }
   }
 
-  pages = pages_of(deadlines)
-  page_ends = pages_of(pages.map(page => page[page_size - 1]))
-  Timetable { deadlines: pages, page_ends, arrivals, ambient, cold }
+  empty = Page { deadlines: [no_time; page_size], arrivals: [no_time; page_size] }
+  var pages = List.filled(latest_first.size.ceil_div(page_size), empty)
+  for at in 0..latest_first.size {
+    offer = latest_first[latest_first.size - 1 - at]
+    pages[at / page_size].deadlines[at % page_size] = offer.order_by
+    pages[at / page_size].arrivals[at % page_size] = offer.arrival
+  }
+
+  pages
 }
 
-fn pages_of(minutes: [i32]) -> List<Page> {
-  minutes.chunks(page_size).map(part => {
-    var page = [no_time; page_size]
-    page[..part.size].copy_from(part)
-    page
-  })
+// A Minute has 31 bits, so nothing is lost.
+inline fn packed(run: Run) -> u64 {
+  (u64(run.cutoff) << 32) | (u64(run.arrival) << 1) | u64(run.is_cooled)
 }
 
-// Returns the earliest arrival for stock that can be packed from `ready` on, or `no_time`.
-pub inline fn Timetable.arrival_from(self, ready: i32, is_cold: Bool) -> i32 {
-  var page = 0
-  for ends in @page_ends { page += count_before(ends, ready) }
-  @arrivals[page * page_size + count_before(@deadlines[page], ready)][Int(is_cold)]
+pub inline fn Timetable.is_made_from(self, site: Site, runs: [Run]) -> Bool {
+  if runs.size != @runs.size { return false }
+  var differences: u64 = 0
+  for at, run in runs { differences |= packed(run) ^ @runs[at] }
+  differences == 0 and site.packing_minutes == @packing_minutes and site.hours.openings == @openings
 }
 
-inline fn count_before(page: Page, minute: i32) -> Int {
-  masks.bitmask_x16(k => page[k] < minute).count_ones()
+// Returns the earliest arrival for stock that can be packed from `ready` on, with the latest
+// deadline that gets it.
+pub inline fn Timetable.offer_from(self, ready: i32, is_cold: Bool) -> Offer {
+  pages = @pages[Int(is_cold)]
+  page = pages[pages.partition_point(each => each.deadlines[page_size - 1] < ready)]
+  at = masks.bitmask_x16(k => page.deadlines[k] < ready).count_ones()
+  Offer { arrival: page.arrivals[at], order_by: page.deadlines[at] }
 }
