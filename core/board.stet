@@ -1,12 +1,12 @@
-// Keeps every branch's promises, and refreshes them a block at a time.
+// Keeps every branch's promises, and refreshes the branches on all the cores.
 
 import parallel
-import ./block { Block, ColdFlags, Readiness, Route, lanes, readiness_of }
-import ./chain { Branch, Chain, Promise, Site, Stock }
-import ./changes { Changes, changes_of }
+import ./chain { Chain, Promise }
+import ./changes { Changes, Group, changes_of, groups_of }
 import ./minutes { Minute }
+import ./network { Network }
 import ./plain
-import ./timetable { Timetable }
+import ./row { Row }
 
 // A way in which a chain's lists don't fit together. Each holds the position of the one at fault.
 pub type Problem = warehouse_stock_size(Size) | branch_stock_size(Size) | unknown_warehouse(Size)
@@ -22,31 +22,20 @@ Problem is Shown {
 }
 
 // The promises of the last refresh.
-pub type Board { rows: List<Row> }
+pub type Board { network: Network, rows: List<Row> }
 
-// One branch's promises. The last block's spare lanes are never shown.
-type Row {
-  products: Size = 0,
-  blocks: List<Block> = [],
-  shelf_timetable: Timetable = Timetable.empty(),
-  warehouse_timetable: Timetable = Timetable.empty(),
-}
-
-// What all the branches share, worked out once for each refresh.
-type Shared { is_cold: List<ColdFlags>, warehouse_ready: List<List<Readiness>> }
-
-pub fn Board.new() -> Board { Board { rows: [] } }
+pub fn Board.new() -> Board { Board { network: Network.empty(), rows: [] } }
 
 // Whether the last refresh had this branch and product.
 pub fn Board.covers(self, branch: Int, product: Int) -> Bool {
-  0 <= branch < @rows.size and 0 <= product < @rows[branch].products
+  0 <= branch < @rows.size and 0 <= product < @network.products
 }
 
 // Returns none if no courier can deliver the product.
-pub fn Board.promise(self, branch: Size, product: Size) -> Promise? {
+pub inline fn Board.promise(self, branch: Size, product: Size) -> Promise? {
   require @covers(branch, product)
 
-  @rows[branch].blocks[product / lanes].promise(product % lanes)
+  @rows[branch].promise(@network, product)
 }
 
 // Works out every promise for an order that's placed at `now`, and returns the labels whose arrival
@@ -62,20 +51,26 @@ pub fn Board.refresh(edit self, chain: Chain, now: Minute) -> Changes fails Prob
   }
 
   check_sizes(chain)
-  common = Shared {
-    is_cold: chain.must_stay_cold.chunks(lanes).map(part => padded(part.map(each => u8(each)), 0)),
-    warehouse_ready: chain.warehouses.map(site => all_readiness(site.stock, now)),
-  }
-
+  after = @network.refreshed(chain, now)
+  before = @network
   @rows.truncate(chain.branches.size)
-  @rows.grow_to(chain.branches.size, Row {})
   edit rows = @rows[..]
-  var changed = List.filled(rows.size, List<u64>())
+  var changed = List.filled(rows.size, List<Group>())
   parallel.each_index(rows.size, at => {
     branch = chain.branches[at]
-    changed[at] = rows[at].refresh(branch, chain.warehouses[branch.warehouse], common, now)
+    changed[at] = rows[at].refresh(branch, chain.warehouses[branch.warehouse], before, after)
   })
 
+  // Every label of a new branch is reported.
+  new_branches = chain.branches[@rows.size..]
+  @rows.append(
+    parallel.map(new_branches, branch => Row(branch, chain.warehouses[branch.warehouse], now))
+  )
+  if not new_branches.is_empty() {
+    changed.grow_to(@rows.size, groups_of([], 0, after.products))
+  }
+
+  @network = after
   changes_of(changed)
 }
 
@@ -89,66 +84,4 @@ fn check_sizes(chain: Chain) fails Problem {
     if branch.shelf.stock.size != products { fail :branch_stock_size(at) }
     if branch.warehouse >= chain.warehouses.size { fail :unknown_warehouse(at) }
   }
-}
-
-// Returns a mask of the changed labels for each block.
-simd fn Row.refresh(
-  edit self,
-  branch: Branch,
-  warehouse: Site,
-  common: Shared,
-  now: Minute,
-) -> List<u64> {
-  if not @shelf_timetable.is_made_from(branch.shelf, branch.shelf_runs) {
-    @shelf_timetable = Timetable(branch.shelf, branch.shelf_runs)
-  }
-
-  if not @warehouse_timetable.is_made_from(warehouse, branch.warehouse_runs) {
-    @warehouse_timetable = Timetable(warehouse, branch.warehouse_runs)
-  }
-
-  shelf_route = Route(@shelf_timetable, now)
-  warehouse_route = Route(@warehouse_timetable, now)
-  warehouse_ready = common.warehouse_ready[branch.warehouse]
-
-  known = @products
-  @products = branch.shelf.stock.size
-  @blocks.truncate(common.is_cold.size)
-  @blocks.grow_to(common.is_cold.size, Block.empty())
-
-  var changed = List.filled(@blocks.size, u64(0))
-  for at in 0..@blocks.size {
-    shelf_ready = readiness_at(branch.shelf.stock, at, now)
-    changed[at] = @blocks[at].refresh(
-      common.is_cold[at],
-      shelf_route,
-      shelf_ready,
-      warehouse_route,
-      warehouse_ready[at],
-    )
-  }
-
-  // A new product's label is always reported, and a spare lane never is.
-  for product in known..@products { changed[product / lanes] |= u64(1) << (product % lanes) }
-  if @products % lanes != 0 {
-    changed[@products / lanes] &= (u64(1) << (@products % lanes)) - 1
-  }
-
-  changed
-}
-
-simd fn all_readiness(stock: [Stock], now: Minute) -> List<Readiness> {
-  List.filled_by(stock.size.ceil_div(lanes), at => readiness_at(stock, at, now))
-}
-
-inline fn readiness_at(stock: [Stock], block_at: Size, now: Minute) -> Readiness {
-  start = block_at * lanes
-  if start + lanes <= stock.size { return readiness_of(stock[start..start + lanes], now) }
-  readiness_of(padded(stock[start..], Stock {}), now)
-}
-
-fn padded<T: Plain>(items: [T], filler: T) -> [T; lanes] {
-  var all = [filler; lanes]
-  all[..items.size].copy_from(items)
-  all
 }

@@ -3,7 +3,7 @@
 
 import masks
 import ./chain { Run, Site }
-import ./hours { Hours, Opening }
+import ./hours { Opening }
 import ./minutes { no_time }
 
 // What an order gets, as plain numbers that fit in lanes. The arrival is `no_time` if no run is
@@ -43,10 +43,6 @@ pub fn Timetable.new(site: Site, runs: [Run]) -> Timetable {
     packing_minutes: site.packing_minutes,
     runs: runs.map(packed),
   }
-}
-
-pub fn Timetable.empty() -> Timetable {
-  Timetable(Site { hours: Hours([]), packing_minutes: 0, stock: [] }, [])
 }
 
 // Leaves out each run that arrives no sooner than one with a later deadline.

@@ -1,4 +1,5 @@
 import ./chain { Stock }
+import ./hours { Hours }
 import ./minutes { Minute }
 
 fn all_day_site() -> Site {

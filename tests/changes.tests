@@ -1,6 +1,6 @@
-import promises { Board, Chain, Minute, Run, Stock, promise_for }
+import promises { Board, Chain, Minute, Run, Site, Stock, promise_for }
 import ./town { aspirin, at, insulin, town }
-import ./worlds { World }
+import ./worlds { World, span }
 
 test "the first refresh reports every label, and a repeat reports none" {
   var board = Board()
@@ -67,25 +67,75 @@ fn resize(edit chain: Chain, edit world: World, products: Size) {
   }
 }
 
-type Step = wait | restock | resize | open_branch | close_branch
+type Step =
+  | wait
+  | jump
+  | restock
+  | restock_warehouse
+  | reclass
+  | new_runs
+  | new_hours
+  | new_warehouse
+  | resize
+  | open_branch
+  | close_branch
+
+fn take_step(edit chain: Chain, edit now: Minute, edit world: World, step: Step) {
+  products = chain.must_stay_cold.size
+  match step {
+    :wait => now = Minute(min(Int(now) + 1, world.start + span))
+    :jump => now = world.minute()
+    :restock => for edit branch in chain.branches { restock(edit branch.shelf, edit world) }
+    :restock_warehouse => for edit site in chain.warehouses { restock(edit site, edit world) }
+    :reclass => for edit is_cold in chain.must_stay_cold {
+      if world.below(20) == 0 { is_cold = not is_cold }
+    }
+    :new_runs => for edit branch in chain.branches {
+      runs = world.runs(12)
+      if world.below(2) == 0 { branch.shelf_runs = runs } else { branch.warehouse_runs = runs }
+    }
+    :new_hours => {
+      site = world.site(0)
+      if world.below(2) == 0 or chain.branches.is_empty() {
+        chain.warehouses[0] = Site { ..site, stock: chain.warehouses[0].stock }
+      } else {
+        chain.branches[0].shelf = Site { ..site, stock: chain.branches[0].shelf.stock }
+      }
+    }
+    :new_warehouse => {
+      chain.warehouses.truncate(2)
+      if world.below(2) == 0 { chain.warehouses.push(world.site(products)) }
+      for edit branch in chain.branches { branch.warehouse = world.below(chain.warehouses.size) }
+    }
+    :resize => {
+      size = [0, 5, 63, 64, 65, 70, 130][world.below(7)]
+      resize(edit chain, edit world, size)
+    }
+    :open_branch => chain.branches.append(world.chain(1, products).branches)
+    :close_branch => _ = chain.branches.pop()
+  }
+}
+
+fn restock(edit site: Site, edit world: World) {
+  if site.stock.is_empty() { return }
+  for _ in 0..[1, 3, 40][world.below(3)] {
+    site.stock[world.below(site.stock.size)] = world.stock()
+  }
+}
+
 type Steps = List<Step> where it.size <= 10
 
 test "exactly the labels that differ are reported, as the chain changes" (seed: u32, steps: Steps) {
   var world = World(seed), board = Board(), shown = Map<(Size, Size), Minute?>()
-  var chain = world.chain(2, 70), now = world.minute()
-  for step in [Step.wait] + steps {
-    products = chain.must_stay_cold.size
-    match step {
-      :wait => now = world.minute()
-      :restock => for edit branch in chain.branches {
-        if products > 0 { branch.shelf.stock[world.below(products)] = world.stock() }
-      }
-      :resize => {
-        size = [0, 5, 63, 64, 65, 70, 130][world.below(7)]
-        resize(edit chain, edit world, size)
-      }
-      :open_branch => chain.branches.append(world.chain(1, products).branches)
-      :close_branch => _ = chain.branches.pop()
+  var chain = world.chain(2, 70)
+  var now: Minute = world.minute()
+  for step in [Step.jump] + steps {
+    take_step(edit chain, edit now, edit world, step)
+
+    // Changes often come together, and one may undo another's effect on a label.
+    while world.below(2) == 0 {
+      other = Step.all[world.below(Step.all.size)]
+      take_step(edit chain, edit now, edit world, other)
     }
 
     current = labels(chain, now)
@@ -93,6 +143,21 @@ test "exactly the labels that differ are reported, as the chain changes" (seed: 
     changes = board.refresh(chain, now)
     expect changes.count() == expected.size
     expect changes.list() == expected
+    for (branch, product), _ in current {
+      expect board.promise(branch, product) == promise_for(chain, branch, product, now)
+    }
+
     shown = current
   }
+}
+
+test "the count is of the labels that haven't been given out yet" {
+  var world = World(1), board = Board()
+  var changes = board.refresh(world.chain(2, 70), world.minute())
+  for left in reverse 0..140 {
+    expect changes.next() is not none
+    expect changes.count() == left
+  }
+
+  expect changes.next() is none and changes.next() is none and changes.count() == 0
 }

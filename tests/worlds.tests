@@ -27,7 +27,7 @@ pub fn World.stock(edit self) -> Stock {
   Stock { on_hand: @units(), reserved: @units(), incoming: @units(), restock_at: @minute() }
 }
 
-fn World.runs(edit self, most: Int) -> List<Run> {
+pub fn World.runs(edit self, most: Int) -> List<Run> {
   List.filled_by(@below(most + 1), _ => {
     cutoff = @minute()
     arrival = Minute(min(Int(cutoff) + @below(12), @start + span))
@@ -35,7 +35,7 @@ fn World.runs(edit self, most: Int) -> List<Run> {
   })
 }
 
-fn World.site(edit self, products: Size) -> Site {
+pub fn World.site(edit self, products: Size) -> Site {
   openings = List.filled_by(@below(8), _ => {
     opens = @start + @below(span)
     Opening { opens: Minute(opens), closes: Minute(min(opens + 1 + @below(24), @start + span)) }
