@@ -2,7 +2,7 @@
 // works out each kind's arrival from the shelf and from the warehouse, and chooses the earlier.
 
 import masks
-import ./chain { Promise }
+import ./chain { Promise, Source }
 import ./minutes { Minute, no_time }
 import ./timetable { Offer, Timetable }
 
@@ -40,18 +40,27 @@ inline fn matching(mask: u64, flag: Int) -> u64 {
   if flag != 0 { mask } else { ~mask }
 }
 
-// What the units that are free now give each kind. A lane whose arrival is `no_time` has nothing.
+// What the units that are free now give each kind.
 pub type Outlook {
-  arrivals: [i32; kinds] = [no_time; kinds],
-  order_by: [i32; kinds] = [no_time; kinds],
-  from_warehouse: u16 = 0,
+  // For each kind, a position in `promises` or `no_choice`, to which `needs_search` may be added.
+  choices: [u8; kinds],
 
-  // The kinds for which a restock might do as well, so that each product has to be worked out.
-  pub readonly unsettled: u16 = 0,
+  // The shelf's promises for ambient and cold products, and then the warehouse's. One that no run
+  // backs is never chosen.
+  promises: [Promise; 4],
+
+  // For each kind, its promise's arrival or `no_time`.
+  arrivals: [i32; kinds],
 
   // The outlook is the same from the time that it was made for through this one.
-  pub readonly lasts_until: i32 = -1,
+  pub readonly lasts_until: i32,
 }
+
+const from_warehouse = 2
+const no_choice = 4
+
+// A restock might do as well as the choice, so each product of this kind has to be worked out.
+const needs_search = 8
 
 type Offers { arrivals: [i32; kinds], order_by: [i32; kinds] }
 
@@ -71,40 +80,54 @@ inline fn offers_of(timetable: Timetable, now: Minute) -> Offers {
   offers
 }
 
+inline fn Offers.promise(self, kind: Kind, source: Source) -> Promise {
+  if @arrivals[kind] == no_time { return Promise { arrival: 0, order_by: 0, source } }
+  Promise { arrival: Minute(@arrivals[kind]), order_by: Minute(@order_by[kind]), source }
+}
+
 pub simd fn Outlook.new(
   shelf_timetable: Timetable,
   warehouse_timetable: Timetable,
   now: Minute,
 ) -> Outlook {
   (shelf, warehouse) = (offers_of(shelf_timetable, now), offers_of(warehouse_timetable, now))
-  var outlook = Outlook {}, is_warehouse = [i32(0); kinds], rival = [no_time; kinds]
+  var choices = [u8(0); kinds], arrivals = [no_time; kinds]
   for k in 0..kinds {
     by_shelf = if has(k, free_on_shelf) { shelf.arrivals[k] } else { no_time }
     by_warehouse = if has(k, free_at_warehouse) { warehouse.arrivals[k] } else { no_time }
-    wins = beats(
+    warehouse_wins = beats(
       Offer { arrival: by_warehouse, order_by: warehouse.order_by[k] },
       Offer { arrival: by_shelf, order_by: shelf.order_by[k] },
     )
 
-    outlook.arrivals[k] = min(by_shelf, by_warehouse)
-    outlook.order_by[k] = if wins { warehouse.order_by[k] } else { shelf.order_by[k] }
-    is_warehouse[k] = i32(wins)
+    arrivals[k] = min(by_shelf, by_warehouse)
+    winner = (all_kinds[k] & cold) | (if warehouse_wins { i32(from_warehouse) } else { 0 })
+    choice = if arrivals[k] == no_time { i32(no_choice) } else { winner }
 
     // A restock can't arrive sooner than a unit that's free now at the same site would.
-    rival[k] = min(
+    rival = min(
       if has(k, free_on_shelf) { no_time } else { shelf.arrivals[k] },
       if has(k, free_at_warehouse) { no_time } else { warehouse.arrivals[k] },
     )
+
+    is_unsettled = has(k, waiting) & (rival <= arrivals[k])
+    choices[k] = u8(if is_unsettled { choice | needs_search } else { choice })
   }
 
-  outlook.from_warehouse = masks.bitmask_x16(k => is_warehouse[k] != 0)
-  outlook.unsettled = masks.bitmask_x16(k => has(k, waiting) & (rival[k] <= outlook.arrivals[k]))
-  outlook.lasts_until = min(
-    min(shelf.order_by[0], shelf.order_by[cold]),
-    min(warehouse.order_by[0], warehouse.order_by[cold]),
-  )
-
-  outlook
+  Outlook {
+    choices,
+    promises: [
+      shelf.promise(0, :shelf),
+      shelf.promise(cold, :shelf),
+      warehouse.promise(0, :warehouse),
+      warehouse.promise(cold, :warehouse),
+    ],
+    arrivals,
+    lasts_until: min(
+      min(shelf.order_by[0], shelf.order_by[cold]),
+      min(warehouse.order_by[0], warehouse.order_by[cold]),
+    ),
+  }
 }
 
 // The earlier arrival wins, and then the later expiry.
@@ -112,23 +135,23 @@ pub inline fn beats(a: Offer, b: Offer) -> Bool {
   (a.arrival < b.arrival) | ((a.arrival == b.arrival) & (a.order_by > b.order_by))
 }
 
-pub inline fn Outlook.is_settled(self, kind: Kind) -> Bool { (@unsettled >> kind) & 1 == 0 }
+// Returns the kind's promise. If a restock might do as well, it asks `search`.
+pub inline fn Outlook.promise(self, kind: Kind, search: fn() -> Promise?) -> Promise? {
+  choice = @choices[kind]
+  if choice < no_choice { return @promises[choice] }
+  if choice == no_choice { none } else { search() }
+}
+
+pub inline fn Outlook.promise_without_restocks(self, kind: Kind) -> Promise? {
+  @promises.get(@choices[kind] % needs_search)
+}
+
+pub inline fn Outlook.is_settled(self, kind: Kind) -> Bool { @choices[kind] < needs_search }
 
 pub inline fn Outlook.arrival(self, kind: Kind) -> i32 { @arrivals[kind] }
 
-pub inline fn Outlook.promise(self, kind: Kind) -> Promise? {
-  offer = Offer { arrival: @arrivals[kind], order_by: @order_by[kind] }
-  promise_of(offer, (@from_warehouse >> kind) & 1 == 1)
-}
-
-pub inline fn promise_of(offer: Offer, is_from_warehouse: Bool) -> Promise? {
-  if offer.arrival == no_time { return none }
-  Promise {
-    arrival: Minute(offer.arrival),
-    order_by: Minute(offer.order_by),
-    source: if is_from_warehouse { :warehouse } else { :shelf },
-  }
-}
+// Returns a bit for each kind that needs a search.
+pub inline fn Outlook.unsettled(self) -> u16 { masks.bitmask_x16(k => not @is_settled(k)) }
 
 // Returns a bit for each kind whose arrival differs.
 pub inline fn Outlook.moved_since(self, before: Outlook) -> u16 {

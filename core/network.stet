@@ -2,29 +2,34 @@
 
 import masks
 import parallel
-import ./chain { Chain }
+import ./chain { Chain, Stock }
 import ./kinds
 import ./minutes { Minute }
-import ./supply { Supply, each_lane, free_now, lanes, lanes_below }
+import ./supply { Edit, Supply, each_lane, lanes, lanes_below }
 
 pub type Depot {
   pub readonly supply: Supply,
 
-  // Each product's kind, but for the shelf's flags. One byte is quicker to read than three bits.
-  pub readonly kinds: List<u8>,
-
-  // The products whose promises the last step may have changed here, at any branch.
+  // The products whose promises the last step may have changed, at any branch that this serves.
   pub readonly touched: List<Size>,
 }
+
+type KindByte = u8 where it < 16
 
 pub type Network {
   pub readonly now: Minute,
   pub readonly products: Size,
   pub readonly cold: List<u64>,
   pub readonly depots: List<Depot>,
+
+  // For each warehouse in turn, each product's kind without the shelf's flags. This repeats the
+  // fields above, since one byte is quicker to read than three bits.
+  pub readonly kinds: List<KindByte>,
 }
 
-pub fn Network.empty() -> Network { Network { now: 0, products: 0, cold: [], depots: [] } }
+pub fn Network.empty() -> Network {
+  Network { now: 0, products: 0, cold: [], depots: [], kinds: [] }
+}
 
 // Returns the network of `chain`, with what's been touched since this one.
 pub fn Network.refreshed(self, chain: Chain, now: Minute) -> Network {
@@ -38,17 +43,25 @@ pub fn Network.refreshed(self, chain: Chain, now: Minute) -> Network {
 
   depots = parallel.filled_by(chain.warehouses.size, at => {
     stock = chain.warehouses[at].stock
-    var touched = copy reclassed
-    if @depots.get(at) is some(before) {
-      for change in before.supply.edits_to(stock) { touched.push(change.product) }
-      before.supply.add_lapsed(@now, now, edit touched)
-      touched.retain(product => product < products)
+    before = @depots.get(at) else return Depot { supply: Supply.of(stock), touched: [] }
+    var depot = before.edited(before.supply.edits_to(stock), @now, now)
+    depot.touched.extend(reclassed)
+    if products != @products {
+      depot.supply = Supply.of(stock)
+      depot.touched.retain(product => product < products)
     }
 
-    Depot(Supply.of(stock), cold, touched)
+    depot
   })
 
-  Network { now, products, cold, depots }
+  Network(now, products, cold, depots)
+}
+
+fn Depot.edited(self, edits: [Edit], then: Minute, now: Minute) -> Depot {
+  var depot = Depot { supply: @supply, touched: edits.map(change => change.product) }
+  depot.supply.add_lapsed(then, now, edit depot.touched)
+  for change in edits { depot.supply.apply(change) }
+  depot
 }
 
 fn masks_of(flags: [Bool]) -> List<u64> {
@@ -59,19 +72,29 @@ fn masks_of(flags: [Bool]) -> List<u64> {
   })
 }
 
-simd fn Depot.new(take supply: Supply, cold: [u64], take touched: List<Size>) -> Depot {
-  var all = List.filled(supply.blocks.size * lanes, u8(0))
-  for at, block in supply.blocks {
-    edit part = all[at * lanes..at * lanes + lanes]
-    is_cold = cold[at]
-    for k in 0..lanes {
-      part[k] = flag(is_cold, k, kinds.cold)
-        | flag(block.free, k, kinds.free_at_warehouse)
-        | flag(block.waiting, k, kinds.waiting)
+simd fn Network.new(
+  now: Minute,
+  products: Size,
+  take cold: List<u64>,
+  take depots: List<Depot>,
+) -> Network {
+  var all = List<KindByte>()
+  all.reserve_exact(depots.size * products)
+  for depot in depots {
+    for at, block in depot.supply.blocks {
+      is_cold = cold[at]
+      var part = [KindByte(0); lanes]
+      for k in 0..lanes {
+        part[k] = flag(is_cold, k, kinds.cold)
+          | flag(block.free, k, kinds.free_at_warehouse)
+          | flag(block.waiting, k, kinds.waiting)
+      }
+
+      all.extend(part[..min(lanes, products - at * lanes)])
     }
   }
 
-  Depot { supply, kinds: all, touched }
+  Network { now, products, cold, depots, kinds: all }
 }
 
 inline fn flag(mask: u64, lane: masks.Lane64, value: u8) -> u8 {

@@ -1,16 +1,23 @@
 // One branch's promises. They aren't stored one by one: a product's kind picks its promise from the
 // outlook, and only a product that may rest on a restock needs a search.
 
-import ./chain { Branch, Promise, Site }
+import ./chain { Branch, Promise, Site, Source }
 import ./changes { Group }
-import ./kinds { Flags, Kind, Outlook, beats, promise_of }
+import ./kinds { Flags, Kind, Outlook, beats }
 import ./minutes { Minute, no_time }
 import ./network { Network }
 import ./supply { Edit, Readiness, Supply, each_lane, free_now, lanes, lanes_below }
 import ./timetable { Offer, Timetable, no_offer }
 
 // A row is read together with the network that it was last refreshed with.
-pub type Row { outlook: Outlook, shelf: Supply, routes: Routes }
+pub type Row {
+  outlook: Outlook,
+
+  // Where its warehouse's part of the network's kinds begins.
+  first_kind: Size,
+  shelf: Supply,
+  routes: Routes,
+}
 
 type Routes { warehouse: Size, from_shelf: Timetable, from_warehouse: Timetable }
 
@@ -31,46 +38,69 @@ inline fn Routes.are_made_from(self, branch: Branch, warehouse: Site) -> Bool {
 pub fn Row.new(branch: Branch, warehouse: Site, now: Minute) -> Row {
   routes = Routes(branch, warehouse)
   outlook = Outlook(routes.from_shelf, routes.from_warehouse, now)
-  Row { outlook, shelf: Supply.of(branch.shelf.stock), routes }
+  shelf = Supply.of(branch.shelf.stock)
+  Row { outlook, first_kind: branch.warehouse * shelf.products, shelf, routes }
 }
 
 inline fn Row.kind_of(self, network: Network, product: Size) -> Kind {
   (block, lane) = (@shelf.blocks[product / lanes], product % lanes)
-  Int(network.depots[@routes.warehouse].kinds[product])
-    | (Int((block.free >> lane) & 1) * kinds.free_on_shelf)
-    | (Int((block.waiting >> lane) & 1) * kinds.waiting)
+  on_shelf = Int((block.free >> lane) & 1) * kinds.free_on_shelf
+    + Int((block.waiting >> lane) & 1) * kinds.waiting
+  Int(network.kinds[@first_kind + product]) | on_shelf
 }
 
 pub inline fn Row.promise(self, network: Network, product: Size) -> Promise? {
   kind = @kind_of(network, product)
-  if @outlook.is_settled(kind) { return @outlook.promise(kind) }
-  @promise_with_restocks(network, product, kind)
+  @outlook.promise(kind, () => @promise_with_restocks(network, product, kind))
 }
 
 inline fn Row.label(self, network: Network, product: Size) -> i32 {
   kind = @kind_of(network, product)
   if @outlook.is_settled(kind) { return @outlook.arrival(kind) }
-  if @promise_with_restocks(network, product, kind) is some(promise) {
-    promise.arrival
-  } else {
-    no_time
-  }
+  promise = @promise_with_restocks(network, product, kind) else return no_time
+  promise.arrival
 }
 
 simd fn Row.promise_with_restocks(self, network: Network, product: Size, kind: Kind) -> Promise? {
   is_cold = kind & kinds.cold != 0
-  shelf = offer_for(@routes.from_shelf, @shelf.readiness(product), is_cold, network.now)
+  var best = @outlook.promise_without_restocks(kind)
+  var offer = if best is some(promise) {
+    Offer { arrival: promise.arrival, order_by: promise.order_by }
+  } else {
+    no_offer
+  }
+
+  shelf = restock_offer(@routes.from_shelf, @shelf.readiness(product), is_cold, network.now, offer)
+  if shelf.arrival != no_time and not beats(offer, shelf) {
+    (best, offer) = (promise_of(shelf, :shelf), shelf)
+  }
+
+  if network.kinds[@first_kind + product] & kinds.waiting == 0 { return best }
   ready = network.depots[@routes.warehouse].supply.readiness(product)
-  warehouse = offer_for(@routes.from_warehouse, ready, is_cold, network.now)
-  if beats(warehouse, shelf) { promise_of(warehouse, true) } else { promise_of(shelf, false) }
+  warehouse = restock_offer(@routes.from_warehouse, ready, is_cold, network.now, offer)
+  if warehouse.arrival != no_time and beats(warehouse, offer) {
+    promise_of(warehouse, :warehouse)
+  } else {
+    best
+  }
 }
 
-inline fn offer_for(timetable: Timetable, ready: Readiness, is_cold: Bool, now: Minute) -> Offer {
-  if ready == free_now { return timetable.offer_from(now, is_cold) }
-  if ready < now or ready == no_time { return no_offer }
+// Most restocks aren't even due until after the `rival` has arrived, and those need no search.
+inline fn restock_offer(
+  timetable: Timetable,
+  ready: Readiness,
+  is_cold: Bool,
+  now: Minute,
+  rival: Offer,
+) -> Offer {
+  if (ready < now) | (ready > rival.arrival) | (ready == no_time) { return no_offer }
 
   // A restock that's late no longer counts, so a promise that rests on one expires when it's due.
   Offer { arrival: timetable.offer_from(ready, is_cold).arrival, order_by: ready }
+}
+
+inline fn promise_of(offer: Offer, source: Source) -> Promise {
+  Promise { arrival: Minute(offer.arrival), order_by: Minute(offer.order_by), source }
 }
 
 // Moves from the network `before` to `after`, and returns the labels that changed.
@@ -115,7 +145,7 @@ inline fn Row.advance(
 
   // A restock's own offer only changes with the routes, or when it's touched.
   moved = outlook.moved_since(@outlook)
-  unsettled = outlook.unsettled | @outlook.unsettled
+  unsettled = outlook.unsettled() | @outlook.unsettled()
   doubtful = if new_routes is none { unsettled & moved } else { unsettled }
   if moved | doubtful != 0 {
     for at in 0..changed.size {
@@ -130,6 +160,7 @@ inline fn Row.advance(
   for change in edits { @shelf.apply(change) }
   if take new_routes is some(routes) { @routes = routes }
   @outlook = outlook
+  @first_kind = @routes.warehouse * after.products
   for i, product in suspects {
     (at, lane) = (product / lanes, product % lanes)
     differs = @label(after, product) != labels[i]
