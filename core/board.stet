@@ -2,11 +2,11 @@
 
 import parallel
 import ./chain { Chain, Promise }
-import ./changes { Changes, Group, changes_of, groups_of }
+import ./changes { Changes, Group, changes_of }
 import ./minutes { Minute }
 import ./network { Network }
 import ./plain
-import ./row { Row }
+import ./row { Row, Step }
 
 // A way in which a chain's lists don't fit together. Each holds the position of the one at fault.
 pub type Problem = warehouse_stock_size(Size) | branch_stock_size(Size) | unknown_warehouse(Size)
@@ -52,26 +52,47 @@ pub fn Board.refresh(edit self, chain: Chain, now: Minute) -> Changes fails Prob
 
   check_sizes(chain)
   after = @network.refreshed(chain, now)
-  before = @network
   @rows.truncate(chain.branches.size)
-  edit rows = @rows[..]
-  var changed = List.filled(rows.size, List<Group>())
-  parallel.each_index(rows.size, at => {
+  parts = step_rows(edit @rows, @network, after, (at, edit row, edit step) => {
     branch = chain.branches[at]
-    changed[at] = rows[at].refresh(branch, chain.warehouses[branch.warehouse], before, after)
+    row.refresh(at, branch, chain.warehouses[branch.warehouse], edit step)
   })
 
-  // Every label of a new branch is reported.
-  new_branches = chain.branches[@rows.size..]
-  @rows.append(
-    parallel.map(new_branches, branch => Row(branch, chain.warehouses[branch.warehouse], now))
-  )
-  if not new_branches.is_empty() {
-    changed.grow_to(@rows.size, groups_of([], 0, after.products))
-  }
+  known = @rows.size
+  @rows.append(parallel.map(chain.branches[known..], branch => {
+    Row(branch, chain.warehouses[branch.warehouse], now)
+  }))
 
   @network = after
-  changes_of(changed)
+  for groups in parts {
+    for group in groups { @rows[group.branch].prefetch(group.first) }
+  }
+
+  changes_of(parts, known, @rows.size, @network.products)
+}
+
+// There are enough parts to keep the cores evenly busy, and few enough to be cheap to set up.
+const most_parts = 256
+
+// Calls `visit` for each row, on all the cores, and returns the groups of changed labels.
+inline fn step_rows(
+  edit rows: [Row],
+  before: Network,
+  after: Network,
+  visit: pure fn(Size, edit Row, edit Step),
+) -> List<List<Group>> {
+  part_size = max(rows.size.ceil_div(most_parts), 1)
+  var parts = List.filled(rows.size.ceil_div(part_size), List<Group>())
+  parallel.each_index(parts.size, part => {
+    var step = Step(before, after)
+    for at, edit row in rows.chunk_up_to(part, part_size) {
+      visit(part * part_size + at, edit row, edit step)
+    }
+
+    parts[part] = step.into_groups()
+  })
+
+  parts
 }
 
 fn check_sizes(chain: Chain) fails Problem {

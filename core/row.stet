@@ -2,7 +2,7 @@
 // outlook, and only a product that may rest on a restock needs a search.
 
 import ./chain { Branch, Promise, Site, Source }
-import ./changes { Group }
+import ./changes { Group, add_groups }
 import ./kinds { Flags, Kind, Outlook, beats }
 import ./minutes { Minute, no_time }
 import ./network { Network }
@@ -103,93 +103,113 @@ inline fn promise_of(offer: Offer, source: Source) -> Promise {
   Promise { arrival: Minute(offer.arrival), order_by: Minute(offer.order_by), source }
 }
 
-// Moves from the network `before` to `after`, and returns the labels that changed.
-pub simd fn Row.refresh(
-  edit self,
-  branch: Branch,
-  warehouse: Site,
-  before: Network,
-  after: Network,
-) -> List<Group> {
-  edits = @shelf.edits_to(branch.shelf.stock)
-  routes: Routes? = if @routes.are_made_from(branch, warehouse) {
-    none
-  } else {
-    Routes(branch, warehouse)
-  }
+// Takes a run of rows from one network to the next, and collects the labels that change. Its other
+// lists are scratch space, which each row reuses.
+pub type Step {
+  before: read Network,
+  after: read Network,
+  groups: List<Group> = [],
 
-  changed = @advance(edits, routes, before, after)
-  if after.products != before.products { @shelf = Supply.of(branch.shelf.stock) }
-  changes.groups_of(changed, before.products, after.products)
+  // The products that are worked out one by one, some of them twice, and their old labels.
+  suspects: List<Size> = [],
+  labels: List<i32> = [],
+
+  // A mask of the changed labels for each block.
+  changed: List<u64> = [],
 }
 
-// Returns a mask of the changed labels for each block of the products that both networks have.
-//
+pub fn Step.new(before: Network, after: Network) -> Step { Step { before, after } }
+
+pub fn Step.into_groups(take self) -> List<Group> { take @groups }
+
+// The number of products that both networks have.
+inline fn Step.shared_products(self) -> Size { min(@before.products, @after.products) }
+
+pub simd fn Row.refresh(edit self, at: Size, branch: Branch, warehouse: Site, edit step: Step) {
+  stock = branch.shelf.stock
+  edits = @shelf.edits_to(stock)
+  var routes: Routes? = none
+  if not @routes.are_made_from(branch, warehouse) { routes = Routes(branch, warehouse) }
+  @advance(at, edits, routes, edit step)
+  if stock.size != @shelf.products { @shelf = Supply.of(stock) }
+}
+
 // Most labels follow their kind. The others are suspects, which are worked out before and after.
 inline fn Row.advance(
   edit self,
+  branch: Size,
   edits: [Edit],
   take new_routes: Routes?,
-  before: Network,
-  after: Network,
-) -> List<u64> {
-  products = min(before.products, after.products)
-  var changed = List.filled(products.ceil_div(lanes), u64(0))
-  var suspects = @touched(edits, new_routes?.warehouse else @routes.warehouse, before, after)
-  var outlook = copy @outlook
+  edit step: Step,
+) {
+  (before, after) = (step.before, step.after)
+  step.changed.clear()
+  step.changed.grow_to(after.products.ceil_div(lanes).round_up(lanes), 0)
+  @list_touched(edits, new_routes?.warehouse else @routes.warehouse, edit step)
+
+  var outlook: Outlook? = none
   if new_routes is some(routes) {
     outlook = Outlook(routes.from_shelf, routes.from_warehouse, after.now)
-  } else if not (before.now <= after.now <= outlook.lasts_until) {
+  } else if not (before.now <= after.now <= @outlook.lasts_until) {
     outlook = Outlook(@routes.from_shelf, @routes.from_warehouse, after.now)
   }
 
-  // A restock's own offer only changes with the routes, or when it's touched.
-  moved = outlook.moved_since(@outlook)
-  unsettled = outlook.unsettled() | @outlook.unsettled()
-  doubtful = if new_routes is none { unsettled & moved } else { unsettled }
-  if moved | doubtful != 0 {
-    for at in 0..changed.size {
-      flags = @flags_at(before, at)
-      changed[at] = flags.of_kinds(moved)
-      known = lanes_below(products, at * lanes)
-      each_lane(flags.of_kinds(doubtful) & known, k => suspects.push(at * lanes + k))
-    }
-  }
+  if outlook is some(next) { @follow_kinds(next, new_routes is not none, edit step) }
+  step.labels.clear()
+  for product in step.suspects { step.labels.push(@label(before, product)) }
 
-  labels = suspects.map(product => @label(before, product))
   for change in edits { @shelf.apply(change) }
   if take new_routes is some(routes) { @routes = routes }
-  @outlook = outlook
+  if outlook is some(next) { @outlook = next }
   @first_kind = @routes.warehouse * after.products
-  for i, product in suspects {
+
+  for i, product in step.suspects {
     (at, lane) = (product / lanes, product % lanes)
-    differs = @label(after, product) != labels[i]
-    changed[at] = (changed[at] & ~(u64(1) << lane)) | (u64(differs) << lane)
+    differs = @label(after, product) != step.labels[i]
+    step.changed[at] = (step.changed[at] & ~(u64(1) << lane)) | (u64(differs) << lane)
   }
 
-  changed
+  // A new product's label is always reported.
+  for product in before.products..after.products {
+    step.changed[product / lanes] |= u64(1) << (product % lanes)
+  }
+
+  add_groups(edit step.groups, branch, step.changed)
 }
 
-// Lists the products that both networks have and whose own records may differ, some of them twice.
-inline fn Row.touched(
-  self,
-  edits: [Edit],
-  warehouse: Size,
-  before: Network,
-  after: Network,
-) -> List<Size> {
-  products = min(before.products, after.products)
-  if warehouse != @routes.warehouse { return List.filled_by(products, product => product) }
+// Starts the suspects with the products whose own records may differ.
+inline fn Row.list_touched(self, edits: [Edit], warehouse: Size, edit step: Step) {
+  products = step.shared_products()
+  step.suspects.clear()
+  if warehouse != @routes.warehouse {
+    for product in 0..products { step.suspects.push(product) }
+    return
+  }
 
-  shared = after.depots[warehouse].touched
-  var touched = List<Size>()
-  touched.reserve(shared.size + edits.size)
-  touched.extend(shared)
-  for change in edits { touched.push(change.product) }
-  @shelf.add_lapsed(before.now, after.now, edit touched)
-  if products < before.products { touched.retain(product => product < products) }
-  touched
+  step.suspects.extend(step.after.depots[warehouse].touched)
+  for change in edits { step.suspects.push(change.product) }
+  @shelf.add_lapsed(step.before.now, step.after.now, edit step.suspects)
+  if products < @shelf.products { step.suspects.retain(product => product < products) }
 }
+
+// Marks the products whose kind has another arrival in `next`, and suspects those that a restock
+// may decide. A restock's own offer only changes with the routes, or when it's touched.
+inline fn Row.follow_kinds(self, next: Outlook, has_new_routes: Bool, edit step: Step) {
+  moved = next.moved_since(@outlook)
+  unsettled = next.unsettled() | @outlook.unsettled()
+  doubtful = if has_new_routes { unsettled } else { unsettled & moved }
+  if moved | doubtful == 0 { return }
+
+  products = step.shared_products()
+  for at in 0..products.ceil_div(lanes) {
+    (flags, known) = (@flags_at(step.before, at), lanes_below(products, at * lanes))
+    step.changed[at] = flags.of_kinds(moved) & known
+    each_lane(flags.of_kinds(doubtful) & known, k => step.suspects.push(at * lanes + k))
+  }
+}
+
+// Asks for the memory that reading this block's promises will need.
+pub inline fn Row.prefetch(self, first: Size) { @shelf.blocks.prefetch(first / lanes) }
 
 inline fn Row.flags_at(self, network: Network, at: Size) -> Flags {
   (shelf, depot) = (@shelf.blocks[at], network.depots[@routes.warehouse].supply.blocks[at])
