@@ -4,6 +4,7 @@
 import ./chain { Branch, Promise, Site, Source }
 import ./changes { Group, add_groups }
 import ./kinds { Flags, Kind, Outlook, beats }
+import ./memory
 import ./minutes { Minute, no_time }
 import ./network { Network }
 import ./supply { Edit, Readiness, Supply, each_lane, free_now, lanes, lanes_below }
@@ -127,6 +128,10 @@ inline fn Step.shared_products(self) -> Size { min(@before.products, @after.prod
 
 pub simd fn Row.refresh(edit self, at: Size, branch: Branch, warehouse: Site, edit step: Step) {
   stock = branch.shelf.stock
+  @shelf.prefetch()
+  @routes.from_shelf.prefetch(branch.shelf, branch.shelf_runs)
+  @routes.from_warehouse.prefetch(warehouse, branch.warehouse_runs)
+  memory.prefetch_start(stock, 16)
   edits = @shelf.edits_to(stock)
   var routes: Routes? = none
   if not @routes.are_made_from(branch, warehouse) { routes = Routes(branch, warehouse) }

@@ -4,6 +4,7 @@
 
 import masks
 import ./chain { Stock }
+import ./memory { prefetch_start }
 import ./minutes { Minute, no_time }
 
 pub const lanes = 64
@@ -90,6 +91,11 @@ pub simd fn Supply.of(stock: [Stock]) -> Supply {
   }
 
   Supply { products: stock.size, blocks, restocks, capacity: count }
+}
+
+pub inline fn Supply.prefetch(self) {
+  prefetch_start(@blocks, 24)
+  prefetch_start(@restocks, 4)
 }
 
 // Returns the edits that would make it match `stock`, for the products that both have.

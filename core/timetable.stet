@@ -4,6 +4,7 @@
 import masks
 import ./chain { Run, Site }
 import ./hours { Opening }
+import ./memory { prefetch_start }
 import ./minutes { no_time }
 
 // What an order gets, as plain numbers that fit in lanes. The arrival is `no_time` if no run is
@@ -70,6 +71,15 @@ fn pages_of(catchable: [(Offer, Bool)], is_cold: Bool) -> List<Page> {
 // A Minute has 31 bits, so nothing is lost.
 inline fn packed(run: Run) -> u64 {
   (u64(run.cutoff) << 32) | (u64(run.arrival) << 1) | u64(run.is_cooled)
+}
+
+// Asks for all that `is_made_from` and a search will read.
+pub inline fn Timetable.prefetch(self, site: Site, runs: [Run]) {
+  prefetch_start(runs, 12)
+  prefetch_start(@runs, 8)
+  prefetch_start(site.hours.openings, 8)
+  prefetch_start(@openings, 8)
+  prefetch_start(@pages[0], 128)
 }
 
 pub inline fn Timetable.is_made_from(self, site: Site, runs: [Run]) -> Bool {

@@ -1,0 +1,11 @@
+// A refresh reads far more than the caches hold, so whatever it needs next is in main memory.
+// Asking for all of it at once is several times quicker than waiting for each piece in turn.
+
+const cache_line = 64
+
+// Asks for the start of a list, up to a page of it. From there the processor reads ahead by itself.
+pub inline fn prefetch_start<T: Any>(items: [T], item_bytes: Size) {
+  for at in 0..min(items.size, 4096 / item_bytes) by max(cache_line / item_bytes, 1) {
+    items.prefetch(at)
+  }
+}
