@@ -17,8 +17,17 @@ pub type Row {
   // Where its warehouse's part of the network's kinds begins.
   first_kind: Size,
   shelf: Supply,
+
+  // Some promises that the last step searched for, each at its product's remainder. The caller is
+  // about to read them, on one core, when the timetables have left the cache.
+  found: [Found; found_slots] = [nothing_found; found_slots],
   routes: Routes,
 }
+
+type Found { product: Int, promise: Promise? }
+
+const found_slots = 4
+const nothing_found = Found { product: -1, promise: none }
 
 type Routes { warehouse: Size, from_shelf: Timetable, from_warehouse: Timetable }
 
@@ -52,7 +61,14 @@ inline fn Row.kind_of(self, network: Network, product: Size) -> Kind {
 
 pub inline fn Row.promise(self, network: Network, product: Size) -> Promise? {
   kind = @kind_of(network, product)
-  @outlook.promise(kind, () => @promise_with_restocks(network, product, kind))
+  @outlook.promise(kind, () => {
+    found = @found[product % found_slots]
+    if found.product == product {
+      found.promise
+    } else {
+      @promise_with_restocks(network, product, kind)
+    }
+  })
 }
 
 inline fn Row.label(self, network: Network, product: Size) -> i32 {
@@ -60,6 +76,14 @@ inline fn Row.label(self, network: Network, product: Size) -> i32 {
   if @outlook.is_settled(kind) { return @outlook.arrival(kind) }
   promise = @promise_with_restocks(network, product, kind) else return no_time
   promise.arrival
+}
+
+inline fn Row.new_label(edit self, network: Network, product: Size) -> i32 {
+  kind = @kind_of(network, product)
+  if @outlook.is_settled(kind) { return @outlook.arrival(kind) }
+  promise = @promise_with_restocks(network, product, kind)
+  @found[product % found_slots] = Found { product, promise }
+  if promise is some(made) { made.arrival } else { no_time }
 }
 
 simd fn Row.promise_with_restocks(self, network: Network, product: Size, kind: Kind) -> Promise? {
@@ -166,11 +190,12 @@ inline fn Row.advance(
   for change in edits { @shelf.apply(change) }
   if take new_routes is some(routes) { @routes = routes }
   if outlook is some(next) { @outlook = next }
+  @found = [nothing_found; found_slots]
   @first_kind = @routes.warehouse * after.products
 
   for i, product in step.suspects {
     (at, lane) = (product / lanes, product % lanes)
-    differs = @label(after, product) != step.labels[i]
+    differs = @new_label(after, product) != step.labels[i]
     step.changed[at] = (step.changed[at] & ~(u64(1) << lane)) | (u64(differs) << lane)
   }
 

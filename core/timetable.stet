@@ -15,6 +15,7 @@ pub const no_offer = Offer { arrival: no_time, order_by: no_time }
 
 // A search compares this many deadlines at once.
 const page_size = 16
+const few_pages = 8
 
 // A deadline is the last minute to start packing for a run.
 type Page { deadlines: [i32; page_size], arrivals: [i32; page_size] }
@@ -93,7 +94,16 @@ pub inline fn Timetable.is_made_from(self, site: Site, runs: [Run]) -> Bool {
 // deadline that gets it.
 pub inline fn Timetable.offer_from(self, ready: i32, is_cold: Bool) -> Offer {
   pages = @pages[Int(is_cold)]
-  page = pages[pages.partition_point(each => each.deadlines[page_size - 1] < ready)]
+
+  // Counting a few pages reads them all at once, where halving would wait for each in turn.
+  var passed: Size = 0
+  if pages.size <= few_pages {
+    for each in pages { passed += Int(each.deadlines[page_size - 1] < ready) }
+  } else {
+    passed = pages.partition_point(each => each.deadlines[page_size - 1] < ready)
+  }
+
+  page = pages[passed]
   at = masks.bitmask_x16(k => page.deadlines[k] < ready).count_ones()
   Offer { arrival: page.arrivals[at], order_by: page.deadlines[at] }
 }
