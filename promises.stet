@@ -1,6 +1,7 @@
 // Works out the earliest honest delivery time for every product at every branch of a pharmacy
 // chain. Describe the chain in a Chain, keep a Board, and call its `refresh` whenever stock or the
-// time has moved on. README.md has an example.
+// time has moved on, or its `update` if you know which stock records changed. README.md has an
+// example.
 
 pub module
 
@@ -19,11 +20,14 @@ pub type Run = records.Run
 pub type Site = records.Site
 pub type Branch = records.Branch
 pub type Chain = records.Chain
+pub type Place = records.Place
+pub type StockChange = records.StockChange
 pub type Source = records.Source
 pub type Promise = records.Promise
 pub type Board = board.Board
 pub type Changes = changes.Changes
 pub type Problem = board.Problem
+pub type UnknownRecord = board.UnknownRecord
 
 // Rounds up to a whole minute. Returns none if that's before 1970 or past early 6053.
 pub fn minute_of(moment: Moment) -> Minute? { minutes.minute_of(moment) }

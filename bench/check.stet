@@ -2,19 +2,23 @@
 // the plain version. It exits with 1 if they differ.
 
 import parallel
-import promises { Board, Chain, Minute, promise_for }
+import promises { Board, Chain, Changes, Minute, promise_for }
 import random
-import ./made_up { first_midnight, hour, made_up_chain, made_up_news, read_shape, usage }
+import ./made_up {
+  Shape, apply, first_midnight, hour, made_up_chain, made_up_changes, read_shape, usage,
+}
 
-// Refreshes at `now`, and counts the promises and the changed labels that the plain version
-// disagrees with.
-fn count_mistakes(edit board: Board, chain: Chain, now: Minute) -> Int {
-  before = copy board
+// Counts the promises and the changed labels that the plain version disagrees with.
+fn count_mistakes(
+  before: Board,
+  board: Board,
+  take changes: Changes,
+  chain: Chain,
+  now: Minute,
+) -> Int {
   products = chain.must_stay_cold.size
   var is_reported = List.filled(chain.branches.size * products, false)
-  for (branch, product) in board.refresh(chain, now) {
-    is_reported[branch * products + product] = true
-  }
+  for (branch, product) in take changes { is_reported[branch * products + product] = true }
 
   parallel
     .filled_by(chain.branches.size, branch => {
@@ -31,19 +35,36 @@ fn count_mistakes(edit board: Board, chain: Chain, now: Minute) -> Int {
     .sum()
 }
 
+fn move_on(
+  edit board: Board,
+  edit chain: Chain,
+  edit rng: random.Rng,
+  shape: Shape,
+  now: Minute,
+) -> Changes {
+  news = made_up_changes(edit rng, shape)
+  apply(news, edit chain)
+  match shape.call {
+    :refresh => board.refresh(chain, now)
+    :update => board.update(news, now)
+  }
+}
+
 fn main() -> u8 {
-  shape = read_shape(Env.args().map(arg => arg.to_int())) else {
+  shape = read_shape() else {
     Log.line("usage: check {usage}")
     return 2
   }
 
   var chain = made_up_chain(shape), board = Board(), rng = random.new(2)
+  _ = board.refresh(chain, Minute(first_midnight + 6 * hour))
   for now in first_midnight + 6 * hour..first_midnight + 10 * hour + 30 by 5 {
-    _ = board.refresh(chain, Minute(now))
-    made_up_news(edit rng, shape).apply_to(edit chain)
+    _ = move_on(edit board, edit chain, edit rng, shape, Minute(now))
   }
 
-  mistakes = count_mistakes(edit board, chain, Minute(first_midnight + 11 * hour))
+  (before, now) = (copy board, Minute(first_midnight + 11 * hour))
+  changes = move_on(edit board, edit chain, edit rng, shape, now)
+  mistakes = count_mistakes(before, board, changes, chain, now)
   Console.print("{mistakes} differences from the plain version")
   u8(mistakes > 0)
 }

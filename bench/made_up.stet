@@ -1,6 +1,6 @@
 // Makes up a chain with two weeks of hours and couriers, and the changes to its stock.
 
-import promises { Branch, Chain, Hours, Minute, Opening, Run, Site, Stock }
+import promises { Branch, Chain, Hours, Minute, Opening, Run, Site, Stock, StockChange }
 import random
 
 pub const hour = 60
@@ -9,19 +9,23 @@ const days = 14
 pub const first_midnight = 20_825 * day + 6 * hour  // 2027-01-07 in Mexico City
 const warehouses = 8
 
+// After its first refresh, a board is either refreshed from the whole chain or given the changes.
+pub type Call = refresh | update
+
 // `changes` is how many branch records change between refreshes. The warehouses get a hundredth of
 // that.
-pub data Shape { branches: Size, products: Size, waiting_percent: Size, changes: Size }
+pub data Shape { branches: Size, products: Size, waiting_percent: Size, changes: Size, call: Call }
 
-pub const usage = "BRANCHES PRODUCTS WAITING_PERCENT CHANGES"
+pub const usage = "BRANCHES PRODUCTS WAITING_PERCENT CHANGES refresh|update"
 
-pub fn read_shape(args: [Int?]) -> Shape? {
-  [branches, products, waiting_percent, changes] = args else return none
+pub fn read_shape() -> Shape? {
+  [branches, products, waiting_percent, changes, call] = Env.args() else return none
   shape = Shape {
-    branches: try Size.of(try branches),
-    products: try Size.of(try products),
-    waiting_percent: try Size.of(try waiting_percent),
-    changes: try Size.of(try changes),
+    branches: try Size.of(try branches.to_int()),
+    products: try Size.of(try products.to_int()),
+    waiting_percent: try Size.of(try waiting_percent.to_int()),
+    changes: try Size.of(try changes.to_int()),
+    call: try Call.from_name(try call.utf8()),
   }
 
   if shape.branches > 0 and shape.products > 0 { shape } else { none }
@@ -82,38 +86,24 @@ pub fn made_up_chain(shape: Shape) -> Chain {
   }
 }
 
-// A new record for one product at a branch or a warehouse.
-pub data StockChange { site: Size, product: Size, stock: Stock }
-
 // What changes between two refreshes.
-pub data News { shelves: List<StockChange>, warehouses: List<StockChange> }
-
-pub fn made_up_news(edit rng: random.Rng, shape: Shape) -> News {
-  News {
-    shelves: made_up_changes(edit rng, shape, shape.branches, shape.changes),
-    warehouses: made_up_changes(edit rng, shape, warehouses, shape.changes / 100),
-  }
-}
-
-fn made_up_changes(
-  edit rng: random.Rng,
-  shape: Shape,
-  sites: Size,
-  count: Size,
-) -> List<StockChange> {
-  List.filled_by(count, _ => StockChange {
-    site: rng.below(sites),
+pub fn made_up_changes(edit rng: random.Rng, shape: Shape) -> List<StockChange> {
+  List.filled_by(shape.changes + shape.changes / 100, at => StockChange {
+    place: if at < shape.changes {
+      :branch(rng.below(shape.branches))
+    } else {
+      :warehouse(rng.below(warehouses))
+    },
     product: rng.below(shape.products),
     stock: made_up_stock(edit rng, shape),
   })
 }
 
-pub fn News.apply_to(self, edit chain: Chain) {
-  for change in @shelves {
-    chain.branches[change.site].shelf.stock[change.product] = change.stock
-  }
-
-  for change in @warehouses {
-    chain.warehouses[change.site].stock[change.product] = change.stock
+pub fn apply(changes: [StockChange], edit chain: Chain) {
+  for change in changes {
+    match change.place {
+      :branch(at) => chain.branches[at].shelf.stock[change.product] = change.stock
+      :warehouse(at) => chain.warehouses[at].stock[change.product] = change.stock
+    }
   }
 }

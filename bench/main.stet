@@ -3,7 +3,7 @@
 
 import promises { Board, Changes, Minute }
 import random
-import ./made_up { day, first_midnight, made_up_chain, made_up_news, read_shape, usage }
+import ./made_up { apply, day, first_midnight, made_up_chain, made_up_changes, read_shape, usage }
 
 // Stands in for the website. The sum lets two builds' answers be compared.
 type Website { labels: Int = 0, sum: Int = 0 }
@@ -23,7 +23,7 @@ fn Website.publish(edit self, board: Board, take changes: Changes) {
 }
 
 fn main() -> u8 {
-  shape = read_shape(Env.args().map(arg => arg.to_int())) else {
+  shape = read_shape() else {
     Log.line("usage: bench {usage}")
     return 2
   }
@@ -31,11 +31,16 @@ fn main() -> u8 {
   var chain = made_up_chain(shape), board = Board(), website = Website {}, rng = random.new(2)
   var editing = 0s, reading = 0s, refreshes = List<Duration>()
   for now in first_midnight..first_midnight + day by 5 {
-    news = made_up_news(edit rng, shape)
+    news = made_up_changes(edit rng, shape)
     start = Clock.monotonic()
-    news.apply_to(edit chain)
+    apply(news, edit chain)
     edited = Clock.monotonic()
-    changes = board.refresh(chain, Minute(now))
+    changes = if shape.call is :update and now > first_midnight {
+      board.update(news, Minute(now))
+    } else {
+      board.refresh(chain, Minute(now))
+    }
+
     refreshed = Clock.monotonic()
     website.publish(board, changes)
 
@@ -49,7 +54,8 @@ fn main() -> u8 {
   Console.print("{website.labels.with_commas()} changed labels, whose sum is {website.sum}")
   Console.print("the day: {editing + refreshing + reading}")
   Console.print("  editing the chain: {editing}")
-  Console.print("  refreshing: {refreshing}, of which the first took {refreshes[0]}")
+  median = refreshes.sorted()[refreshes.size / 2]
+  Console.print("  refreshing: {refreshing} (the first {refreshes[0]}, the median {median})")
   Console.print("  reading the labels: {reading}")
   0
 }

@@ -1,8 +1,9 @@
 // Keeps every branch's promises, and refreshes the branches on all the cores.
 
 import parallel
-import ./chain { Chain, Promise }
+import ./chain { Chain, Promise, StockChange }
 import ./changes { Changes, Group, changes_of }
+import ./edits { Edits }
 import ./minutes { Minute }
 import ./network { Network }
 import ./plain
@@ -21,7 +22,16 @@ Problem is Shown {
   }
 }
 
-// The promises of the last refresh.
+// The change at this position names a branch, a warehouse or a product that the board doesn't have.
+pub data UnknownRecord { position: Size }
+
+UnknownRecord is Shown {
+  fn text(self) -> Text {
+    "stock change {@position} names a record that the last refresh didn't have"
+  }
+}
+
+// The promises of the last refresh or update.
 pub type Board { network: Network, rows: List<Row> }
 
 pub fn Board.new() -> Board { Board { network: Network.empty(), rows: [] } }
@@ -63,12 +73,49 @@ pub fn Board.refresh(edit self, chain: Chain, now: Minute) -> Changes fails Prob
     Row(branch, chain.warehouses[branch.warehouse], now)
   }))
 
+  @finish(after, parts, known)
+}
+
+// Gives the same promises and labels as making these changes, in order, to the chain that the board
+// last saw, and refreshing with that. It's much quicker, since it doesn't read the other records. A
+// failure changes nothing.
+pub fn Board.update(edit self, changes: [StockChange], now: Minute) -> Changes fails UnknownRecord {
+  claim if fails { identical(self, old self) }
+
+  if changes.find_where(change => not @has_record(change)) is some(position) {
+    fail UnknownRecord { position }
+  }
+
+  edits = Edits(changes, @rows.size, @network.depots.size)
+  after = @network.updated(edits, now)
+  parts = step_rows(edit @rows, @network, after, (at, edit row, edit step) => {
+    row.update(at, edits.at(:branch(at)), edit step)
+  })
+
+  @finish(after, parts, @rows.size)
+}
+
+inline fn Board.has_record(self, change: StockChange) -> Bool {
+  match change.place {
+    :branch(at) => @covers(at, change.product)
+    :warehouse(at) => at < @network.depots.size and change.product < @network.products
+  }
+}
+
+fn Board.finish(
+  edit self,
+  take after: Network,
+  take parts: List<List<Group>>,
+  known_branches: Size,
+) -> Changes {
   @network = after
+
+  // The caller will read these on this core, and would wait for each in turn.
   for groups in parts {
     for group in groups { @rows[group.branch].prefetch(group.first) }
   }
 
-  changes_of(parts, known, @rows.size, @network.products)
+  changes_of(parts, known_branches, @rows.size, @network.products)
 }
 
 // There are enough parts to keep the cores evenly busy, and few enough to be cheap to set up.

@@ -21,6 +21,11 @@ pub data Branch { shelf: Site, shelf_runs: List<Run>, warehouse: Size, warehouse
 // `must_stay_cold` has an item for every product.
 pub data Chain { must_stay_cold: List<Bool>, warehouses: List<Site>, branches: List<Branch> }
 
+pub type Place = branch(Size) | warehouse(Size)
+
+// A new record for one product, in place of the one that a branch's shelf or a warehouse had.
+pub data StockChange { place: Place, product: Size, stock: Stock }
+
 pub type Source = shelf | warehouse
 
 // An order that's placed at `order_by` or sooner arrives by `arrival`. After that the promise has

@@ -3,6 +3,7 @@
 import masks
 import parallel
 import ./chain { Chain, Stock }
+import ./edits { Edits }
 import ./kinds
 import ./minutes { Minute }
 import ./supply { Edit, Supply, each_lane, lanes, lanes_below }
@@ -57,10 +58,22 @@ pub fn Network.refreshed(self, chain: Chain, now: Minute) -> Network {
   Network(now, products, cold, depots)
 }
 
-fn Depot.edited(self, edits: [Edit], then: Minute, now: Minute) -> Depot {
-  var depot = Depot { supply: @supply, touched: edits.map(change => change.product) }
+// Returns the network after the warehouses' edits, with what's been touched since this one.
+pub fn Network.updated(self, edits: Edits, now: Minute) -> Network {
+  depots =
+    List.filled_by(@depots.size, at => @depots[at].edited(edits.at(:warehouse(at)), @now, now))
+  Network(now, @products, @cold, depots)
+}
+
+simd fn Depot.edited(self, edits: [Edit], then: Minute, now: Minute) -> Depot {
+  var depot = Depot { supply: @supply, touched: [] }
   depot.supply.add_lapsed(then, now, edit depot.touched)
-  for change in edits { depot.supply.apply(change) }
+  for change in edits {
+    if depot.supply.readiness(change.product) == change.ready { continue }
+    depot.supply.apply(change)
+    depot.touched.push(change.product)
+  }
+
   depot
 }
 

@@ -163,6 +163,10 @@ pub simd fn Row.refresh(edit self, at: Size, branch: Branch, warehouse: Site, ed
   if stock.size != @shelf.products { @shelf = Supply.of(stock) }
 }
 
+pub simd fn Row.update(edit self, at: Size, edits: [Edit], edit step: Step) {
+  @advance(at, edits, none, edit step)
+}
+
 // Most labels follow their kind. The others are suspects, which are worked out before and after.
 inline fn Row.advance(
   edit self,

@@ -1,4 +1,4 @@
-import promises { Board, Problem, Stock, promise_for }
+import promises { Board, Minute, Problem, Stock, StockChange, UnknownRecord, promise_for }
 import ./model { modeled }
 import ./town { aspirin, at, town }
 import ./worlds { World }
@@ -54,4 +54,45 @@ test "a board covers just the branches and products of its last refresh" {
   _ = board.refresh(town(Stock {}, Stock {}), at(9))
   (branch, product) = (each(-1..2), each(-1..3))
   expect board.covers(branch, product) == (branch == 0 and product is 0 | 1)
+}
+
+test "an update that names an unknown record is refused whole" {
+  var board = Board()
+  _ = board.refresh(town(Stock { on_hand: 1 }, Stock {}), at(9))
+  sold_out = StockChange { place: :branch(0), product: aspirin, stock: Stock {} }
+  unknown = each(
+    StockChange { ..sold_out, place: :branch(1) },
+    StockChange { ..sold_out, place: :warehouse(1) },
+    StockChange { ..sold_out, product: 2 },
+    StockChange { ..sold_out, place: :warehouse(0), product: 2 },
+  )
+
+  expect board.update([sold_out, unknown], at(15)) fails UnknownRecord { position: 1 }
+  expect board.promise(0, aspirin)?.arrival == at(11)
+  expect board.update([sold_out], at(9)).list() == [(0, aspirin)]
+}
+
+test "a board that was never refreshed has nothing to update" {
+  var board = Board()
+  expect board.update([], at(9)).list() == []
+}
+
+test "a chain with more branches than parts is reported in order" {
+  var world = World(7), board = Board()
+  chain = world.chain(515, 2)
+  (then, now) = (Minute(world.start), Minute(world.start + 20))
+  _ = board.refresh(chain, then)
+  var expected = List<(Size, Size)>()
+  for branch in 0..515 {
+    for product in 0..2 {
+      before = promise_for(chain, branch, product, then)
+      if promise_for(chain, branch, product, now)?.arrival != before?.arrival {
+        expected.push((branch, product))
+      }
+    }
+  }
+
+  expect expected.size > 100
+  changes = if each(false, true) { board.update([], now) } else { board.refresh(chain, now) }
+  expect changes.list() == expected
 }

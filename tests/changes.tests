@@ -1,4 +1,4 @@
-import promises { Board, Chain, Minute, Run, Site, Stock, promise_for }
+import promises { Board, Chain, Changes, Minute, Run, Site, Stock, StockChange, promise_for }
 import ./town { aspirin, at, insulin, town }
 import ./worlds { World, span }
 
@@ -138,16 +138,65 @@ test "exactly the labels that differ are reported, as the chain changes" (seed: 
       take_step(edit chain, edit now, edit world, other)
     }
 
-    current = labels(chain, now)
-    expected = current.keys().filter(key => not shown.has(key) or shown[key] != current[key])
     changes = board.refresh(chain, now)
-    expect changes.count() == expected.size
-    expect changes.list() == expected
-    for (branch, product), _ in current {
-      expect board.promise(branch, product) == promise_for(chain, branch, product, now)
-    }
+    expect_exact(board, changes, chain, now, edit shown)
+  }
+}
 
-    shown = current
+fn expect_exact(
+  board: Board,
+  take changes: Changes,
+  chain: Chain,
+  now: Minute,
+  edit shown: Map<(Size, Size), Minute?>,
+) {
+  current = labels(chain, now)
+  expected = current.keys().filter(key => not shown.has(key) or shown[key] != current[key])
+  expect changes.count() == expected.size
+  expect (take changes).list() == expected
+  for (branch, product), _ in current {
+    expect board.promise(branch, product) == promise_for(chain, branch, product, now)
+  }
+
+  shown = current
+}
+
+// A record often changes several times in one update.
+fn change_stock(edit chain: Chain, edit world: World) -> List<StockChange> {
+  var changes = List<StockChange>()
+  products = min(chain.must_stay_cold.size, [2, 200][world.below(2)])
+  if products == 0 { return changes }
+  for _ in 0..[0, 1, 5, 100][world.below(4)] {
+    (product, stock) = (world.below(products), world.stock())
+    at = world.below(chain.warehouses.size + chain.branches.size)
+    if at < chain.warehouses.size {
+      chain.warehouses[at].stock[product] = stock
+      changes.push(StockChange { place: :warehouse(at), product, stock })
+    } else {
+      branch = at - chain.warehouses.size
+      chain.branches[branch].shelf.stock[product] = stock
+      changes.push(StockChange { place: :branch(branch), product, stock })
+    }
+  }
+
+  changes
+}
+
+test "an update is the same as editing the chain and refreshing" (seed: u32, steps: Steps) {
+  var world = World(seed), board = Board(), shown = Map<(Size, Size), Minute?>()
+  var chain = world.chain(2, 70)
+  var now: Minute = world.minute()
+  for step in [Step.jump] + steps {
+    take_step(edit chain, edit now, edit world, step)
+    refreshed = board.refresh(chain, now)
+    expect_exact(board, refreshed, chain, now, edit shown)
+
+    for _ in 0..world.below(3) {
+      tick = [Step.wait, :jump][world.below(2)]
+      take_step(edit chain, edit now, edit world, tick)
+      updated = board.update(change_stock(edit chain, edit world), now)
+      expect_exact(board, updated, chain, now, edit shown)
+    }
   }
 }
 
