@@ -164,6 +164,8 @@ pub simd fn Row.refresh(edit self, at: Size, branch: Branch, warehouse: Site, ed
 }
 
 pub simd fn Row.update(edit self, at: Size, edits: [Edit], edit step: Step) {
+  for change in edits { @prefetch(change.product) }
+  for product in step.after.depots[@routes.warehouse].touched { @prefetch(product) }
   @advance(at, edits, none, edit step)
 }
 
@@ -212,7 +214,7 @@ inline fn Row.advance(
 }
 
 // Starts the suspects with the products whose own records may differ.
-inline fn Row.list_touched(self, edits: [Edit], warehouse: Size, edit step: Step) {
+inline fn Row.list_touched(edit self, edits: [Edit], warehouse: Size, edit step: Step) {
   products = step.shared_products()
   step.suspects.clear()
   if warehouse != @routes.warehouse {

@@ -28,6 +28,10 @@ pub type Supply {
   // list would outgrow `capacity`.
   restocks: List<i32>,
   capacity: Size,
+
+  // No restock is due in this span, which leaves out its end. Most steps of the clock fall in it.
+  quiet_from: i32 = 0,
+  quiet_until: i32 = 0,
 }
 
 // The scan asks for the records that are this far ahead.
@@ -143,6 +147,7 @@ pub inline fn Supply.apply(edit self, change: Edit) {
 
   block = @blocks[at]
   will_wait = (change.ready != free_now) & (change.ready != no_time)
+  @quiet_until = min(@quiet_until, if change.ready >= @quiet_from { change.ready } else { no_time })
   if block.waiting & bit != 0 {
     slot = block.slot_of(lane)
     if will_wait {
@@ -179,13 +184,22 @@ fn Supply.close_gaps(edit self) {
 }
 
 // Adds each product whose restock is late at one of these times and not at the other.
-pub inline fn Supply.add_lapsed(self, one: Minute, other: Minute, edit products: List<Size>) {
-  (early, late) = (min(one, other), max(one, other))
-  var lapsed: u32 = 0
-  for minute in @restocks { lapsed |= u32((minute >= early) & (minute < late)) }
-  if lapsed == 0 { return }
+pub inline fn Supply.add_lapsed(edit self, then: Minute, now: Minute, edit products: List<Size>) {
+  (early, late) = (min(then, now), max(then, now))
+  if @quiet_from <= early and late <= @quiet_until { return }
 
+  var next_due = no_time
+  for minute in @restocks {
+    next_due = min(next_due, if minute >= now { minute } else { no_time })
+  }
+
+  (@quiet_from, @quiet_until) = (now, next_due)
+
+  // There's usually just one, so most blocks can be passed over.
+  first = @restocks.find_where(minute => (minute >= early) & (minute < late)) else return
+  last = @restocks.find_last_where(minute => (minute >= early) & (minute < late)) else return
   for at, block in @blocks {
+    if (block.start > last) | (block.end() <= first) { continue }
     var slot = block.start
     each_lane(block.waiting, k => {
       if (@restocks[slot] >= early) & (@restocks[slot] < late) { products.push(at * lanes + k) }

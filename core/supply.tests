@@ -24,7 +24,7 @@ test "a supply follows its stock through many edits, and doesn't keep growing" (
 }
 
 test "a restock lapses in the minute after it's due, whichever way the clock goes" {
-  supply = Supply.of([9, 10, 11, 12].map(due => Stock { incoming: 1, restock_at: Minute(due) }))
+  var supply = Supply.of([9, 10, 11, 12].map(due => Stock { incoming: 1, restock_at: Minute(due) }))
   (one, other) = each((10, 12), (12, 10))
   var lapsed = List<Size>()
   supply.add_lapsed(Minute(one), Minute(other), edit lapsed)
