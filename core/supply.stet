@@ -89,12 +89,13 @@ pub simd fn Supply.of(stock: [Stock]) -> Supply {
   }
 
   var restocks = List<i32>()
-  restocks.reserve_exact(count)
+  capacity = capacity_for(count, stock.size)
+  restocks.reserve_exact(capacity)
   for at, block in blocks {
     each_lane(block.waiting, k => restocks.push(stock[at * lanes + k].restock_at))
   }
 
-  Supply { products: stock.size, blocks, restocks, capacity: count }
+  Supply { products: stock.size, blocks, restocks, capacity }
 }
 
 pub inline fn Supply.prefetch(self) {
@@ -170,17 +171,29 @@ fn Supply.add_restock(edit self, at: Size, lane: masks.Lane64, restock_at: i32) 
   for slot in block.slot_of(lane)..block.end() { @restocks.push(@restocks[slot]) }
 }
 
-// Leaves room for any one block, and for enough others that this is seldom needed.
+// Leaves room for any one block, and for enough others that closing the gaps is seldom needed.
+fn capacity_for(restocks: Size, products: Size) -> Size {
+  restocks + max(min(products, lanes), (restocks + products / lanes) / 8)
+}
+
+// The list stays where it is if it can, since the space that it would leave is seldom reused.
 fn Supply.close_gaps(edit self) {
-  count = @blocks.sum(block => Int(block.waiting.count_ones()))
-  @capacity = count + max(min(@products, lanes), (count + @blocks.size) / 8)
-  gapped = @restocks.take()
-  @restocks.reserve_exact(@capacity)
+  var live = List<i32>()
+  live.reserve_exact(@restocks.size)
   for edit block in @blocks {
-    start = @restocks.size
-    @restocks.extend(gapped[block.start..block.end()])
+    start = live.size
+    live.extend(@restocks[block.start..block.end()])
     block.start = start
   }
+
+  @restocks.clear()
+  wanted = capacity_for(live.size, @products)
+  if wanted > @capacity {
+    @capacity = wanted
+    @restocks.reserve_exact(wanted)
+  }
+
+  @restocks.extend(live)
 }
 
 // Adds each product whose restock is late at one of these times and not at the other.
