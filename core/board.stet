@@ -77,8 +77,8 @@ pub fn Board.refresh(edit self, chain: Chain, now: Minute) -> Changes fails Prob
 }
 
 // Gives the same promises and labels as making these changes, in order, to the chain that the board
-// last saw, and refreshing with that. It's much quicker, since it doesn't read the other records. A
-// failure changes nothing.
+// last saw, and refreshing with that. It's much quicker for a few changes, since it doesn't read
+// the other records. A failure changes nothing.
 pub fn Board.update(edit self, changes: [StockChange], now: Minute) -> Changes fails UnknownRecord {
   claim if fails { identical(self, old self) }
 

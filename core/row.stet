@@ -71,6 +71,7 @@ pub inline fn Row.promise(self, network: Network, product: Size) -> Promise? {
   })
 }
 
+// Returns the promise's arrival, or `no_time`.
 inline fn Row.label(self, network: Network, product: Size) -> i32 {
   kind = @kind_of(network, product)
   if @outlook.is_settled(kind) { return @outlook.arrival(kind) }
@@ -78,6 +79,7 @@ inline fn Row.label(self, network: Network, product: Size) -> i32 {
   promise.arrival
 }
 
+// Like `label`, and remembers a promise that took a search.
 inline fn Row.new_label(edit self, network: Network, product: Size) -> i32 {
   kind = @kind_of(network, product)
   if @outlook.is_settled(kind) { return @outlook.arrival(kind) }
@@ -244,8 +246,8 @@ inline fn Row.follow_kinds(self, next: Outlook, has_new_routes: Bool, edit step:
   }
 }
 
-// Asks for the memory that reading this block's promises will need.
-pub inline fn Row.prefetch(self, first: Size) { @shelf.blocks.prefetch(first / lanes) }
+// Asks for the block that reading this product's promise will need.
+pub inline fn Row.prefetch(self, product: Size) { @shelf.blocks.prefetch(product / lanes) }
 
 inline fn Row.flags_at(self, network: Network, at: Size) -> Flags {
   (shelf, depot) = (@shelf.blocks[at], network.depots[@routes.warehouse].supply.blocks[at])
