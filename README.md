@@ -43,10 +43,18 @@ fn main() {
 | Call | What it does |
 |-|-|
 | `board.refresh(chain, now)` | Works out every promise, and returns the `(branch, product)` of each label whose arrival changed. The first refresh returns them all. It fails with a `Problem`, and changes nothing, if the chain's lists don't fit together. |
+| `board.update(changes, now)` | Does the same as making a list of `StockChange`s to the chain that the board last saw, and refreshing. It fails with an `UnknownRecord`, and changes nothing, if one names a record that the board doesn't have. |
 | `board.promise(branch, product)` | Returns the `arrival`, its `source`, and `order_by`, after which it has expired. It's none if nothing can deliver. Ask `board.covers` first about numbers from outside. |
 | `promise_for(chain, branch, product, now)` | Works out one promise by the plain version, with no board. |
 | `minute_of(moment)`, `moment_of(minute)` | Convert times. `minute_of` rounds up, so use it for `now`. |
 
+- **If you know which stock records changed, use `update`.** `refresh` has to read every record to
+  find out. Anything else, such as new hours, runs or products, needs a `refresh`. That goes by the
+  chain alone, so make the same changes to your chain before then.
+  ```stet
+  sold_out = promises.StockChange { place: :branch(0), product: 0, stock: Stock {} }
+  for (at, product) in board.update([sold_out], 545) { … }
+  ```
 - **Openings and runs are dated, not weekly.** Give as many days as you want to promise for, and
   nothing is promised beyond them. Time zones, summer time and holidays are just in those dates.
 - **A courier collects at its cutoff,** so the site must be open then, and must have had
@@ -61,19 +69,34 @@ The demo follows a branch in Mexico City through a day, with real dates:
     stet build demo/main.stet -o tmp/demo && tmp/demo
 
 ## Speed
-Each branch's couriers become a small sorted table. Vector code then does 64 products at a time, and
-the branches are spread over the cores. The board takes about 9 bytes a record.
+A branch's products come in 16 kinds: cold or not, free on the shelf or not, free at the warehouse or
+not, and waiting for a restock or not. One vector works out every kind's arrival from the shelf and
+from the warehouse, and chooses the earlier. Vector code sorts the records into kinds, 64 at a time,
+and the branches are spread over the cores. The board keeps two bits for each record and a minute
+for each restock. A product that a restock may decide is finished by itself, with a vector search of
+its timetable, when it's compared or read.
 
-    stet build bench/main.stet -o tmp/bench && tmp/bench 2000 10000 5
+    stet build bench/main.stet -o tmp/bench && tmp/bench 2000 10000 5 20000 refresh
 
-That's 2,000 branches of 10,000 products, with two weeks of couriers and 5% of records waiting for a
-restock. On a Xeon with AVX-512:
+That's a day at 2,000 branches of 10,000 products, with two weeks of couriers and 5% of records
+waiting for a restock. The board is refreshed 288 times, 20,000 branch records and 200 warehouse
+records change each time, and the caller reads all 114 million changed labels. End the command with
+`update` to time that call. These are medians on a shared AMD EPYC with AVX-512, where runs differ
+by a fifth or more:
 
-| 20 million records | One core | Four cores |
+| 20 million records, four cores | By `refresh` | By `update` |
 |-|-:|-:|
-| The first refresh | 150 ms | 45 ms |
-| A later refresh | 75 ms | 21 ms |
-| The plain version, with the comparison | 13 s | 3.6 s |
+| The whole day | 2.5 s | 0.8 s |
+| The 288 calls | 1.8 s | 0.25 s |
+| Reading the labels | 0.5 s | 0.5 s |
+| A typical call | 5.7 ms | 0.8 ms |
+| The whole day on one core | 4.9 s | 0.9 s |
+| Peak memory, of which the caller's chain is 328 MB | 360 MB | 358 MB |
+
+A refresh takes little longer than reading the chain from memory does. Each changed record is
+handled by itself, so with one change for every two records, a refresh is several times slower, and
+an update is slower still. The board takes about 1.5 bytes a record here, including 4 KB of
+timetables a branch.
 
 ## What's proved, and what's tested
 These are proved of the plain version, `promise_for`, for every chain:
@@ -86,11 +109,12 @@ These are proved of the plain version, `promise_for`, for every chain:
 - If a unit is free now and can be packed in one stretch just before an allowed run, the promise is
   no later than that run's arrival.
 
-It's also proved that a refresh that fails leaves the board as it was.
+It's also proved that a refresh or an update that fails leaves the board as it was.
 
 These are only tested:
-- **The board's vector code gives exactly the plain version's promises,** and so keeps the rules
-  above. The two are compared on generated chains, and on all 20 million records of the benchmark.
+- **The board gives exactly the plain version's promises,** after a refresh or an update, and so
+  keeps the rules above. The two are compared on generated chains as they change, and on all 20
+  million records of the benchmark.
 - Exactly the labels that changed are reported.
 - Overlapping openings are joined, packing pauses while a site is shut, a late restock isn't
   counted, and a restock gets the earliest run that it can. These are compared with a model that
