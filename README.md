@@ -94,8 +94,8 @@ by a fifth or more:
 | Peak memory, of which the caller's chain is 328 MB | 360 MB | 358 MB |
 
 A refresh takes little longer than reading the chain from memory does. Each changed record is
-handled by itself, so with one change for every two records, a refresh is several times slower, and
-an update is slower still. The board takes about 1.5 bytes a record here, including 4 KB of
+handled by itself, so with one change for every two records, a refresh is about ten times slower,
+and an update is slower still. The board takes about 1.5 bytes a record here, including 4 KB of
 timetables a branch.
 
 ## What's proved, and what's tested
