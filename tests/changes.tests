@@ -210,3 +210,25 @@ test "the count is of the labels that haven't been given out yet" {
 
   expect changes.next() is none and changes.next() is none and changes.count() == 0
 }
+
+// The groups of changed labels are found 64 blocks at a time, which is 4,096 products.
+test "a label is reported under its own number, however many products there are" {
+  (products, is_update) = (each(4096, 4097, 8300), each(false, true))
+  var board = Board(), chain = town(Stock {}, Stock {})
+  chain.must_stay_cold = List.filled(products, false)
+  chain.warehouses[0].stock = List.filled(products, Stock {})
+  chain.branches[0].shelf.stock = List.filled(products, Stock {})
+  _ = board.refresh(chain, at(9))
+
+  stocked = [0, 63, 64, 4095, 4096, 4160, 8191, 8192, 8299].filter(product => product < products)
+  stock = Stock { on_hand: 1 }
+  for product in stocked { chain.branches[0].shelf.stock[product] = stock }
+  news = stocked.map(product => StockChange { place: :branch(0), product, stock })
+  expected = stocked.map(product => (Size(0), Size(product)))
+
+  // The labels change once by their own records, and again as a cutoff passes.
+  by_stock = if is_update { board.update(news, at(9)) } else { board.refresh(chain, at(9)) }
+  expect by_stock.list() == expected
+  by_time = if is_update { board.update([], at(10)) } else { board.refresh(chain, at(10)) }
+  expect by_time.list() == expected
+}
