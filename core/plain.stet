@@ -3,6 +3,7 @@
 
 import ./chain { Chain, Promise, Run, Site, Source, Stock }
 import ./minutes { Minute }
+import ./rules { can_take, has_record, is_right, route_of }
 
 // Returns what one run can promise for an order that's placed at `now`.
 fn offer(
@@ -13,6 +14,17 @@ fn offer(
   source: Source,
   now: Minute,
 ) -> Promise? {
+  claim if result is some(made) {
+    made.arrival == run.arrival and made.source == source and now <= made.order_by
+  }
+
+  claim every ordered: Minute {
+    if now <= ordered {
+      can_take(site, stock, is_cold, run, ordered)
+        == (result is some(made) and ordered <= made.order_by)
+    }
+  }
+
   if is_cold and not run.is_cooled { return none }
   deadline = try site.hours.deadline(run.cutoff, site.packing_minutes)
 
@@ -63,6 +75,7 @@ fn best_offer(
 
 // Returns the promise for one product at one branch, or none if no courier can deliver it.
 pub fn promise_for(chain: Chain, branch: Size, product: Size, now: Minute) -> Promise? {
+  claim is_right(result, chain, branch, product, now)
   claim if result is some(promise) {
     now <= promise.order_by and is_backed_by_chain(promise, chain, branch, product)
   }
@@ -119,25 +132,8 @@ spec fn misses_no_run(
   }
 }
 
-spec fn route_of(chain: Chain, branch: Size, source: Source) -> (Site, [Run]) {
-  require branch < chain.branches.size, chain.branches[branch].warehouse < chain.warehouses.size
-
-  here = chain.branches[branch]
-  match source {
-    :shelf => (here.shelf, here.shelf_runs)
-    :warehouse => (chain.warehouses[here.warehouse], here.warehouse_runs)
-  }
-}
-
 spec fn units_by(stock: Stock, minute: Int) -> Int {
   if stock.restock_at <= minute { stock.on_hand + stock.incoming } else { stock.on_hand }
-}
-
-// Whether the chain has the branch, its warehouse and their records of the product.
-spec fn has_record(chain: Chain, branch: Size, product: Size) -> Bool {
-  here = chain.branches.get(branch) else return false
-  warehouse = chain.warehouses.get(here.warehouse) else return false
-  product < min(chain.must_stay_cold.size, min(here.shelf.stock.size, warehouse.stock.size))
 }
 
 pub proof fn ordering_later_is_never_sooner(

@@ -1,0 +1,101 @@
+// What makes a promise right, in the terms of the order that it's for. This is only for claims. It
+// calls none of the code that works promises out, and has no deadlines or timetables.
+
+import ./chain { Chain, Promise, Run, Site, Source, Stock }
+import ./minutes { Minute }
+
+// The unreserved units that can be packed at `start`. A restock that was already late when the
+// order came doesn't count.
+spec fn free_units(stock: Stock, ordered: Int, start: Int) -> Int {
+  restocked = if ordered <= stock.restock_at <= start { stock.incoming } else { 0 }
+  stock.on_hand + restocked - stock.reserved
+}
+
+// Whether this run can take an order that's placed at `ordered`.
+pub spec fn can_take(site: Site, stock: Stock, is_cold: Bool, run: Run, ordered: Int) -> Bool {
+  opaque
+  (run.is_cooled or not is_cold) and any start: Minute {
+    ordered <= start
+      and free_units(stock, ordered, start) > 0
+      and site.hours.can_pack(start, run.cutoff, site.packing_minutes)
+  }
+}
+
+// The earlier arrival wins, then the later expiry, and then the shelf.
+spec fn is_as_good(promise: Promise, arrival: Int, order_by: Int, source: Source) -> Bool {
+  if promise.arrival != arrival { return promise.arrival < arrival }
+  if promise.order_by != order_by { return promise.order_by > order_by }
+  promise.source == :shelf or source == :warehouse
+}
+
+// Whether one of the source's runs arrives as promised, for every order until the promise expires.
+pub spec fn can_be_kept(
+  promise: Promise,
+  chain: Chain,
+  branch: Size,
+  product: Size,
+  now: Minute,
+) -> Bool {
+  require has_record(chain, branch, product)
+
+  (site, runs) = route_of(chain, branch, promise.source)
+  now <= promise.order_by and any run in runs {
+    run.arrival == promise.arrival and every ordered in now..=promise.order_by {
+      can_take(site, site.stock[product], chain.must_stay_cold[product], run, ordered)
+    }
+  }
+}
+
+// Whether no run from this source could do better, for an order that's placed now or later.
+pub spec fn is_unbeaten(
+  promise: Promise?,
+  chain: Chain,
+  branch: Size,
+  product: Size,
+  source: Source,
+  now: Minute,
+) -> Bool {
+  require has_record(chain, branch, product)
+
+  (site, runs) = route_of(chain, branch, source)
+  every run in runs {
+    every ordered: Minute {
+      if now <= ordered
+          and can_take(site, site.stock[product], chain.must_stay_cold[product], run, ordered) {
+        promise is some(made) and is_as_good(made, run.arrival, ordered, source)
+      }
+    }
+  }
+}
+
+// Whether this is the best promise that can be kept, or none because no run can take the order.
+pub spec fn is_right(
+  promise: Promise?,
+  chain: Chain,
+  branch: Size,
+  product: Size,
+  now: Minute,
+) -> Bool {
+  opaque
+  has_record(chain, branch, product)
+    and (if promise is some(made) { can_be_kept(made, chain, branch, product, now) })
+    and is_unbeaten(promise, chain, branch, product, :shelf, now)
+    and is_unbeaten(promise, chain, branch, product, :warehouse, now)
+}
+
+pub spec fn route_of(chain: Chain, branch: Size, source: Source) -> (Site, [Run]) {
+  require branch < chain.branches.size, chain.branches[branch].warehouse < chain.warehouses.size
+
+  here = chain.branches[branch]
+  match source {
+    :shelf => (here.shelf, here.shelf_runs)
+    :warehouse => (chain.warehouses[here.warehouse], here.warehouse_runs)
+  }
+}
+
+// Whether the chain has the branch, its warehouse and their records of the product.
+pub spec fn has_record(chain: Chain, branch: Size, product: Size) -> Bool {
+  here = chain.branches.get(branch) else return false
+  warehouse = chain.warehouses.get(here.warehouse) else return false
+  product < min(chain.must_stay_cold.size, min(here.shelf.stock.size, warehouse.stock.size))
+}
