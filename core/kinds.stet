@@ -4,7 +4,8 @@
 import masks
 import ./chain { Promise, Source }
 import ./minutes { Minute, no_time }
-import ./timetable { Offer, Timetable }
+import ./route { Offer }
+import ./timetable { Timetable }
 
 const kinds = 16
 

@@ -8,7 +8,8 @@ import ./memory
 import ./minutes { Minute, no_time }
 import ./network { Network }
 import ./supply { Edit, Readiness, Supply, each_lane, free_now, lanes, lanes_below }
-import ./timetable { Offer, Timetable, no_offer }
+import ./route { Offer, no_offer }
+import ./timetable { Timetable }
 
 // A row is read together with the network that it was last refreshed with.
 pub type Row {
