@@ -4,7 +4,7 @@
 import masks
 import ./chain { Promise, Source }
 import ./minutes { Minute, no_time }
-import ./route { Offer }
+import ./route { Offer, Route, choose, is_offer, no_offer, offer_after_waiting }
 import ./timetable { Timetable }
 
 const kinds = 16
@@ -19,26 +19,101 @@ pub const free_on_shelf = 4
 // The shelf or the warehouse waits for a restock.
 pub const waiting = 8
 
+pub spec fn kind_with(
+  is_cold: Bool,
+  is_at_warehouse: Bool,
+  is_on_shelf: Bool,
+  is_waiting: Bool,
+) -> Kind {
+  Int(is_cold) * cold
+    + Int(is_at_warehouse) * free_at_warehouse
+    + Int(is_on_shelf) * free_on_shelf
+    + Int(is_waiting) * waiting
+}
+
+pub spec fn has_flag(kind: Kind, flag: Int) -> Bool { kind & flag != 0 }
+
 // The flags of 64 products, as a mask for each flag.
 pub data Flags { cold: u64, free_at_warehouse: u64, free_on_shelf: u64, waiting: u64 }
 
+pub spec fn Flags.kind_at(self, lane: Int) -> Kind {
+  kind_with(
+    has_bit(@cold, lane),
+    has_bit(@free_at_warehouse, lane),
+    has_bit(@free_on_shelf, lane),
+    has_bit(@waiting, lane),
+  )
+}
+
 // Returns a bit for each product that's of one of these kinds.
 pub inline fn Flags.of_kinds(self, wanted: u16) -> u64 {
+  claim every k in 0..64 { has_bit(result, k) == has_bit(wanted, @kind_at(k)) }
+
   var found: u64 = 0, rest = u64(wanted)
   while rest != 0 {
-    kind = masks.first_set_bit(rest)
-    found |= matching(@cold, kind & cold)
-      & matching(@free_at_warehouse, kind & free_at_warehouse)
-      & matching(@free_on_shelf, kind & free_on_shelf)
-      & matching(@waiting, kind & waiting)
+    invariant every kind in 0..64 {
+      if has_bit(rest, kind) { kind < kinds and has_bit(wanted, kind) }
+    }
+
+    invariant every k in 0..64 {
+      has_bit(found, k) == (has_bit(wanted, @kind_at(k)) and not has_bit(rest, @kind_at(k)))
+    }
+
+    found |= @of_kind(masks.first_set_bit(rest))
     rest = masks.clear_first_set_bit(rest)
   }
 
   found
 }
 
+inline fn Flags.of_kind(self, kind: Int) -> u64 {
+  proved require 0 <= kind < kinds
+  claim every k in 0..64 { has_bit(result, k) == (@kind_at(k) == kind) }
+
+  matching(@cold, kind & cold)
+    & matching(@free_at_warehouse, kind & free_at_warehouse)
+    & matching(@free_on_shelf, kind & free_on_shelf)
+    & matching(@waiting, kind & waiting)
+}
+
 inline fn matching(mask: u64, flag: Int) -> u64 {
   if flag != 0 { mask } else { ~mask }
+}
+
+// For claims: what each site would offer an ambient and a cold product, if a unit were free there.
+pub data Prospects { shelf: [Offer; 2], warehouse: [Offer; 2] }
+
+pub spec fn Prospects.of(shelf: Route, warehouse: Route, now: Minute) -> Prospects {
+  Prospects {
+    shelf: [shelf.offer(now, false), shelf.offer(now, true)],
+    warehouse: [warehouse.offer(now, false), warehouse.offer(now, true)],
+  }
+}
+
+// The shelf's and the warehouse's offers for this kind, from the sites that have a free unit, or
+// else from those that don't.
+pub spec fn Prospects.offers(self, kind: Kind, is_free: Bool) -> (Offer, Offer) {
+  at = Int(has_flag(kind, cold))
+  (
+    if has_flag(kind, free_on_shelf) == is_free { @shelf[at] } else { no_offer },
+    if has_flag(kind, free_at_warehouse) == is_free { @warehouse[at] } else { no_offer },
+  )
+}
+
+pub spec fn Prospects.promise(self, kind: Kind) -> Promise? {
+  (shelf, warehouse) = @offers(kind, true)
+  choose(shelf, warehouse)
+}
+
+pub spec fn Prospects.arrival(self, kind: Kind) -> Int {
+  (shelf, warehouse) = @offers(kind, true)
+  min(shelf.arrival, warehouse.arrival)
+}
+
+// Whether no restock could arrive as soon as the units that are free.
+pub spec fn Prospects.settles(self, kind: Kind) -> Bool {
+  (shelf, warehouse) = @offers(kind, false)
+  not has_flag(kind, waiting) or @arrival(kind) < min(shelf.arrival, warehouse.arrival)
 }
 
 // What the units that are free now give each kind.
@@ -55,6 +130,34 @@ pub type Outlook {
 
   // The outlook is the same from the time that it was made for through this one.
   pub readonly lasts_until: i32,
+  pub readonly prospects: ProofOnly<Prospects>,
+}
+  claim every kind in 0..kinds {
+    @choices[kind] < 2 * needs_search
+      and @choices[kind] % needs_search <= no_choice
+      and @promises.get(@choices[kind] % needs_search) == @prospects.promise(kind)
+      and @arrivals[kind] == @prospects.arrival(kind)
+      and (@choices[kind] < needs_search) == @prospects.settles(kind)
+  }
+  claim every at in 0..2 {
+    @lasts_until <= min(@prospects.shelf[at].order_by, @prospects.warehouse[at].order_by)
+  }
+
+pub proof fn an_outlook_lasts(
+  outlook: Outlook,
+  shelf: Route,
+  warehouse: Route,
+  then: Minute,
+  now: Minute,
+) {
+  require outlook.prospects == Prospects.of(shelf, warehouse, then),
+    then <= now <= outlook.lasts_until
+  claim outlook.prospects == Prospects.of(shelf, warehouse, now)
+
+  offer_after_waiting(shelf, then, now, false)
+  offer_after_waiting(shelf, then, now, true)
+  offer_after_waiting(warehouse, then, now, false)
+  offer_after_waiting(warehouse, then, now, true)
 }
 
 const from_warehouse = 2
@@ -67,10 +170,19 @@ type Offers { arrivals: [i32; kinds], order_by: [i32; kinds] }
 
 const all_kinds: [i32; kinds] = [0, 1, 2, 3, 4, 5, 6, 7, 8, 9, 10, 11, 12, 13, 14, 15]
 
-inline fn has(kind: Kind, flag: i32) -> Bool { all_kinds[kind] & flag != 0 }
+inline fn has(kind: Kind, flag: i32) -> Bool {
+  claim result == has_flag(kind, flag)
+
+  all_kinds[kind] & flag != 0
+}
 
 // What each kind would get from one site, if a unit were free there.
 inline fn offers_of(timetable: Timetable, now: Minute) -> Offers {
+  claim every k in 0..kinds {
+    Offer { arrival: result.arrivals[k], order_by: result.order_by[k] }
+      == timetable.route.offer(now, has_flag(k, cold))
+  }
+
   (ambient, cooled) = (timetable.offer_from(now, false), timetable.offer_from(now, true))
   var offers = Offers { arrivals: [no_time; kinds], order_by: [no_time; kinds] }
   for k in 0..kinds {
@@ -86,14 +198,32 @@ inline fn Offers.promise(self, kind: Kind, source: Source) -> Promise {
   Promise { arrival: Minute(@arrivals[kind]), order_by: Minute(@order_by[kind]), source }
 }
 
+// Whether this is the kind's choice and its arrival.
+spec fn is_chosen(choice: u8, arrival: i32, prospects: Prospects, kind: Kind) -> Bool {
+  position = match prospects.promise(kind) {
+    none => no_choice
+    some(promise) => Int(has_flag(kind, cold))
+      + if promise.source == :warehouse { from_warehouse } else { 0 }
+  }
+
+  arrival == prospects.arrival(kind)
+    and choice == position + if prospects.settles(kind) { 0 } else { needs_search }
+}
+
 pub simd fn Outlook.new(
   shelf_timetable: Timetable,
   warehouse_timetable: Timetable,
   now: Minute,
 ) -> Outlook {
+  spec prospects = Prospects.of(shelf_timetable.route, warehouse_timetable.route, now)
+
+  claim result.prospects == prospects
+
   (shelf, warehouse) = (offers_of(shelf_timetable, now), offers_of(warehouse_timetable, now))
   var choices = [u8(0); kinds], arrivals = [no_time; kinds]
   for k in 0..kinds {
+    invariant every kind in 0..k { is_chosen(choices[kind], arrivals[kind], prospects, kind) }
+
     by_shelf = if has(k, free_on_shelf) { shelf.arrivals[k] } else { no_time }
     by_warehouse = if has(k, free_at_warehouse) { warehouse.arrivals[k] } else { no_time }
     warehouse_wins = beats(
@@ -113,6 +243,7 @@ pub simd fn Outlook.new(
 
     is_unsettled = has(k, waiting) & (rival <= arrivals[k])
     choices[k] = u8(if is_unsettled { choice | needs_search } else { choice })
+    prove is_chosen(choices[k], arrivals[k], prospects, k) by { cases k }
   }
 
   Outlook {
@@ -128,6 +259,7 @@ pub simd fn Outlook.new(
       min(shelf.order_by[0], shelf.order_by[cold]),
       min(warehouse.order_by[0], warehouse.order_by[cold]),
     ),
+    prospects: proof_only(prospects),
   }
 }
 
@@ -144,17 +276,35 @@ pub inline fn Outlook.promise(self, kind: Kind, search: fn() -> Promise?) -> Pro
 }
 
 pub inline fn Outlook.promise_without_restocks(self, kind: Kind) -> Promise? {
+  claim result == @prospects.promise(kind)
+
   @promises.get(@choices[kind] % needs_search)
 }
 
-pub inline fn Outlook.is_settled(self, kind: Kind) -> Bool { @choices[kind] < needs_search }
+pub inline fn Outlook.is_settled(self, kind: Kind) -> Bool {
+  claim result == @prospects.settles(kind)
 
-pub inline fn Outlook.arrival(self, kind: Kind) -> i32 { @arrivals[kind] }
+  @choices[kind] < needs_search
+}
+
+pub inline fn Outlook.arrival(self, kind: Kind) -> i32 {
+  claim result == @prospects.arrival(kind)
+
+  @arrivals[kind]
+}
 
 // Returns a bit for each kind that needs a search.
-pub inline fn Outlook.unsettled(self) -> u16 { masks.bitmask_x16(k => not @is_settled(k)) }
+pub inline fn Outlook.unsettled(self) -> u16 {
+  claim every kind in 0..kinds { has_bit(result, kind) == not @prospects.settles(kind) }
+
+  masks.bitmask_x16(k => not @is_settled(k))
+}
 
 // Returns a bit for each kind whose arrival differs.
 pub inline fn Outlook.moved_since(self, before: Outlook) -> u16 {
+  claim every kind in 0..kinds {
+    has_bit(result, kind) == (@prospects.arrival(kind) != before.prospects.arrival(kind))
+  }
+
   masks.bitmask_x16(k => @arrivals[k] != before.arrivals[k])
 }

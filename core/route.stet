@@ -1,9 +1,9 @@
 // Says, for claims, what one site's couriers offer. The tuned code is proved to give these offers,
 // and `offers_give_the_plain_promise` ties them to the plain version.
 
-import ./chain { Run, Site }
+import ./chain { Promise, Run, Site, Source }
 import ./hours { Hours }
-import ./minutes { no_time }
+import ./minutes { Minute, no_time }
 
 // What an order gets, as plain numbers that fit in lanes. The arrival is `no_time` if no run is
 // left.
@@ -21,6 +21,21 @@ pub spec fn Route.of(site: Site, runs: [Run]) -> Route {
 // The earlier arrival wins, and then the later expiry.
 pub spec fn is_better(a: Offer, b: Offer) -> Bool {
   a.arrival < b.arrival or (a.arrival == b.arrival and a.order_by > b.order_by)
+}
+
+pub spec fn is_offer(offer: Offer) -> Bool {
+  offer == no_offer or 0 <= offer.order_by <= offer.arrival < no_time
+}
+
+// The promise of the better offer. The shelf wins a tie.
+pub spec fn choose(shelf: Offer, warehouse: Offer) -> Promise? {
+  (offer, source) = if is_better(warehouse, shelf) {
+    (warehouse, Source.warehouse)
+  } else {
+    (shelf, Source.shelf)
+  }
+
+  Promise { arrival: try Minute.of(offer.arrival), order_by: try Minute.of(offer.order_by), source }
 }
 
 // What one run offers, for a unit that can be packed from `ready` on.
