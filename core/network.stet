@@ -3,10 +3,13 @@
 import masks
 import parallel
 import ./chain { Chain, Stock }
-import ./edits { Edits }
+import ./edits { Edits, edits_at }
 import ./kinds
 import ./minutes { Minute }
-import ./supply { Edit, Supply, each_lane, lanes, lanes_below }
+import ./supply {
+  Edit, Supply, add_lanes, bits_show_readiness, free_now, is_restock, lanes, lanes_below, lapses,
+  ready_after,
+}
 
 pub type Depot {
   pub readonly supply: Supply,
@@ -27,48 +30,159 @@ pub type Network {
   // fields above, since one byte is quicker to read than three bits.
   pub readonly kinds: List<KindByte>,
 }
+  claim @cold.size == @products.ceil_div(lanes)
+  claim every depot in @depots { depot.supply.products == @products }
+  claim are_kinds_of(@kinds, @products, @cold, @depots)
+
+spec fn has_product(set: [u64], product: Int) -> Bool {
+  has_bit(set.get(product.floor_div(lanes)) else 0, product.floor_mod(lanes))
+}
+
+pub spec fn Network.is_cold(self, product: Int) -> Bool { has_product(@cold, product) }
+
+spec fn kind_at(depot: Depot, cold: [u64], product: Int) -> Int {
+  ready = depot.supply.ready(product)
+  kinds.kind_with(has_product(cold, product), ready == free_now, false, is_restock(ready))
+}
+
+spec fn are_kinds_of(all: [KindByte], products: Size, cold: [u64], depots: [Depot]) -> Bool {
+  opaque
+  all.size == depots.size * products
+    and every at in 0..depots.size { has_kinds(all, at * products, depots[at], cold, products) }
+}
+
+// Whether the list has, from `start` on, the kinds of the depot's products below `end`.
+spec fn has_kinds(all: [KindByte], start: Int, depot: Depot, cold: [u64], end: Int) -> Bool {
+  0 <= start
+    and start + end <= all.size
+    and every i in start..start + end { all[i] == kind_at(depot, cold, i - start) }
+}
+
+pub proof fn kinds_repeat_the_fields(network: Network, warehouse: Size, product: Size) {
+  require warehouse < network.depots.size, product < network.products
+
+  spec at = warehouse * network.products + product
+
+  claim at < network.kinds.size
+  claim network.kinds[at] == kind_at(network.depots[warehouse], network.cold, product)
+}
+
+// Whether it has the chain's cold products and warehouse stock.
+pub spec fn Network.matches(self, chain: Chain) -> Bool {
+  @products == chain.must_stay_cold.size
+    and (every product in 0..@products { @is_cold(product) == chain.must_stay_cold[product] })
+    and @depots.size == chain.warehouses.size
+    and every at in 0..@depots.size { @depots[at].supply.matches(chain.warehouses[at].stock) }
+}
+
+// Whether the depots of both networks list what's been touched since `before`.
+pub spec fn Network.follows(self, before: Network) -> Bool {
+  shared = min(@products, before.products)
+  every at in 0..min(@depots.size, before.depots.size) {
+    @depots[at].follows(before.depots[at], before.now, @now, shared)
+      and every product in 0..shared {
+        @is_cold(product) == before.is_cold(product) or @depots[at].touched.has(product)
+      }
+  }
+}
+
+// Whether just products below `shared` are touched, and the others' stock counts as it did before.
+spec fn Depot.follows(self, before: Depot, then: Minute, now: Minute, shared: Size) -> Bool {
+  (every product in @touched { product < shared }) and every product in 0..shared {
+    ready = before.supply.ready(product)
+    @touched.has(product) or (@supply.ready(product) == ready and not lapses(ready, then, now))
+  }
+}
 
 pub fn Network.empty() -> Network {
+  claim result.products == 0 and result.depots.is_empty() and result.now == 0
+
   Network { now: 0, products: 0, cold: [], depots: [], kinds: [] }
 }
 
 // Returns the network of `chain`, with what's been touched since this one.
 pub fn Network.refreshed(self, chain: Chain, now: Minute) -> Network {
-  products = chain.must_stay_cold.size
-  cold = masks_of(chain.must_stay_cold)
-  var reclassed = List<Size>()
-  for at in 0..min(cold.size, @cold.size) {
-    known = lanes_below(min(products, @products), at * lanes)
-    each_lane((cold[at] ^ @cold[at]) & known, k => reclassed.push(at * lanes + k))
+  proved require every warehouse in chain.warehouses {
+    warehouse.stock.size == chain.must_stay_cold.size
   }
 
+  claim result.now == now and result.matches(chain) and result.follows(self)
+
+  products = chain.must_stay_cold.size
+  cold = masks_of(chain.must_stay_cold)
+  reclassed = differences(cold, @cold, min(products, @products))
   depots = parallel.filled_by(chain.warehouses.size, at => {
     stock = chain.warehouses[at].stock
     before = @depots.get(at) else return Depot { supply: Supply.of(stock), touched: [] }
-    var depot = before.edited(before.supply.edits_to(stock), @now, now)
-    depot.touched.extend(reclassed)
-    if products != @products {
-      depot.supply = Supply.of(stock)
-      depot.touched.retain(product => product < products)
-    }
-
-    depot
+    before.refreshed(stock, reclassed, @now, now)
   })
 
   Network(now, products, cold, depots)
 }
 
+// Returns the products below `shared` that only one of the sets has.
+fn differences(one: [u64], other: [u64], shared: Size) -> List<Size> {
+  proved require shared <= min(one.size, other.size) * lanes
+  claim every product: Size {
+    result.has(product)
+      == (product < shared and has_product(one, product) != has_product(other, product))
+  }
+
+  var products = List<Size>()
+  for at in 0..min(one.size, other.size) {
+    invariant every product: Size {
+      products.has(product)
+        == (product < min(shared, at * lanes)
+          and has_product(one, product) != has_product(other, product))
+    }
+
+    add_lanes(edit products, at * lanes, (one[at] ^ other[at]) & lanes_below(shared, at * lanes))
+  }
+
+  products
+}
+
+fn Depot.refreshed(self, stock: [Stock], reclassed: [Size], then: Minute, now: Minute) -> Depot {
+  spec shared = min(@supply.products, stock.size)
+
+  proved require every product in reclassed { product < shared }
+  claim result.supply.matches(stock) and result.follows(self, then, now, shared)
+  claim every product in reclassed { result.touched.has(product) }
+
+  var depot = @edited(@supply.edits_to(stock), then, now)
+  depot.touched.extend(reclassed)
+  if stock.size != @supply.products {
+    depot.supply = Supply.of(stock)
+    depot.touched.retain(product => product < stock.size)
+  }
+
+  depot
+}
+
 // Returns the network after the warehouses' edits, with what's been touched since this one.
 pub fn Network.updated(self, edits: Edits, now: Minute) -> Network {
+  claim result.now == now and result.products == @products and result.cold == @cold
+  claim result.depots.size == @depots.size and result.follows(self)
+  claim every at in 0..@depots.size {
+    if edits.covers(:warehouse(at)) {
+      result.depots[at].supply.is_after(@depots[at].supply, edits_at(edits.changes, :warehouse(at)))
+    }
+  }
+
   depots =
     List.filled_by(@depots.size, at => @depots[at].edited(edits.at(:warehouse(at)), @now, now))
   Network(now, @products, @cold, depots)
 }
 
 simd fn Depot.edited(self, edits: [Edit], then: Minute, now: Minute) -> Depot {
+  claim result.supply.is_after(@supply, edits) and result.follows(self, then, now, @supply.products)
+
   var depot = Depot { supply: @supply, touched: [] }
   depot.supply.add_lapsed(then, now, edit depot.touched)
-  for change in edits {
+  for at, change in edits {
+    invariant depot.supply.is_after(@supply, edits[..at])
+      and depot.follows(self, then, now, @supply.products)
+
     if depot.supply.readiness(change.product) == change.ready { continue }
     depot.supply.apply(change)
     depot.touched.push(change.product)
@@ -78,11 +192,27 @@ simd fn Depot.edited(self, edits: [Edit], then: Minute, now: Minute) -> Depot {
 }
 
 fn masks_of(flags: [Bool]) -> List<u64> {
-  flags.chunks(lanes).map(part => {
-    var mask: u64 = 0
-    for k, flag in part { mask |= u64(flag) << k }
-    mask
-  })
+  claim result.size == flags.size.ceil_div(lanes)
+  claim every product in 0..flags.size { has_product(result, product) == flags[product] }
+
+  List.filled_by(
+    flags.size.ceil_div(lanes),
+    at => mask_of(flags[at * lanes..min((at + 1) * lanes, flags.size)]),
+  )
+}
+
+inline fn mask_of(flags: [Bool]) -> u64 {
+  proved require flags.size <= lanes
+  claim every k in 0..flags.size { has_bit(result, k) == flags[k] }
+
+  var mask: u64 = 0
+  for k, flag in flags {
+    invariant every j in 0..lanes { has_bit(mask, j) == (j < k and flags[j]) }
+
+    mask |= u64(flag) << k
+  }
+
+  mask
 }
 
 simd fn Network.new(
@@ -91,23 +221,57 @@ simd fn Network.new(
   take cold: List<u64>,
   take depots: List<Depot>,
 ) -> Network {
+  proved require cold.size == products.ceil_div(lanes)
+  proved require every depot in depots { depot.supply.products == products }
+  claim result.now == now and result.products == products and result.cold == cold
+  claim identical(result.depots, depots)
+
   var all = List<KindByte>()
   all.reserve_exact(depots.size * products)
-  for depot in depots {
-    for at, block in depot.supply.blocks {
-      is_cold = cold[at]
-      var part = [KindByte(0); lanes]
-      for k in 0..lanes {
-        part[k] = flag(is_cold, k, kinds.cold)
-          | flag(block.free, k, kinds.free_at_warehouse)
-          | flag(block.waiting, k, kinds.waiting)
-      }
+  for done, depot in depots {
+    invariant are_kinds_of(all, products, cold, depots[..done])
 
-      all.extend(part[..min(lanes, products - at * lanes)])
-    }
+    add_kinds(edit all, depot, cold)
   }
 
   Network { now, products, cold, depots, kinds: all }
+}
+
+inline fn add_kinds(edit all: List<KindByte>, depot: Depot, cold: [u64]) {
+  proved require cold.size == depot.supply.blocks.size
+  claim (old all).is_prefix_of(all) and all.size == old all.size + depot.supply.products
+  claim has_kinds(all, old all.size, depot, cold, depot.supply.products)
+
+  products = depot.supply.products
+  for at, block in depot.supply.blocks {
+    invariant (old all).is_prefix_of(all) and all.size == old all.size + min(at * lanes, products)
+    invariant has_kinds(all, old all.size, depot, cold, min(at * lanes, products))
+
+    is_cold = cold[at]
+    var part = [KindByte(0); lanes]
+    for k in 0..lanes {
+      invariant every j in 0..k {
+        part[j] == kinds.kind_with(
+          has_bit(is_cold, j),
+          has_bit(block.free, j),
+          false,
+          has_bit(block.waiting, j),
+        )
+      }
+
+      part[k] = flag(is_cold, k, kinds.cold)
+        | flag(block.free, k, kinds.free_at_warehouse)
+        | flag(block.waiting, k, kinds.waiting)
+    }
+
+    prove every k in 0..min(lanes, products - at * lanes) {
+      part[k] == kind_at(depot, cold, at * lanes + k)
+    } by {
+      bits_show_readiness(depot.supply, at * lanes + k)
+    }
+
+    all.extend(part[..min(lanes, products - at * lanes)])
+  }
 }
 
 inline fn flag(mask: u64, lane: masks.Lane64, value: u8) -> u8 {

@@ -73,6 +73,24 @@ pub spec fn Supply.matches(self, stock: [Stock]) -> Bool {
     and every product in 0..stock.size { @ready(product) == readiness_of(stock[product]) }
 }
 
+// Whether it's what these edits make of `before`.
+pub spec fn Supply.is_after(self, before: Supply, edits: [Edit]) -> Bool {
+  @products == before.products and every product in 0..@products {
+    @ready(product) == ready_after(edits, product, before.ready(product))
+  }
+}
+
+// Other modules read the blocks' bits directly.
+pub proof fn bits_show_readiness(supply: Supply, product: Int) {
+  require 0 <= product < supply.products
+
+  spec (at, lane) = (product / lanes, product % lanes)
+
+  claim at < supply.blocks.size
+  claim has_bit(supply.blocks[at].free, lane) == (supply.ready(product) == free_now)
+  claim has_bit(supply.blocks[at].waiting, lane) == is_restock(supply.ready(product))
+}
+
 // The scan asks for the records that are this far ahead.
 const lookahead = 4 * lanes
 const records_per_cache_line = 4
@@ -115,6 +133,22 @@ pub inline fn each_lane(mask: u64, visit: fn(Int)) {
     spec from = masks.first_set_bit(rest) + 1
     rest = masks.clear_first_set_bit(rest)
   }
+}
+
+// Adds the product of each bit, for the block that starts at product `first`.
+pub inline fn add_lanes(edit products: List<Size>, first: Size, mask: u64) {
+  claim every product: Size {
+    products.has(product) == ((old products).has(product) or has_bit(mask, product - first))
+  }
+
+  each_lane(mask, k => {
+    invariant every product: Size {
+      products.has(product)
+        == ((old products).has(product) or (has_bit(mask, product - first) and product - first < k))
+    }
+
+    products.push(first + k)
+  })
 }
 
 // The lanes of the block that starts at product `first` whose products are below `end`.
