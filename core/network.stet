@@ -7,8 +7,8 @@ import ./edits { Edits, edits_at }
 import ./kinds
 import ./minutes { Minute }
 import ./supply {
-  Edit, Supply, add_lanes, bits_show_readiness, free_now, is_restock, lanes, lanes_below, lapses,
-  ready_after,
+  Edit, Supply, add_lanes, bits_show_readiness, free_now, has_product, is_restock, lanes,
+  lanes_below, lapses, ready_after,
 }
 
 pub type Depot {
@@ -33,10 +33,6 @@ pub type Network {
   claim @cold.size == @products.ceil_div(lanes)
   claim every depot in @depots { depot.supply.products == @products }
   claim are_kinds_of(@kinds, @products, @cold, @depots)
-
-spec fn has_product(set: [u64], product: Int) -> Bool {
-  has_bit(set.get(product.floor_div(lanes)) else 0, product.floor_mod(lanes))
-}
 
 pub spec fn Network.is_cold(self, product: Int) -> Bool { has_product(@cold, product) }
 

@@ -135,6 +135,11 @@ pub inline fn each_lane(mask: u64, visit: fn(Int)) {
   }
 }
 
+// Whether a product's bit is set, in a list with a mask for each block.
+pub spec fn has_product(set: [u64], product: Int) -> Bool {
+  has_bit(set.get(product.floor_div(lanes)) else 0, product.floor_mod(lanes))
+}
+
 // Adds the product of each bit, for the block that starts at product `first`.
 pub inline fn add_lanes(edit products: List<Size>, first: Size, mask: u64) {
   claim every product: Size {

@@ -211,6 +211,19 @@ test "the count is of the labels that haven't been given out yet" {
   expect changes.next() is none and changes.next() is none and changes.count() == 0
 }
 
+test "the count falls with each label, through old branches and then new ones" (seed: u32) {
+  var world = World(seed), board = Board()
+  _ = board.refresh(world.chain(3, 70), world.minute())
+  var changes = board.refresh(world.chain(5, 130), world.minute())
+  var left = changes.count()
+  while changes.next() is not none {
+    left -= 1
+    expect changes.count() == left
+  }
+
+  expect left == 0
+}
+
 // The groups of changed labels are found 64 blocks at a time, which is 4,096 products.
 test "a label is reported under its own number, however many products there are" {
   (products, is_update) = (each(4096, 4097, 8300), each(false, true))
