@@ -21,6 +21,13 @@ pub data Branch { shelf: Site, shelf_runs: List<Run>, warehouse: Size, warehouse
 // `must_stay_cold` has an item for every product.
 pub data Chain { must_stay_cold: List<Bool>, warehouses: List<Site>, branches: List<Branch> }
 
+// Whether the chain has the branch, its warehouse and their records of the product.
+pub fn has_record(chain: Chain, branch: Size, product: Size) -> Bool {
+  here = chain.branches.get(branch) else return false
+  warehouse = chain.warehouses.get(here.warehouse) else return false
+  product < min(chain.must_stay_cold.size, min(here.shelf.stock.size, warehouse.stock.size))
+}
+
 pub type Place = branch(Size) | warehouse(Size)
 
 // A new record for one product, in place of the one that a branch's shelf or a warehouse had.

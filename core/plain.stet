@@ -1,9 +1,9 @@
 // The plain version of the rules. It works out one promise at a time, by trying every courier. The
 // vector code is checked against it, so the two mustn't be merged.
 
-import ./chain { Chain, Promise, Run, Site, Source, Stock }
+import ./chain { Chain, Promise, Run, Site, Source, Stock, has_record }
 import ./minutes { Minute }
-import ./rules { can_take, has_record, is_right, route_of }
+import ./rules { can_take, is_right, route_of }
 
 // Returns what one run can promise for an order that's placed at `now`.
 fn offer(
@@ -51,7 +51,7 @@ spec fn is_no_worse(first: Promise?, second: Promise?) -> Bool {
   a.arrival < b.arrival or (a.arrival == b.arrival and a.order_by >= b.order_by)
 }
 
-fn best_offer(
+pub fn best_offer(
   site: Site,
   stock: Stock,
   is_cold: Bool,
@@ -59,6 +59,8 @@ fn best_offer(
   source: Source,
   now: Minute,
 ) -> Promise? {
+  claim never panics
+  claim terminates
   claim result is none
     or any run in runs { result == offer(site, stock, is_cold, run, source, now) }
   claim every run in runs {
@@ -75,6 +77,9 @@ fn best_offer(
 
 // Returns the promise for one product at one branch, or none if no courier can deliver it.
 pub fn promise_for(chain: Chain, branch: Size, product: Size, now: Minute) -> Promise? {
+  require has_record(chain, branch, product)
+  claim never panics
+  claim terminates
   claim is_right(result, chain, branch, product, now)
   claim if result is some(promise) {
     now <= promise.order_by and is_backed_by_chain(promise, chain, branch, product)

@@ -1,5 +1,4 @@
-// Says, for claims, what one site's couriers offer. The tuned code is proved to give these offers,
-// and `offers_give_the_plain_promise` ties them to the plain version.
+// Says, for claims, what one site's couriers offer. The tuned code is proved to give these offers.
 
 import ./chain { Promise, Run, Site, Source }
 import ./hours { Hours }

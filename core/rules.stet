@@ -1,7 +1,7 @@
 // What makes a promise right, in the terms of the order that it's for. This is only for claims. It
 // calls none of the code that works promises out, and has no deadlines or timetables.
 
-import ./chain { Chain, Promise, Run, Site, Source, Stock }
+import ./chain { Chain, Promise, Run, Site, Source, Stock, has_record }
 import ./minutes { Minute }
 
 // The unreserved units that can be packed at `start`. A restock that was already late when the
@@ -91,11 +91,4 @@ pub spec fn route_of(chain: Chain, branch: Size, source: Source) -> (Site, [Run]
     :shelf => (here.shelf, here.shelf_runs)
     :warehouse => (chain.warehouses[here.warehouse], here.warehouse_runs)
   }
-}
-
-// Whether the chain has the branch, its warehouse and their records of the product.
-pub spec fn has_record(chain: Chain, branch: Size, product: Size) -> Bool {
-  here = chain.branches.get(branch) else return false
-  warehouse = chain.warehouses.get(here.warehouse) else return false
-  product < min(chain.must_stay_cold.size, min(here.shelf.stock.size, warehouse.stock.size))
 }
