@@ -1,14 +1,23 @@
 // One branch's promises. They aren't stored one by one: a product's kind picks its promise from the
 // outlook, and only a product that may rest on a restock needs a search.
 
+part proofs/row
+
 import ./chain { Branch, Promise, Site, Source }
-import ./changes { Group, add_groups }
-import ./kinds { Flags, Kind, Outlook, beats }
+import ./changes { Group, add_groups, are_in_order, has_label }
+import ./expected {
+  Item, a_label_moves_with_its_kind, a_settled_kind_decides, kinds_have_their_flags, label_of,
+  offer_of_restock,
+}
+import ./kinds { Flags, Kind, Outlook, Prospects, an_outlook_lasts, beats }
 import ./memory
 import ./minutes { Minute, no_time }
-import ./network { Network }
-import ./supply { Edit, Readiness, Supply, each_lane, free_now, lanes, lanes_below }
-import ./route { Offer, no_offer }
+import ./network { Network, kinds_repeat_the_fields }
+import ./route { Offer, Route, no_offer }
+import ./supply {
+  Edit, Readiness, Supply, add_lanes, bits_show_readiness, free_now, has_product, lanes,
+  lanes_below, lapses, ready_after, set_product,
+}
 import ./timetable { Timetable }
 
 // A row is read together with the network that it was last refreshed with.
@@ -25,6 +34,21 @@ pub type Row {
   routes: Routes,
 }
 
+// Whether this is the network that it was last refreshed with, as far as its promises can tell.
+pub spec fn Row.fits(self, network: Network) -> Bool {
+  @shelf.products == network.products and @goes_with(network) and @remembers_rightly(network)
+}
+
+// Whether it has this branch's routes and stock.
+pub spec fn Row.matches(self, branch: Branch, warehouse: Site) -> Bool {
+  @routes.matches(branch, warehouse) and @shelf.matches(branch.shelf.stock)
+}
+
+// The promise that its routes and stock should give.
+pub spec fn Row.expected(self, network: Network, product: Int) -> Promise? {
+  @routes.promise(@item(network, product), network.now)
+}
+
 type Found { product: Int, promise: Promise? }
 
 const found_slots = 4
@@ -33,6 +57,8 @@ const nothing_found = Found { product: -1, promise: none }
 type Routes { warehouse: Size, from_shelf: Timetable, from_warehouse: Timetable }
 
 fn Routes.new(branch: Branch, warehouse: Site) -> Routes {
+  claim result.matches(branch, warehouse)
+
   Routes {
     warehouse: branch.warehouse,
     from_shelf: Timetable(branch.shelf, branch.shelf_runs),
@@ -41,12 +67,23 @@ fn Routes.new(branch: Branch, warehouse: Site) -> Routes {
 }
 
 inline fn Routes.are_made_from(self, branch: Branch, warehouse: Site) -> Bool {
+  claim result == @matches(branch, warehouse)
+
   @warehouse == branch.warehouse
     and @from_shelf.is_made_from(branch.shelf, branch.shelf_runs)
     and @from_warehouse.is_made_from(warehouse, branch.warehouse_runs)
 }
 
 pub fn Row.new(branch: Branch, warehouse: Site, now: Minute) -> Row {
+  claim result.matches(branch, warehouse)
+  claim every network: Network {
+    if network.now == now
+        and network.products == branch.shelf.stock.size
+        and branch.warehouse < network.depots.size {
+      result.fits(network)
+    }
+  }
+
   routes = Routes(branch, warehouse)
   outlook = Outlook(routes.from_shelf, routes.from_warehouse, now)
   shelf = Supply.of(branch.shelf.stock)
@@ -54,6 +91,11 @@ pub fn Row.new(branch: Branch, warehouse: Site, now: Minute) -> Row {
 }
 
 inline fn Row.kind_of(self, network: Network, product: Size) -> Kind {
+  proved require @can_read(network, product)
+  claim result == @item(network, product).kind()
+
+  proof bits_show_readiness(@shelf, product)
+  proof kinds_repeat_the_fields(network, @routes.warehouse, product)
   (block, lane) = (@shelf.blocks[product / lanes], product % lanes)
   on_shelf = Int((block.free >> lane) & 1) * kinds.free_on_shelf
     + Int((block.waiting >> lane) & 1) * kinds.waiting
@@ -61,7 +103,16 @@ inline fn Row.kind_of(self, network: Network, product: Size) -> Kind {
 }
 
 pub inline fn Row.promise(self, network: Network, product: Size) -> Promise? {
+  proved require @fits(network) and product < network.products
+  claim result == @expected(network, product)
+
   kind = @kind_of(network, product)
+  proof a_settled_kind_decides(
+    @item(network, product),
+    @routes.from_shelf.route,
+    @routes.from_warehouse.route,
+    network.now,
+  )
   @outlook.promise(kind, () => {
     found = @found[product % found_slots]
     if found.product == product {
@@ -74,6 +125,15 @@ pub inline fn Row.promise(self, network: Network, product: Size) -> Promise? {
 
 // Returns the promise's arrival, or `no_time`.
 inline fn Row.label(self, network: Network, product: Size) -> i32 {
+  proved require @can_read(network, product)
+  claim result == label_of(@expected(network, product))
+
+  proof a_settled_kind_decides(
+    @item(network, product),
+    @routes.from_shelf.route,
+    @routes.from_warehouse.route,
+    network.now,
+  )
   kind = @kind_of(network, product)
   if @outlook.is_settled(kind) { return @outlook.arrival(kind) }
   promise = @promise_with_restocks(network, product, kind) else return no_time
@@ -82,6 +142,15 @@ inline fn Row.label(self, network: Network, product: Size) -> i32 {
 
 // Like `label`, and remembers a promise that took a search.
 inline fn Row.new_label(edit self, network: Network, product: Size) -> i32 {
+  proved require @can_read(network, product) and @remembers_rightly(network)
+  claim result == label_of(@expected(network, product)) and @remembers_rightly(network)
+
+  proof a_settled_kind_decides(
+    @item(network, product),
+    @routes.from_shelf.route,
+    @routes.from_warehouse.route,
+    network.now,
+  )
   kind = @kind_of(network, product)
   if @outlook.is_settled(kind) { return @outlook.arrival(kind) }
   promise = @promise_with_restocks(network, product, kind)
@@ -90,6 +159,14 @@ inline fn Row.new_label(edit self, network: Network, product: Size) -> i32 {
 }
 
 simd fn Row.promise_with_restocks(self, network: Network, product: Size, kind: Kind) -> Promise? {
+  spec item = @item(network, product)
+
+  proved require @can_read(network, product) and kind == item.kind()
+  claim result == @expected(network, product)
+
+  proof kinds_have_their_flags(item)
+  proof kinds_repeat_the_fields(network, @routes.warehouse, product)
+  proof unfold item.promise(@routes.from_shelf.route, @routes.from_warehouse.route, network.now)
   is_cold = kind & kinds.cold != 0
   var best = @outlook.promise_without_restocks(kind)
   var offer = if best is some(promise) {
@@ -121,6 +198,14 @@ inline fn restock_offer(
   now: Minute,
   rival: Offer,
 ) -> Offer {
+  spec exact = offer_of_restock(timetable.route, ready, is_cold, now)
+
+  claim if result.arrival == no_time {
+    exact == no_offer or exact.arrival > rival.arrival
+  } else {
+    result == exact
+  }
+
   if (ready < now) | (ready > rival.arrival) | (ready == no_time) { return no_offer }
 
   // A restock that's late no longer counts, so a promise that rests on one expires when it's due.
@@ -134,9 +219,9 @@ inline fn promise_of(offer: Offer, source: Source) -> Promise {
 // Takes a run of rows from one network to the next, and collects the labels that change. Its other
 // lists are scratch space, which each row reuses.
 pub type Step {
-  before: read Network,
-  after: read Network,
-  groups: List<Group> = [],
+  pub readonly before: read Network,
+  pub readonly after: read Network,
+  pub readonly groups: List<Group> = [],
 
   // The products that are worked out one by one, some of them twice, and their old labels.
   suspects: List<Size> = [],
@@ -153,7 +238,45 @@ pub fn Step.into_groups(take self) -> List<Group> { take @groups }
 // The number of products that both networks have.
 inline fn Step.shared_products(self) -> Size { min(@before.products, @after.products) }
 
+// Whether the label is new, or has another arrival than the one that `was` gave it with `before`.
+pub spec fn Row.has_changed(
+  self,
+  after: Network,
+  was: Row,
+  before: Network,
+  product: Size,
+) -> Bool {
+  product < after.products
+    and (product >= before.products
+      or label_of(@expected(after, product)) != label_of(was.expected(before, product)))
+}
+
+// Whether the groups add to `earlier` just the labels that changed from `was` to `row`.
+pub spec fn Step.reports(self, earlier: [Group], at: Size, row: Row, was: Row) -> Bool {
+  (every from: Size {
+    if from <= at and are_in_order(earlier, from, at) { are_in_order(@groups, from, at + 1) }
+  })
+    and every branch: Size {
+      every product: Size {
+        has_label(@groups, branch, product)
+          == (has_label(earlier, branch, product)
+            or (branch == at and row.has_changed(@after, was, @before, product)))
+      }
+    }
+}
+
+// Whether it's what these edits make of `before`.
+pub spec fn Row.is_after(self, before: Row, edits: [Edit]) -> Bool {
+  identical(@routes, before.routes) and @shelf.is_after(before.shelf, edits)
+}
+
 pub simd fn Row.refresh(edit self, at: Size, branch: Branch, warehouse: Site, edit step: Step) {
+  proved require @fits(step.before) and step.after.follows(step.before)
+  proved require branch.warehouse < step.after.depots.size
+    and branch.shelf.stock.size == step.after.products
+  claim @fits(step.after) and @matches(branch, warehouse)
+  claim step.reports(old step.groups, at, self, old self)
+
   stock = branch.shelf.stock
   @shelf.prefetch()
   @routes.from_shelf.prefetch(branch.shelf, branch.shelf_runs)
@@ -167,6 +290,13 @@ pub simd fn Row.refresh(edit self, at: Size, branch: Branch, warehouse: Site, ed
 }
 
 pub simd fn Row.update(edit self, at: Size, edits: [Edit], edit step: Step) {
+  proved require @fits(step.before) and step.after.follows(step.before)
+  proved require step.after.products == step.before.products
+    and step.after.depots.size == step.before.depots.size
+  proved require every change in edits { change.product < step.after.products }
+  claim @fits(step.after) and @is_after(old self, edits)
+  claim step.reports(old step.groups, at, self, old self)
+
   for change in edits { @prefetch(change.product) }
   for product in step.after.depots[@routes.warehouse].touched { @prefetch(product) }
   @advance(at, edits, none, edit step)
@@ -180,6 +310,15 @@ inline fn Row.advance(
   take new_routes: Routes?,
   edit step: Step,
 ) {
+  spec routes_after = (old new_routes) else old @routes
+
+  proved require @fits(step.before) and step.after.follows(step.before)
+  proved require routes_after.warehouse < step.after.depots.size
+  proved require every change in edits { change.product < step.shared_products() }
+  claim identical(@routes, routes_after) and @shelf.is_after(old @shelf, edits)
+  claim @goes_with(step.after) and @remembers_rightly(step.after)
+  claim step.reports(old step.groups, branch, self, old self)
+
   (before, after) = (step.before, step.after)
   step.changed.clear()
   step.changed.grow_to(after.products.ceil_div(lanes).round_up(lanes), 0)
@@ -190,43 +329,147 @@ inline fn Row.advance(
     outlook = Outlook(routes.from_shelf, routes.from_warehouse, after.now)
   } else if not (before.now <= after.now <= @outlook.lasts_until) {
     outlook = Outlook(@routes.from_shelf, @routes.from_warehouse, after.now)
+  } else {
+    proof an_outlook_lasts(
+      @outlook, @routes.from_shelf.route, @routes.from_warehouse.route, before.now, after.now,
+    )
   }
 
+  prove (outlook else @outlook).prospects == routes_after.prospects(after.now)
+  prove step.marks_only_below(0)
   if outlook is some(next) { @follow_kinds(next, new_routes is not none, edit step) }
-  step.labels.clear()
-  for product in step.suspects { step.labels.push(@label(before, product)) }
+  prove step.marks_only_below(step.shared_products())
+  prove every product in 0..step.shared_products() {
+    step.suspects.has(product)
+      or has_product(step.changed, product)
+        == (old self).will_change(edits, routes_after, before, after, product)
+  } by {
+    kind_decides_change(
+      (old self).item(before, product),
+      old @routes,
+      routes_after,
+      new_routes is not none,
+      before.now,
+      after.now,
+    )
+  }
 
-  for change in edits { @shelf.apply(change) }
+  @note_labels(edit step)
+  prove every i, product in step.suspects {
+    step.labels[i] == label_of((old self).expected(before, product))
+  }
+
+  @shelf.apply_all(edits)
   if take new_routes is some(routes) { @routes = routes }
   if outlook is some(next) { @outlook = next }
   @found = [nothing_found; found_slots]
   @first_kind = @routes.warehouse * after.products
 
-  for i, product in step.suspects {
-    (at, lane) = (product / lanes, product % lanes)
-    differs = @new_label(after, product) != step.labels[i]
-    step.changed[at] = (step.changed[at] & ~(u64(1) << lane)) | (u64(differs) << lane)
+  @compare_labels(edit step)
+  prove every product in 0..step.shared_products() {
+    has_product(step.changed, product) == @has_changed(after, old self, before, product)
   }
 
-  // A new product's label is always reported.
-  for product in before.products..after.products {
-    step.changed[product / lanes] |= u64(1) << (product % lanes)
+  step.mark_new_products()
+  prove every product: Size {
+    has_product(step.changed, product) == @has_changed(after, old self, before, product)
   }
 
   add_groups(edit step.groups, branch, step.changed)
 }
 
+inline fn Row.note_labels(self, edit step: Step) {
+  proved require @fits(step.before) and step.are_suspects_shared()
+  claim step.labels.size == step.suspects.size
+  claim every i, product in step.suspects {
+    step.labels[i] == label_of(@expected(step.before, product))
+  }
+
+  step.labels.clear()
+  for done, product in step.suspects {
+    invariant step.labels.size == done
+    invariant every i in 0..done {
+      step.labels[i] == label_of(@expected(step.before, step.suspects[i]))
+    }
+
+    step.labels.push(@label(step.before, product))
+  }
+}
+
+// Marks each suspect if its label differs from the one that was noted, and otherwise unmarks it.
+inline fn Row.compare_labels(edit self, edit step: Step) {
+  proved require @goes_with(step.after)
+    and @remembers_rightly(step.after)
+    and @shelf.products == step.before.products
+  proved require step.are_suspects_shared() and step.labels.size == step.suspects.size
+  proved require step.marks_only_below(step.shared_products())
+  claim @remembers_rightly(step.after) and step.marks_only_below(step.shared_products())
+  claim @has_compared(step, old step.changed, step.suspects.size)
+
+  for i, product in step.suspects {
+    invariant @remembers_rightly(step.after) and step.marks_only_below(step.shared_products())
+    invariant @has_compared(step, old step.changed, i)
+
+    differs = @new_label(step.after, product) != step.labels[i]
+    set_product(edit step.changed, product, differs)
+  }
+}
+
+// A new product's label is always reported.
+inline fn Step.mark_new_products(edit self) {
+  proved require @changed.size * lanes >= @after.products
+  claim @changed.size == old @changed.size
+  claim every product: Size {
+    has_product(@changed, product)
+      == (has_product(old @changed, product) or @before.products <= product < @after.products)
+  }
+
+  for new in @before.products..@after.products {
+    invariant @changed.size == old @changed.size
+    invariant every product: Size {
+      has_product(@changed, product)
+        == (has_product(old @changed, product)
+          or @before.products <= product < min(new, @after.products))
+    }
+
+    set_product(edit @changed, new, true)
+  }
+}
+
 // Starts the suspects with the products whose own records may differ.
 inline fn Row.list_touched(edit self, edits: [Edit], warehouse: Size, edit step: Step) {
+  proved require @fits(step.before)
+    and step.after.follows(step.before)
+    and warehouse < step.after.depots.size
+  proved require every change in edits { change.product < step.shared_products() }
+  claim @fits(step.before) and @shelf.is_after(old @shelf, []) and step.are_suspects_shared()
+  claim every product in 0..step.shared_products() {
+    step.suspects.has(product)
+      or (old self).is_untouched(edits, warehouse, step.before, step.after, product)
+  }
+
   products = step.shared_products()
   step.suspects.clear()
   if warehouse != @routes.warehouse {
-    for product in 0..products { step.suspects.push(product) }
+    for product in 0..products {
+      invariant step.suspects.size == product and every i in 0..product { step.suspects[i] == i }
+
+      step.suspects.push(product)
+    }
+
+    prove every product in 0..products { step.suspects[product] == product }
     return
   }
 
   step.suspects.extend(step.after.depots[warehouse].touched)
-  for change in edits { step.suspects.push(change.product) }
+  for at, change in edits {
+    invariant step.are_suspects_shared()
+    invariant every product in step.after.depots[warehouse].touched { step.suspects.has(product) }
+    invariant every i in 0..at { step.suspects.has(edits[i].product) }
+
+    step.suspects.push(change.product)
+  }
+
   @shelf.add_lapsed(step.before.now, step.after.now, edit step.suspects)
   if products < @shelf.products { step.suspects.retain(product => product < products) }
 }
@@ -234,16 +477,40 @@ inline fn Row.list_touched(edit self, edits: [Edit], warehouse: Size, edit step:
 // Marks the products whose kind has another arrival in `next`, and suspects those that a restock
 // may decide. A restock's own offer only changes with the routes, or when it's touched.
 inline fn Row.follow_kinds(self, next: Outlook, has_new_routes: Bool, edit step: Step) {
+  proved require @fits(step.before) and step.are_suspects_shared() and step.marks_only_below(0)
+  claim step.are_suspects_shared() and step.marks_only_below(step.shared_products())
+  claim every product in old step.suspects { step.suspects.has(product) }
+  claim every product in 0..step.shared_products() {
+    kind = @item(step.before, product).kind()
+    has_product(step.changed, product)
+        == (next.prospects.arrival(kind) != @outlook.prospects.arrival(kind))
+      and if is_doubtful(kind, @outlook.prospects, next.prospects, has_new_routes) {
+        step.suspects.has(product)
+      }
+  }
+
   moved = next.moved_since(@outlook)
   unsettled = next.unsettled() | @outlook.unsettled()
   doubtful = if has_new_routes { unsettled } else { unsettled & moved }
+  prove every kind in 0..16 {
+    has_bit(doubtful, kind) == is_doubtful(kind, @outlook.prospects, next.prospects, has_new_routes)
+  }
+
   if moved | doubtful == 0 { return }
 
   products = step.shared_products()
   for at in 0..products.ceil_div(lanes) {
+    invariant step.are_suspects_shared() and step.marks_only_below(min(products, at * lanes))
+    invariant every product in old step.suspects { step.suspects.has(product) }
+    invariant every product in 0..min(products, at * lanes) {
+      kind = @item(step.before, product).kind()
+      has_product(step.changed, product) == has_bit(moved, kind)
+        and if has_bit(doubtful, kind) { step.suspects.has(product) }
+    }
+
     (flags, known) = (@flags_at(step.before, at), lanes_below(products, at * lanes))
     step.changed[at] = flags.of_kinds(moved) & known
-    each_lane(flags.of_kinds(doubtful) & known, k => step.suspects.push(at * lanes + k))
+    add_lanes(edit step.suspects, at * lanes, flags.of_kinds(doubtful) & known)
   }
 }
 
@@ -251,6 +518,14 @@ inline fn Row.follow_kinds(self, next: Outlook, has_new_routes: Bool, edit step:
 pub inline fn Row.prefetch(self, product: Size) { @shelf.blocks.prefetch(product / lanes) }
 
 inline fn Row.flags_at(self, network: Network, at: Size) -> Flags {
+  proved require @fits(network) and at * lanes < network.products
+  claim every product in at * lanes..min((at + 1) * lanes, network.products) {
+    result.kind_at(product - at * lanes) == @item(network, product).kind()
+  } by {
+    bits_show_readiness(@shelf, product)
+    bits_show_readiness(network.depots[@routes.warehouse].supply, product)
+  }
+
   (shelf, depot) = (@shelf.blocks[at], network.depots[@routes.warehouse].supply.blocks[at])
   Flags {
     cold: network.cold[at],

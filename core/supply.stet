@@ -140,6 +140,15 @@ pub spec fn has_product(set: [u64], product: Int) -> Bool {
   has_bit(set.get(product.floor_div(lanes)) else 0, product.floor_mod(lanes))
 }
 
+pub inline fn set_product(edit set: [u64], product: Size, is_set: Bool) {
+  claim every other: Size {
+    has_product(set, other) == if other == product { is_set } else { has_product(old set, other) }
+  }
+
+  (at, lane) = (product / lanes, product % lanes)
+  set[at] = (set[at] & ~(u64(1) << lane)) | (u64(is_set) << lane)
+}
+
 // Adds the product of each bit, for the block that starts at product `first`.
 pub inline fn add_lanes(edit products: List<Size>, first: Size, mask: u64) {
   claim every product: Size {
@@ -306,6 +315,16 @@ pub inline fn Supply.readiness(self, product: Size) -> Readiness {
   (block, lane) = (@blocks[product / lanes], product % lanes)
   if (block.waiting >> lane) & 1 == 1 { return @restocks[block.slot_of(lane)] }
   if (block.free >> lane) & 1 == 1 { free_now } else { no_time }
+}
+
+pub inline fn Supply.apply_all(edit self, edits: [Edit]) {
+  claim @is_after(old self, edits)
+
+  for at, change in edits {
+    invariant @is_after(old self, edits[..at])
+
+    @apply(change)
+  }
 }
 
 pub inline fn Supply.apply(edit self, change: Edit) {
