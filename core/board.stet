@@ -1,13 +1,18 @@
 // Keeps every branch's promises, and refreshes the branches on all the cores.
 
+part proofs/board
+
 import parallel
-import ./chain { Chain, Promise, StockChange }
-import ./changes { Changes, Group, changes_of }
-import ./edits { Edits }
+import ./chain { Chain, Promise, Site, Stock, StockChange, has_record }
+import ./changes { Changes, Group, are_in_order, are_parts_in_order, changes_of }
+import ./edits { Edits, edits_at }
+import ./expected { is_the_plain_promise, promise_in }
 import ./minutes { Minute }
 import ./network { Network }
 import ./plain
 import ./row { Row, Step }
+import ./rules { changed_by, fits_together, is_right, names_a_record }
+import ./supply { Edit, readiness_of, ready_after }
 
 // A way in which a chain's lists don't fit together. Each holds the position of the one at fault.
 pub type Problem = warehouse_stock_size(Size) | branch_stock_size(Size) | unknown_warehouse(Size)
@@ -32,27 +37,52 @@ UnknownRecord is Shown {
 }
 
 // The promises of the last refresh or update.
-pub type Board { network: Network, rows: List<Row> }
+pub type Board {
+  network: Network,
+  rows: List<Row>,
 
-pub fn Board.new() -> Board { Board { network: Network.empty(), rows: [] } }
+  // For claims: the chain of the last refresh, with the changes of each update since then.
+  pub readonly chain: ProofOnly<Chain>,
+}
+  claim are_made_from(@network, @rows, @chain)
+
+// The time of the last refresh or update.
+pub spec fn Board.now(self) -> Minute { @network.now }
+
+pub fn Board.new() -> Board {
+  claim result.chain == Chain { must_stay_cold: [], warehouses: [], branches: [] }
+
+  Board {
+    network: Network.empty(),
+    rows: [],
+    chain: proof_only(Chain { must_stay_cold: [], warehouses: [], branches: [] }),
+  }
+}
 
 // Whether the last refresh had this branch and product.
 pub fn Board.covers(self, branch: Int, product: Int) -> Bool {
+  claim result == (0 <= branch < @chain.branches.size and 0 <= product < @chain.must_stay_cold.size)
+
   0 <= branch < @rows.size and 0 <= product < @network.products
 }
 
 // Returns none if no courier can deliver the product.
 pub inline fn Board.promise(self, branch: Size, product: Size) -> Promise? {
   require @covers(branch, product)
+  claim result == plain.promise_for(@chain, branch, product, @now())
+  claim is_right(result, @chain, branch, product, @now())
 
+  proof a_row_has_the_plain_promise(@network, @rows, @chain, branch, product)
   @rows[branch].promise(@network, product)
 }
 
 // Works out every promise for an order that's placed at `now`, and returns the labels whose arrival
 // differs from the last refresh's, or that it didn't cover. A failure changes nothing.
 pub fn Board.refresh(edit self, chain: Chain, now: Minute) -> Changes fails Problem {
+  claim succeeds == fits_together(chain)
   claim if fails { identical(self, old self) }
-  tested claim if succeeds {
+  claim if succeeds { @chain == chain and @now() == now }
+  claim if succeeds {
     every branch in 0..chain.branches.size {
       every product in 0..chain.must_stay_cold.size {
         @promise(branch, product) == plain.promise_for(chain, branch, product, now)
@@ -63,24 +93,35 @@ pub fn Board.refresh(edit self, chain: Chain, now: Minute) -> Changes fails Prob
   check_sizes(chain)
   after = @network.refreshed(chain, now)
   @rows.truncate(chain.branches.size)
-  parts = step_rows(edit @rows, @network, after, (at, edit row, edit step) => {
-    branch = chain.branches[at]
-    row.refresh(at, branch, chain.warehouses[branch.warehouse], edit step)
-  })
-
+  parts = step_rows(edit @rows, @network, after, :chain(chain))
   known = @rows.size
-  @rows.append(parallel.map(chain.branches[known..], branch => {
-    Row(branch, chain.warehouses[branch.warehouse], now)
-  }))
+  @rows.append(new_rows(chain, known, after))
+  (@network, @chain) = (after, proof_only(chain))
+  @report(parts, known)
+}
 
-  @finish(after, parts, known)
+// Makes the rows of the branches from `first` on.
+fn new_rows(chain: Chain, first: Size, network: Network) -> List<Row> {
+  proved require fits_together(chain) and network.matches(chain) and first <= chain.branches.size
+  claim result.size == chain.branches.size - first
+  claim every i, row in result {
+    branch = chain.branches[first + i]
+    row.fits(network) and row.matches(branch, chain.warehouses[branch.warehouse])
+  }
+
+  parallel.filled_by(chain.branches.size - first, i => {
+    branch = chain.branches[first + i]
+    Row(branch, chain.warehouses[branch.warehouse], network.now)
+  })
 }
 
 // Gives the same promises and labels as making these changes, in order, to the chain that the board
 // last saw, and refreshing with that. It's much quicker for a few changes, since it doesn't read
 // the other records. A failure changes nothing.
 pub fn Board.update(edit self, changes: [StockChange], now: Minute) -> Changes fails UnknownRecord {
+  claim succeeds == every change in changes { names_a_record(change, old @chain) }
   claim if fails { identical(self, old self) }
+  claim if succeeds { @chain == changed_by(old @chain, changes) and @now() == now }
 
   if changes.find_where(change => not @has_record(change)) is some(position) {
     fail UnknownRecord { position }
@@ -88,27 +129,23 @@ pub fn Board.update(edit self, changes: [StockChange], now: Minute) -> Changes f
 
   edits = Edits(changes, @rows.size, @network.depots.size)
   after = @network.updated(edits, now)
-  parts = step_rows(edit @rows, @network, after, (at, edit row, edit step) => {
-    row.update(at, edits.at(:branch(at)), edit step)
-  })
-
-  @finish(after, parts, @rows.size)
+  proof edits_follow_the_chain(@chain, changes)
+  parts = step_rows(edit @rows, @network, after, :edits(edits))
+  (@network, @chain) = (after, proof_only(changed_by(@chain, changes)))
+  @report(parts, @rows.size)
 }
 
 inline fn Board.has_record(self, change: StockChange) -> Bool {
+  claim result == names_a_record(change, @chain)
+
   match change.place {
     :branch(at) => @covers(at, change.product)
     :warehouse(at) => at < @network.depots.size and change.product < @network.products
   }
 }
 
-fn Board.finish(
-  edit self,
-  take after: Network,
-  take parts: List<List<Group>>,
-  known_branches: Size,
-) -> Changes {
-  @network = after
+fn Board.report(self, take parts: List<List<Group>>, known_branches: Size) -> Changes {
+  proved require known_branches <= @rows.size and are_parts_in_order(parts, known_branches)
 
   // The caller will read these on this core, and would wait for each in turn.
   for groups in parts {
@@ -121,28 +158,83 @@ fn Board.finish(
 // There are enough parts to keep the cores evenly busy, and few enough to be cheap to set up.
 const most_parts = 256
 
-// Calls `visit` for each row, on all the cores, and returns the groups of changed labels.
-inline fn step_rows(
-  edit rows: [Row],
-  before: Network,
-  after: Network,
-  visit: pure fn(Size, edit Row, edit Step),
-) -> List<List<Group>> {
+// What the rows are brought up to date from.
+type News = chain(read Chain) | edits(read Edits)
+
+// Steps each row, on all the cores, and returns the groups of changed labels.
+fn step_rows(edit rows: [Row], before: Network, after: Network, news: News) -> List<List<Group>> {
+  proved require every at, row in rows { can_step(row, at, news, before, after) }
+  claim every at, row in rows { has_stepped(row, (old rows)[at], at, news, after) }
+  claim are_parts_in_order(result, rows.size)
+
   part_size = max(rows.size.ceil_div(most_parts), 1)
   var parts = List.filled(rows.size.ceil_div(part_size), List<Group>())
   parallel.each_index(parts.size, part => {
-    var step = Step(before, after)
-    for at, edit row in rows.chunk_up_to(part, part_size) {
-      visit(part * part_size + at, edit row, edit step)
+    invariant every at, row in rows {
+      if at < part * part_size {
+        has_stepped(row, (old rows)[at], at, news, after)
+      } else {
+        identical(row, (old rows)[at])
+      }
     }
 
-    parts[part] = step.into_groups()
+    invariant are_parts_in_order(parts[..part], min(part * part_size, rows.size))
+
+    parts[part] =
+      step_part(edit rows.chunk_up_to(part, part_size), part * part_size, before, after, news)
   })
 
   parts
 }
 
+// Steps the rows of the branches from `first` on.
+inline fn step_part(
+  edit rows: [Row],
+  first: Size,
+  before: Network,
+  after: Network,
+  news: News,
+) -> List<Group> {
+  proved require every i, row in rows { can_step(row, first + i, news, before, after) }
+  claim every i, row in rows { has_stepped(row, (old rows)[i], first + i, news, after) }
+  claim are_in_order(result, first, first + rows.size)
+
+  var step = Step(before, after)
+  for done, edit row in rows {
+    invariant identical(step.before, before) and identical(step.after, after)
+    invariant every i in 0..rows.size {
+      if i < done {
+        has_stepped(rows[i], (old rows)[i], first + i, news, after)
+      } else {
+        identical(rows[i], (old rows)[i])
+      }
+    }
+
+    invariant are_in_order(step.groups, first, first + done)
+
+    step_row(edit row, first + done, news, edit step)
+  }
+
+  step.into_groups()
+}
+
+inline fn step_row(edit row: Row, at: Size, news: News, edit step: Step) {
+  proved require can_step(row, at, news, step.before, step.after)
+  claim has_stepped(row, old row, at, news, step.after)
+    and step.reports(old step.groups, at, row, old row)
+
+  match news {
+    :chain(chain) => {
+      branch = chain.branches[at]
+      row.refresh(at, branch, chain.warehouses[branch.warehouse], edit step)
+    }
+    :edits(edits) => row.update(at, edits.at(:branch(at)), edit step)
+  }
+}
+
 fn check_sizes(chain: Chain) fails Problem {
+  claim succeeds == fits_together(chain)
+
   products = chain.must_stay_cold.size
   for at, warehouse in chain.warehouses {
     if warehouse.stock.size != products { fail :warehouse_stock_size(at) }

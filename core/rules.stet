@@ -1,7 +1,8 @@
-// What makes a promise right, in the terms of the order that it's for. This is only for claims. It
-// calls none of the code that works promises out, and has no deadlines or timetables.
+// What makes a promise right, in the terms of the order that it's for, and what a change does to a
+// chain. This is only for claims. It calls none of the code that works promises out, and has no
+// deadlines or timetables.
 
-import ./chain { Chain, Promise, Run, Site, Source, Stock, has_record }
+import ./chain { Chain, Promise, Run, Site, Source, Stock, StockChange, has_record }
 import ./minutes { Minute }
 
 // The unreserved units that can be packed at `start`. A restock that was already late when the
@@ -91,4 +92,34 @@ pub spec fn route_of(chain: Chain, branch: Size, source: Source) -> (Site, [Run]
     :shelf => (here.shelf, here.shelf_runs)
     :warehouse => (chain.warehouses[here.warehouse], here.warehouse_runs)
   }
+}
+
+// Whether every site has one record for each product, and every branch has its warehouse.
+pub spec fn fits_together(chain: Chain) -> Bool {
+  products = chain.must_stay_cold.size
+  (every warehouse in chain.warehouses { warehouse.stock.size == products })
+    and every branch in chain.branches {
+      branch.shelf.stock.size == products and branch.warehouse < chain.warehouses.size
+    }
+}
+
+pub spec fn names_a_record(change: StockChange, chain: Chain) -> Bool {
+  match change.place {
+    :branch(at) => at < chain.branches.size and change.product < chain.branches[at].shelf.stock.size
+    :warehouse(at) =>
+      at < chain.warehouses.size and change.product < chain.warehouses[at].stock.size
+  }
+}
+
+// The chain after these changes have been made to it, in order.
+pub spec fn changed_by(chain: Chain, changes: [StockChange]) -> Chain {
+  last = changes.last() else return chain
+  var next = changed_by(chain, changes[..changes.size - 1])
+  if not names_a_record(last, next) { return next }
+  match last.place {
+    :branch(at) => next.branches[at].shelf.stock[last.product] = last.stock
+    :warehouse(at) => next.warehouses[at].stock[last.product] = last.stock
+  }
+
+  next
 }
