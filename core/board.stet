@@ -4,9 +4,9 @@ part proofs/board
 
 import parallel
 import ./chain { Chain, Promise, Site, Stock, StockChange, has_record }
-import ./changes { Changes, Group, are_in_order, are_parts_in_order, changes_of }
+import ./changes { Changes, Group, are_in_order, are_parts_in_order, changes_of, has_label }
 import ./edits { Edits, edits_at }
-import ./expected { is_the_plain_promise, promise_in }
+import ./expected { is_the_plain_promise, label_of, promise_in }
 import ./minutes { Minute }
 import ./network { Network }
 import ./plain
@@ -76,12 +76,25 @@ pub inline fn Board.promise(self, branch: Size, product: Size) -> Promise? {
   @rows[branch].promise(@network, product)
 }
 
+// Whether these are just the labels that are new since `before`, or have another arrival.
+pub spec fn Board.differs_by(self, before: Board, changes: Changes) -> Bool {
+  every branch: Size {
+    every product: Size {
+      changes.has(branch, product)
+        == (@covers(branch, product)
+          and (not before.covers(branch, product)
+            or @promise(branch, product)?.arrival != before.promise(branch, product)?.arrival))
+    }
+  }
+}
+
 // Works out every promise for an order that's placed at `now`, and returns the labels whose arrival
 // differs from the last refresh's, or that it didn't cover. A failure changes nothing.
 pub fn Board.refresh(edit self, chain: Chain, now: Minute) -> Changes fails Problem {
   claim succeeds == fits_together(chain)
   claim if fails { identical(self, old self) }
   claim if succeeds { @chain == chain and @now() == now }
+  claim if succeeds { @differs_by(old self, result) }
   claim if succeeds {
     every branch in 0..chain.branches.size {
       every product in 0..chain.must_stay_cold.size {
@@ -97,7 +110,7 @@ pub fn Board.refresh(edit self, chain: Chain, now: Minute) -> Changes fails Prob
   known = @rows.size
   @rows.append(new_rows(chain, known, after))
   (@network, @chain) = (after, proof_only(chain))
-  @report(parts, known)
+  @report(parts, known, proof_only(old self))
 }
 
 // Makes the rows of the branches from `first` on.
@@ -122,6 +135,7 @@ pub fn Board.update(edit self, changes: [StockChange], now: Minute) -> Changes f
   claim succeeds == every change in changes { names_a_record(change, old @chain) }
   claim if fails { identical(self, old self) }
   claim if succeeds { @chain == changed_by(old @chain, changes) and @now() == now }
+  claim if succeeds { @differs_by(old self, result) }
 
   if changes.find_where(change => not @has_record(change)) is some(position) {
     fail UnknownRecord { position }
@@ -129,10 +143,11 @@ pub fn Board.update(edit self, changes: [StockChange], now: Minute) -> Changes f
 
   edits = Edits(changes, @rows.size, @network.depots.size)
   after = @network.updated(edits, now)
-  proof edits_follow_the_chain(@chain, changes)
+  proof an_update_can_step(@network, @rows, @chain, edits, after)
   parts = step_rows(edit @rows, @network, after, :edits(edits))
+  proof an_update_follows_the_chain(@network, old @rows, @chain, edits, after, @rows)
   (@network, @chain) = (after, proof_only(changed_by(@chain, changes)))
-  @report(parts, @rows.size)
+  @report(parts, @rows.size, proof_only(old self))
 }
 
 inline fn Board.has_record(self, change: StockChange) -> Bool {
@@ -144,8 +159,26 @@ inline fn Board.has_record(self, change: StockChange) -> Bool {
   }
 }
 
-fn Board.report(self, take parts: List<List<Group>>, known_branches: Size) -> Changes {
-  proved require known_branches <= @rows.size and are_parts_in_order(parts, known_branches)
+fn Board.report(
+  self,
+  take parts: List<List<Group>>,
+  known_branches: Size,
+  before: ProofOnly<Board>,
+) -> Changes {
+  proved require known_branches == min(@rows.size, before.rows.size)
+    and are_parts_in_order(parts, known_branches)
+  proved require have_changes(parts, @rows, before.rows, known_branches, before.network, @network)
+  claim @differs_by(before, result)
+
+  prove every branch in 0..known_branches {
+    every product in 0..min(@network.products, before.network.products) {
+      @rows[branch].has_changed(@network, before.rows[branch], before.network, product)
+        == (@promise(branch, product)?.arrival != before.promise(branch, product)?.arrival)
+    }
+  } by {
+    a_row_has_the_plain_promise(@network, @rows, @chain, branch, product)
+    a_row_has_the_plain_promise(before.network, before.rows, before.chain, branch, product)
+  }
 
   // The caller will read these on this core, and would wait for each in turn.
   for groups in parts {
@@ -166,6 +199,7 @@ fn step_rows(edit rows: [Row], before: Network, after: Network, news: News) -> L
   proved require every at, row in rows { can_step(row, at, news, before, after) }
   claim every at, row in rows { has_stepped(row, (old rows)[at], at, news, after) }
   claim are_parts_in_order(result, rows.size)
+  claim have_changes(result, rows, old rows, rows.size, before, after)
 
   part_size = max(rows.size.ceil_div(most_parts), 1)
   var parts = List.filled(rows.size.ceil_div(part_size), List<Group>())
@@ -179,6 +213,14 @@ fn step_rows(edit rows: [Row], before: Network, after: Network, news: News) -> L
     }
 
     invariant are_parts_in_order(parts[..part], min(part * part_size, rows.size))
+    invariant have_changes(
+      parts[..part],
+      rows,
+      old rows,
+      min(part * part_size, rows.size),
+      before,
+      after,
+    )
 
     parts[part] =
       step_part(edit rows.chunk_up_to(part, part_size), part * part_size, before, after, news)
@@ -198,6 +240,7 @@ inline fn step_part(
   proved require every i, row in rows { can_step(row, first + i, news, before, after) }
   claim every i, row in rows { has_stepped(row, (old rows)[i], first + i, news, after) }
   claim are_in_order(result, first, first + rows.size)
+  claim has_changes(result, rows, old rows, first, rows.size, before, after)
 
   var step = Step(before, after)
   for done, edit row in rows {
@@ -211,6 +254,7 @@ inline fn step_part(
     }
 
     invariant are_in_order(step.groups, first, first + done)
+    invariant has_changes(step.groups, rows, old rows, first, done, before, after)
 
     step_row(edit row, first + done, news, edit step)
   }

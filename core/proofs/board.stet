@@ -52,6 +52,98 @@ spec fn has_stepped(row: Row, was: Row, at: Size, news: News, after: Network) ->
   }
 }
 
+// Whether the groups have just the changed labels of the first `count` rows, which are those of the
+// branches from `first` on.
+spec fn has_changes(
+  groups: [Group],
+  rows: [Row],
+  were: [Row],
+  first: Size,
+  count: Int,
+  before: Network,
+  after: Network,
+) -> Bool {
+  require count <= min(rows.size, were.size)
+
+  every branch: Size {
+    every product: Size {
+      at = branch - first
+      has_label(groups, branch, product)
+        == (0 <= at < count and rows[at].has_changed(after, were[at], before, product))
+    }
+  }
+}
+
+// The same of several lists of groups, from the first branch on.
+spec fn have_changes(
+  parts: [List<Group>],
+  rows: [Row],
+  were: [Row],
+  count: Int,
+  before: Network,
+  after: Network,
+) -> Bool {
+  require count <= min(rows.size, were.size)
+
+  every branch: Size {
+    every product: Size {
+      (any groups in parts { has_label(groups, branch, product) })
+        == (branch < count and rows[branch].has_changed(after, were[branch], before, product))
+    }
+  }
+}
+
+// Whether the edits are for this chain's records, and `after` is what they make of the network.
+spec fn is_update(edits: Edits, chain: Chain, network: Network, after: Network) -> Bool {
+  (every change in edits.changes { names_a_record(change, chain) })
+    and (every at in 0..chain.branches.size { edits.covers(:branch(at)) })
+    and after.products == network.products
+    and after.cold == network.cold
+    and after.depots.size == network.depots.size
+    and after.follows(network)
+    and every at, depot in after.depots {
+      depot.supply.is_after(network.depots[at].supply, edits_at(edits.changes, :warehouse(at)))
+    }
+}
+
+proof fn an_update_can_step(
+  network: Network,
+  rows: [Row],
+  chain: Chain,
+  edits: Edits,
+  after: Network,
+) {
+  require are_made_from(network, rows, chain), is_update(edits, chain, network, after)
+  claim every at, row in rows { can_step(row, at, :edits(edits), network, after) }
+
+  edits_follow_the_chain(chain, edits.changes)
+}
+
+proof fn an_update_follows_the_chain(
+  network: Network,
+  were: [Row],
+  chain: Chain,
+  edits: Edits,
+  after: Network,
+  rows: [Row],
+) {
+  require are_made_from(network, were, chain),
+    is_update(edits, chain, network, after),
+    rows.size == were.size
+  require every at, row in rows { has_stepped(row, were[at], at, :edits(edits), after) }
+
+  spec next = changed_by(chain, edits.changes)
+
+  claim are_made_from(after, rows, next)
+
+  edits_follow_the_chain(chain, edits.changes)
+  prove fits_together(next)
+  prove after.matches(next)
+  prove every at, row in rows {
+    row.fits(after) and row.is_after(were[at], edits_at(edits.changes, :branch(at)))
+  }
+}
+
 proof fn edits_follow_the_chain(chain: Chain, changes: [StockChange]) {
   require fits_together(chain), every change in changes { names_a_record(change, chain) }
   decreases changes.size
