@@ -69,6 +69,8 @@ pub fn Board.covers(self, branch: Int, product: Int) -> Bool {
 // Returns none if no courier can deliver the product.
 pub inline fn Board.promise(self, branch: Size, product: Size) -> Promise? {
   require @covers(branch, product)
+  claim never panics
+  claim terminates
   claim result == plain.promise_for(@chain, branch, product, @now())
   claim is_right(result, @chain, branch, product, @now())
 
@@ -91,6 +93,7 @@ pub spec fn Board.differs_by(self, before: Board, changes: Changes) -> Bool {
 // Works out every promise for an order that's placed at `now`, and returns the labels whose arrival
 // differs from the last refresh's, or that it didn't cover. A failure changes nothing.
 pub fn Board.refresh(edit self, chain: Chain, now: Minute) -> Changes fails Problem {
+  claim never panics except [Network.new]
   claim succeeds == fits_together(chain)
   claim if fails { identical(self, old self) }
   claim if succeeds { @chain == chain and @now() == now }
@@ -116,6 +119,7 @@ pub fn Board.refresh(edit self, chain: Chain, now: Minute) -> Changes fails Prob
 // Makes the rows of the branches from `first` on.
 fn new_rows(chain: Chain, first: Size, network: Network) -> List<Row> {
   proved require fits_together(chain) and network.matches(chain) and first <= chain.branches.size
+  claim never panics
   claim result.size == chain.branches.size - first
   claim every i, row in result {
     branch = chain.branches[first + i]
@@ -132,6 +136,7 @@ fn new_rows(chain: Chain, first: Size, network: Network) -> List<Row> {
 // last saw, and refreshing with that. It's much quicker for a few changes, since it doesn't read
 // the other records. A failure changes nothing.
 pub fn Board.update(edit self, changes: [StockChange], now: Minute) -> Changes fails UnknownRecord {
+  claim never panics except [Network.new]
   claim succeeds == every change in changes { names_a_record(change, old @chain) }
   claim if fails { identical(self, old self) }
   claim if succeeds { @chain == changed_by(old @chain, changes) and @now() == now }
@@ -142,6 +147,7 @@ pub fn Board.update(edit self, changes: [StockChange], now: Minute) -> Changes f
   }
 
   edits = Edits(changes, @rows.size, @network.depots.size)
+  proof edits_follow_the_chain(@chain, changes)
   after = @network.updated(edits, now)
   proof an_update_can_step(@network, @rows, @chain, edits, after)
   parts = step_rows(edit @rows, @network, after, :edits(edits))
@@ -197,6 +203,7 @@ type News = chain(read Chain) | edits(read Edits)
 // Steps each row, on all the cores, and returns the groups of changed labels.
 fn step_rows(edit rows: [Row], before: Network, after: Network, news: News) -> List<List<Group>> {
   proved require every at, row in rows { can_step(row, at, news, before, after) }
+  claim never panics
   claim every at, row in rows { has_stepped(row, (old rows)[at], at, news, after) }
   claim are_parts_in_order(result, rows.size)
   claim have_changes(result, rows, old rows, rows.size, before, after)
@@ -238,6 +245,7 @@ inline fn step_part(
   news: News,
 ) -> List<Group> {
   proved require every i, row in rows { can_step(row, first + i, news, before, after) }
+  claim never panics
   claim every i, row in rows { has_stepped(row, (old rows)[i], first + i, news, after) }
   claim are_in_order(result, first, first + rows.size)
   claim has_changes(result, rows, old rows, first, rows.size, before, after)
@@ -264,6 +272,7 @@ inline fn step_part(
 
 inline fn step_row(edit row: Row, at: Size, news: News, edit step: Step) {
   proved require can_step(row, at, news, step.before, step.after)
+  claim never panics
   claim has_stepped(row, old row, at, news, step.after)
     and step.reports(old step.groups, at, row, old row)
 

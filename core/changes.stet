@@ -63,6 +63,8 @@ pub spec fn adds_labels(
 pub inline fn add_groups(edit groups: List<Group>, branch: Size, changed: [u64]) {
   spec before = old groups
 
+  proved require changed.size % lanes == 0
+  claim never panics
   claim every from: Size {
     if from <= branch and are_in_order(before, from, branch) {
       are_in_order(groups, from, branch + 1)
@@ -211,6 +213,9 @@ inline fn Changes.take_group(edit self) -> Group? {
 
 pub Changes is Iterator {
   inline fn next(edit self) -> (Size, Size)? {
+    claim never panics
+    claim terminates
+
     // It takes out one label, if any is left, and that's the first in order.
     claim every branch: Size {
       every product: Size {

@@ -49,6 +49,8 @@ inline fn site_of(place: Place, branches: Size) -> Size {
 
 pub fn Edits.new(changes: [StockChange], branches: Size, warehouses: Size) -> Edits {
   proved require every change in changes { is_among(change.place, branches, warehouses) }
+  proved require branches + warehouses < 1 << 56
+  claim never panics
   claim result.changes == changes
   claim every place: Place {
     result.covers(place) == is_among(place, branches, warehouses)
@@ -107,7 +109,9 @@ pub fn Edits.new(changes: [StockChange], branches: Size, warehouses: Size) -> Ed
 }
 
 pub inline fn Edits.at(self, place: Place) -> [Edit] {
-  claim if @covers(place) { result == edits_at(@changes, place) }
+  proved require @covers(place)
+  claim never panics
+  claim result == edits_at(@changes, place)
 
   site = site_of(place, @branches)
   @all[@starts[site]..@starts[site + 1]]

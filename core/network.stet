@@ -6,6 +6,7 @@ import ./chain { Chain, Stock }
 import ./edits { Edits, edits_at }
 import ./kinds
 import ./minutes { Minute }
+import ./rules { fits_together }
 import ./supply {
   Edit, Supply, add_lanes, bits_show_readiness, free_now, has_product, is_restock, lanes,
   lanes_below, lapses, ready_after,
@@ -98,22 +99,33 @@ pub fn Network.empty() -> Network {
 
 // Returns the network of `chain`, with what's been touched since this one.
 pub fn Network.refreshed(self, chain: Chain, now: Minute) -> Network {
-  proved require every warehouse in chain.warehouses {
-    warehouse.stock.size == chain.must_stay_cold.size
-  }
-
+  proved require fits_together(chain)
+  claim never panics except [Network.new]
   claim result.now == now and result.matches(chain) and result.follows(self)
 
   products = chain.must_stay_cold.size
   cold = masks_of(chain.must_stay_cold)
   reclassed = differences(cold, @cold, min(products, @products))
-  depots = parallel.filled_by(chain.warehouses.size, at => {
+  Network(now, products, cold, @refreshed_depots(chain, reclassed, now))
+}
+
+fn Network.refreshed_depots(self, chain: Chain, reclassed: [Size], now: Minute) -> List<Depot> {
+  spec shared = min(@products, chain.must_stay_cold.size)
+
+  proved require fits_together(chain) and every product in reclassed { product < shared }
+  claim never panics
+  claim result.size == chain.warehouses.size
+  claim every at, depot in result { depot.supply.matches(chain.warehouses[at].stock) }
+  claim every at in 0..min(result.size, @depots.size) {
+    result[at].follows(@depots[at], @now, now, shared)
+      and every product in reclassed { result[at].touched.has(product) }
+  }
+
+  parallel.filled_by(chain.warehouses.size, at => {
     stock = chain.warehouses[at].stock
     before = @depots.get(at) else return Depot { supply: Supply.of(stock), touched: [] }
     before.refreshed(stock, reclassed, @now, now)
   })
-
-  Network(now, products, cold, depots)
 }
 
 // Returns the products below `shared` that only one of the sets has.
@@ -142,6 +154,7 @@ fn Depot.refreshed(self, stock: [Stock], reclassed: [Size], then: Minute, now: M
   spec shared = min(@supply.products, stock.size)
 
   proved require every product in reclassed { product < shared }
+  claim never panics
   claim result.supply.matches(stock) and result.follows(self, then, now, shared)
   claim every product in reclassed { result.touched.has(product) }
 
@@ -157,12 +170,16 @@ fn Depot.refreshed(self, stock: [Stock], reclassed: [Size], then: Minute, now: M
 
 // Returns the network after the warehouses' edits, with what's been touched since this one.
 pub fn Network.updated(self, edits: Edits, now: Minute) -> Network {
+  proved require every at in 0..@depots.size {
+    edits.covers(:warehouse(at))
+      and every change in edits_at(edits.changes, :warehouse(at)) { change.product < @products }
+  }
+
+  claim never panics except [Network.new]
   claim result.now == now and result.products == @products and result.cold == @cold
   claim result.depots.size == @depots.size and result.follows(self)
   claim every at in 0..@depots.size {
-    if edits.covers(:warehouse(at)) {
-      result.depots[at].supply.is_after(@depots[at].supply, edits_at(edits.changes, :warehouse(at)))
-    }
+    result.depots[at].supply.is_after(@depots[at].supply, edits_at(edits.changes, :warehouse(at)))
   }
 
   depots =
@@ -171,6 +188,8 @@ pub fn Network.updated(self, edits: Edits, now: Minute) -> Network {
 }
 
 simd fn Depot.edited(self, edits: [Edit], then: Minute, now: Minute) -> Depot {
+  proved require every change in edits { change.product < @supply.products }
+  claim never panics
   claim result.supply.is_after(@supply, edits) and result.follows(self, then, now, @supply.products)
 
   var depot = Depot { supply: @supply, touched: [] }
@@ -223,6 +242,8 @@ simd fn Network.new(
   claim identical(result.depots, depots)
 
   var all = List<KindByte>()
+
+  // This is the one guard that isn't proved. It needs more records than any memory could hold.
   all.reserve_exact(depots.size * products)
   for done, depot in depots {
     invariant are_kinds_of(all, products, cold, depots[..done])

@@ -274,6 +274,7 @@ pub simd fn Row.refresh(edit self, at: Size, branch: Branch, warehouse: Site, ed
   proved require @fits(step.before) and step.after.follows(step.before)
   proved require branch.warehouse < step.after.depots.size
     and branch.shelf.stock.size == step.after.products
+  claim never panics
   claim @fits(step.after) and @matches(branch, warehouse)
   claim step.reports(old step.groups, at, self, old self)
 
@@ -294,6 +295,7 @@ pub simd fn Row.update(edit self, at: Size, edits: [Edit], edit step: Step) {
   proved require step.after.products == step.before.products
     and step.after.depots.size == step.before.depots.size
   proved require every change in edits { change.product < step.after.products }
+  claim never panics
   claim @fits(step.after) and @is_after(old self, edits)
   claim step.reports(old step.groups, at, self, old self)
 
@@ -315,6 +317,7 @@ inline fn Row.advance(
   proved require @fits(step.before) and step.after.follows(step.before)
   proved require routes_after.warehouse < step.after.depots.size
   proved require every change in edits { change.product < step.shared_products() }
+  claim never panics
   claim identical(@routes, routes_after) and @shelf.is_after(old @shelf, edits)
   claim @goes_with(step.after) and @remembers_rightly(step.after)
   claim step.reports(old step.groups, branch, self, old self)

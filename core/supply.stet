@@ -129,6 +129,7 @@ pub inline fn each_lane(mask: u64, visit: fn(Int)) {
   while rest != 0 {
     invariant every k in 0..lanes { has_bit(rest, k) == (has_bit(mask, k) and k >= from) }
 
+    prove masks.first_set_bit(rest) < lanes and has_bit(mask, masks.first_set_bit(rest))
     visit(masks.first_set_bit(rest))
     spec from = masks.first_set_bit(rest) + 1
     rest = masks.clear_first_set_bit(rest)
@@ -177,6 +178,7 @@ pub fn Supply.empty() -> Supply {
 }
 
 pub simd fn Supply.of(stock: [Stock]) -> Supply {
+  claim never panics
   claim result.matches(stock)
 
   var blocks = List<Block>(), count: Size = 0
@@ -221,6 +223,7 @@ pub inline fn Supply.prefetch(self) {
 pub simd fn Supply.edits_to(self, stock: [Stock]) -> List<Edit> {
   spec shared_products = min(@products, stock.size)
 
+  claim never panics
   claim every change in result { change.product < shared_products }
   claim every product in 0..shared_products {
     ready_after(result, product, @ready(product)) == readiness_of(stock[product])
@@ -310,6 +313,8 @@ inline fn Block.end(self) -> Size {
 }
 
 pub inline fn Supply.readiness(self, product: Size) -> Readiness {
+  proved require product < @products
+  claim never panics
   claim result == @ready(product)
 
   (block, lane) = (@blocks[product / lanes], product % lanes)
@@ -318,6 +323,8 @@ pub inline fn Supply.readiness(self, product: Size) -> Readiness {
 }
 
 pub inline fn Supply.apply_all(edit self, edits: [Edit]) {
+  proved require every change in edits { change.product < @products }
+  claim never panics
   claim @is_after(old self, edits)
 
   for at, change in edits {
@@ -328,7 +335,8 @@ pub inline fn Supply.apply_all(edit self, edits: [Edit]) {
 }
 
 pub inline fn Supply.apply(edit self, change: Edit) {
-  require change.product < @products
+  proved require change.product < @products
+  claim never panics
   claim @products == old @products
   claim every product in 0..@products {
     @ready(product)
@@ -509,6 +517,7 @@ spec fn has_lapsed(
 
 // Adds each product whose restock lapses between these times.
 pub inline fn Supply.add_lapsed(edit self, then: Minute, now: Minute, edit products: List<Size>) {
+  claim never panics
   claim @products == old @products
   claim every product in 0..@products { @ready(product) == (old self).ready(product) }
   claim has_lapsed(products, old products, old self, then, now, @products)
@@ -552,6 +561,8 @@ inline fn Block.add_due(
   edit products: List<Size>,
 ) {
   proved require position(self, lanes) <= restocks.size
+  proved require first <= (1 << 56) - lanes
+  claim never panics
   claim has_due(products, old products, self, restocks, first, early, late, lanes)
 
   var slot = @start
