@@ -11,6 +11,7 @@ import ./core/changes
 import ./core/hours
 import ./core/minutes
 import ./core/plain
+import ./core/rules
 
 pub type Minute = minutes.Minute
 pub type Opening = hours.Opening
@@ -30,13 +31,25 @@ pub type Problem = board.Problem
 pub type UnknownRecord = board.UnknownRecord
 
 // Rounds up to a whole minute. Returns none if that's before 1970 or past early 6053.
-pub fn minute_of(moment: Moment) -> Minute? { minutes.minute_of(moment) }
+pub fn minute_of(moment: Moment) -> Minute? {
+  claim every minute: Minute {
+    (result == minute) == (moment_of(minute) - 1m < moment <= moment_of(minute))
+  }
 
-pub fn moment_of(minute: Minute) -> Moment { minutes.moment_of(minute) }
+  minutes.minute_of(moment)
+}
+
+pub fn moment_of(minute: Minute) -> Moment {
+  claim result == Moment.epoch() + 1m * minute
+
+  minutes.moment_of(minute)
+}
 
 // Works out one promise by the plain version, as for a last check before an order is paid for.
 // Returns none if no courier can deliver the product. It panics if the chain lacks the branch, its
 // warehouse or their records of the product.
 pub fn promise_for(chain: Chain, branch: Size, product: Size, now: Minute) -> Promise? {
+  claim rules.is_right(result, chain, branch, product, now)
+
   plain.promise_for(chain, branch, product, now)
 }

@@ -17,6 +17,18 @@ import ./supply { Edit, readiness_of, ready_after }
 // A way in which a chain's lists don't fit together. Each holds the position of the one at fault.
 pub type Problem = warehouse_stock_size(Size) | branch_stock_size(Size) | unknown_warehouse(Size)
 
+spec fn has_problem(chain: Chain, problem: Problem) -> Bool {
+  products = chain.must_stay_cold.size
+  match problem {
+    :warehouse_stock_size(at) =>
+      chain.warehouses.get(at) is some(site) and site.stock.size != products
+    :branch_stock_size(at) =>
+      chain.branches.get(at) is some(branch) and branch.shelf.stock.size != products
+    :unknown_warehouse(at) =>
+      chain.branches.get(at) is some(branch) and branch.warehouse >= chain.warehouses.size
+  }
+}
+
 Problem is Shown {
   fn text(self) -> Text {
     match self {
@@ -95,7 +107,7 @@ pub spec fn Board.differs_by(self, before: Board, changes: Changes) -> Bool {
 pub fn Board.refresh(edit self, chain: Chain, now: Minute) -> Changes fails Problem {
   claim never panics except [Network.new]
   claim succeeds == fits_together(chain)
-  claim if fails { identical(self, old self) }
+  claim if fails problem { has_problem(chain, problem) and identical(self, old self) }
   claim if succeeds { @chain == chain and @now() == now }
   claim if succeeds { @differs_by(old self, result) }
   claim if succeeds {
@@ -138,7 +150,12 @@ fn new_rows(chain: Chain, first: Size, network: Network) -> List<Row> {
 pub fn Board.update(edit self, changes: [StockChange], now: Minute) -> Changes fails UnknownRecord {
   claim never panics except [Network.new]
   claim succeeds == every change in changes { names_a_record(change, old @chain) }
-  claim if fails { identical(self, old self) }
+  claim if fails unknown {
+    changes.get(unknown.position) is some(change)
+      and not names_a_record(change, @chain)
+      and identical(self, old self)
+  }
+
   claim if succeeds { @chain == changed_by(old @chain, changes) and @now() == now }
   claim if succeeds { @differs_by(old self, result) }
 
@@ -287,6 +304,7 @@ inline fn step_row(edit row: Row, at: Size, news: News, edit step: Step) {
 
 fn check_sizes(chain: Chain) fails Problem {
   claim succeeds == fits_together(chain)
+  claim if fails problem { has_problem(chain, problem) }
 
   products = chain.must_stay_cold.size
   for at, warehouse in chain.warehouses {

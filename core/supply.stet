@@ -129,7 +129,6 @@ pub inline fn each_lane(mask: u64, visit: fn(Int)) {
   while rest != 0 {
     invariant every k in 0..lanes { has_bit(rest, k) == (has_bit(mask, k) and k >= from) }
 
-    prove masks.first_set_bit(rest) < lanes and has_bit(mask, masks.first_set_bit(rest))
     visit(masks.first_set_bit(rest))
     spec from = masks.first_set_bit(rest) + 1
     rest = masks.clear_first_set_bit(rest)
