@@ -90,14 +90,17 @@ pub inline fn Board.promise(self, branch: Size, product: Size) -> Promise? {
   @rows[branch].promise(@network, product)
 }
 
-// Whether these are just the labels that are new since `before`, or have another arrival.
+// Whether this label is new since `before`, or has another arrival.
+pub spec fn Board.has_new_label(self, before: Board, branch: Size, product: Size) -> Bool {
+  if not @covers(branch, product) { return false }
+  if not before.covers(branch, product) { return true }
+  @promise(branch, product)?.arrival != before.promise(branch, product)?.arrival
+}
+
 pub spec fn Board.differs_by(self, before: Board, changes: Changes) -> Bool {
   every branch: Size {
     every product: Size {
-      changes.has(branch, product)
-        == (@covers(branch, product)
-          and (not before.covers(branch, product)
-            or @promise(branch, product)?.arrival != before.promise(branch, product)?.arrival))
+      changes.has(branch, product) == @has_new_label(before, branch, product)
     }
   }
 }
