@@ -135,7 +135,6 @@ fn labels_in(take changes: Changes) -> List<(Size, Size)> {
 
   var labels = List<(Size, Size)>()
   for label in take changes {
-    invariant is_in_order(labels)
     invariant every branch: Size {
       every product: Size {
         (old changes).has(branch, product)

@@ -6,7 +6,7 @@ import parallel
 import ./chain { Chain, Promise, Site, Stock, StockChange, has_record }
 import ./changes { Changes, Group, are_in_order, are_parts_in_order, changes_of, has_label }
 import ./edits { Edits, edits_at }
-import ./expected { is_the_plain_promise, label_of, promise_in }
+import ./expected { is_the_plain_promise }
 import ./minutes { Minute }
 import ./network { Network }
 import ./plain
@@ -97,6 +97,7 @@ pub spec fn Board.has_new_label(self, before: Board, branch: Size, product: Size
   @promise(branch, product)?.arrival != before.promise(branch, product)?.arrival
 }
 
+// Whether the changes are just the labels that are new since `before`, or have another arrival.
 pub spec fn Board.differs_by(self, before: Board, changes: Changes) -> Bool {
   every branch: Size {
     every product: Size {
@@ -169,7 +170,6 @@ pub fn Board.update(edit self, changes: [StockChange], now: Minute) -> Changes f
   edits = Edits(changes, @rows.size, @network.depots.size)
   proof edits_follow_the_chain(@chain, changes)
   after = @network.updated(edits, now)
-  proof an_update_can_step(@network, @rows, @chain, edits, after)
   parts = step_rows(edit @rows, @network, after, :edits(edits))
   proof an_update_follows_the_chain(@network, old @rows, @chain, edits, after, @rows)
   (@network, @chain) = (after, proof_only(changed_by(@chain, changes)))
@@ -201,9 +201,6 @@ fn Board.report(
       @rows[branch].has_changed(@network, before.rows[branch], before.network, product)
         == (@promise(branch, product)?.arrival != before.promise(branch, product)?.arrival)
     }
-  } by {
-    a_row_has_the_plain_promise(@network, @rows, @chain, branch, product)
-    a_row_has_the_plain_promise(before.network, before.rows, before.chain, branch, product)
   }
 
   // The caller will read these on this core, and would wait for each in turn.
@@ -272,15 +269,6 @@ inline fn step_part(
 
   var step = Step(before, after)
   for done, edit row in rows {
-    invariant identical(step.before, before) and identical(step.after, after)
-    invariant every i in 0..rows.size {
-      if i < done {
-        has_stepped(rows[i], (old rows)[i], first + i, news, after)
-      } else {
-        identical(rows[i], (old rows)[i])
-      }
-    }
-
     invariant are_in_order(step.groups, first, first + done)
     invariant has_changes(step.groups, rows, old rows, first, done, before, after)
 

@@ -184,8 +184,6 @@ inline fn Changes.take_group(edit self) -> Group? {
   }
 
   while @part < @parts.size {
-    invariant @part <= @parts.size
-      and (@part < @parts.size or @next_group == 0 or @next_group * lanes < @products)
     invariant every branch: Size {
       every product: Size {
         @has_later(branch, product) == (old self).has_later(branch, product)

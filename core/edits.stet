@@ -58,7 +58,6 @@ pub fn Edits.new(changes: [StockChange], branches: Size, warehouses: Size) -> Ed
 
   var starts = List.filled(branches + warehouses + 1, Size(0))
   for at, change in changes {
-    invariant starts.size == branches + warehouses + 1
     invariant every s in 0..starts.size {
       starts[s] == edits_at(changes[..at], place_of(s, branches)).size
     }
@@ -67,7 +66,6 @@ pub fn Edits.new(changes: [StockChange], branches: Size, warehouses: Size) -> Ed
   }
 
   for site in 1..starts.size {
-    invariant starts.size == branches + warehouses + 1
     invariant every s in 0..starts.size {
       starts[s]
         == edits_at(changes, place_of(s, branches)).size
@@ -82,7 +80,6 @@ pub fn Edits.new(changes: [StockChange], branches: Size, warehouses: Size) -> Ed
   // Each site's part is filled from its end, which leaves its start behind.
   var all = List.filled(changes.size, Edit { product: 0, ready: 0 })
   for at, change in reverse changes {
-    invariant starts.size == branches + warehouses + 1 and all.size == changes.size
     invariant every s in 0..starts.size { is_filled_from(all, starts[s], changes, at, s, branches) }
 
     site = site_of(change.place, branches)

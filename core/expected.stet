@@ -5,7 +5,7 @@ import ./chain { Chain, Promise, Run, Site, Source, Stock, has_record }
 import ./kinds { Kind, Prospects, kind_with }
 import ./minutes { Minute, no_time }
 import ./plain
-import ./route { Offer, Route, choose, is_offer, no_offer, offer_after_waiting, offer_is_best }
+import ./route { Offer, Route, choose, is_offer, no_offer, offer_after_waiting }
 import ./supply { free_now, is_restock, lapses, readiness_of }
 
 // All that a promise needs to know of its product.
@@ -50,7 +50,6 @@ pub proof fn a_settled_kind_decides(item: Item, shelf: Route, warehouse: Route, 
       and label_of(item.promise(shelf, warehouse, now)) == prospects.arrival(item.kind())
   }
 
-  unfold item.promise(shelf, warehouse, now)
   kinds_have_their_flags(item)
   if now <= item.on_shelf { offer_after_waiting(shelf, now, item.on_shelf, item.is_cold) }
   if now <= item.at_warehouse {
@@ -74,7 +73,6 @@ pub proof fn a_label_moves_with_its_kind(
 
   unfold item.promise(shelf, warehouse, then)
   unfold item.promise(shelf, warehouse, now)
-  kinds_have_their_flags(item)
 }
 
 pub proof fn kinds_have_their_flags(item: Item) {
@@ -133,6 +131,4 @@ proof fn is_the_plain_offer(
     some(best) =>
       best.arrival == offer.arrival and best.order_by == offer.order_by and best.source == source
   }
-
-  offer_is_best(route, if ready == free_now { Int(now) } else { Int(ready) }, is_cold)
 }

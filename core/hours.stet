@@ -55,6 +55,7 @@ pub fn Hours.new(openings: [Opening]) -> Hours {
   var joined = List<Opening>()
   sorted = openings.sorted_by(each => each.opens)
   for at, opening in sorted {
+    // The joined openings are apart and began sooner, so only the last can reach this one.
     invariant are_apart(joined)
     invariant every each in joined {
       every i in at..sorted.size { each.opens <= sorted[i].opens }
@@ -111,7 +112,6 @@ pub fn Hours.deadline(self, cutoff: Minute, packing_minutes: u32) -> Minute? {
     left -= end - opening.opens
   }
 
-  proof shut_minutes_add_nothing(@openings, 0, @openings[0].opens, cutoff)
   none
 }
 

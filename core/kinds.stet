@@ -4,7 +4,7 @@
 import masks
 import ./chain { Promise, Source }
 import ./minutes { Minute, no_time }
-import ./route { Offer, Route, choose, is_offer, no_offer, offer_after_waiting }
+import ./route { Offer, Route, choose, no_offer, offer_after_waiting }
 import ./timetable { Timetable }
 
 const kinds = 16
@@ -243,7 +243,7 @@ pub simd fn Outlook.new(
 
     is_unsettled = has(k, waiting) & (rival <= arrivals[k])
     choices[k] = u8(if is_unsettled { choice | needs_search } else { choice })
-    prove is_chosen(choices[k], arrivals[k], prospects, k) by { cases k }
+    prove is_chosen(choices[k], arrivals[k], prospects, k)
   }
 
   Outlook {

@@ -9,7 +9,7 @@ import ./minutes { Minute }
 import ./rules { fits_together }
 import ./supply {
   Edit, Supply, add_lanes, bits_show_readiness, free_now, has_product, is_restock, lanes,
-  lanes_below, lapses, ready_after,
+  lanes_below, lapses,
 }
 
 pub type Depot {
@@ -194,10 +194,7 @@ simd fn Depot.edited(self, edits: [Edit], then: Minute, now: Minute) -> Depot {
 
   var depot = Depot { supply: @supply, touched: [] }
   depot.supply.add_lapsed(then, now, edit depot.touched)
-  for at, change in edits {
-    invariant depot.supply.is_after(@supply, edits[..at])
-      and depot.follows(self, then, now, @supply.products)
-
+  for change in edits {
     if depot.supply.readiness(change.product) == change.ready { continue }
     depot.supply.apply(change)
     depot.touched.push(change.product)
@@ -221,11 +218,7 @@ inline fn mask_of(flags: [Bool]) -> u64 {
   claim every k in 0..flags.size { has_bit(result, k) == flags[k] }
 
   var mask: u64 = 0
-  for k, flag in flags {
-    invariant every j in 0..lanes { has_bit(mask, j) == (j < k and flags[j]) }
-
-    mask |= u64(flag) << k
-  }
+  for k, flag in flags { mask |= u64(flag) << k }
 
   mask
 }
@@ -245,11 +238,7 @@ simd fn Network.new(
 
   // This is the one guard that isn't proved. It needs more records than any memory could hold.
   all.reserve_exact(depots.size * products)
-  for done, depot in depots {
-    invariant are_kinds_of(all, products, cold, depots[..done])
-
-    add_kinds(edit all, depot, cold)
-  }
+  for depot in depots { add_kinds(edit all, depot, cold) }
 
   Network { now, products, cold, depots, kinds: all }
 }

@@ -64,13 +64,6 @@ pub spec fn Route.offer(self, ready: Int, is_cold: Bool) -> Offer {
   @best_of(@runs.size, ready, is_cold)
 }
 
-pub proof fn offer_is_best(route: Route, ready: Int, is_cold: Bool) {
-  spec best = route.offer(ready, is_cold)
-
-  claim best == no_offer or any run in route.runs { best == route.offer_by(run, ready, is_cold) }
-  claim every run in route.runs { not is_better(route.offer_by(run, ready, is_cold), best) }
-}
-
 // Waiting never gets a sooner arrival, and costs nothing until the deadline.
 pub proof fn offer_after_waiting(route: Route, ready: Int, later: Int, is_cold: Bool) {
   require ready <= later
@@ -79,7 +72,4 @@ pub proof fn offer_after_waiting(route: Route, ready: Int, later: Int, is_cold: 
 
   claim first.arrival <= second.arrival
   claim if later <= first.order_by { second == first }
-
-  offer_is_best(route, ready, is_cold)
-  offer_is_best(route, later, is_cold)
 }

@@ -15,8 +15,8 @@ import ./minutes { Minute, no_time }
 import ./network { Network, kinds_repeat_the_fields }
 import ./route { Offer, Route, no_offer }
 import ./supply {
-  Edit, Readiness, Supply, add_lanes, bits_show_readiness, free_now, has_product, lanes,
-  lanes_below, lapses, ready_after, set_product,
+  Edit, Readiness, Supply, add_lanes, bits_show_readiness, has_product, lanes, lanes_below, lapses,
+  ready_after, set_product,
 }
 import ./timetable { Timetable }
 
@@ -338,10 +338,10 @@ inline fn Row.advance(
     )
   }
 
-  prove (outlook else @outlook).prospects == routes_after.prospects(after.now)
   prove step.marks_only_below(0)
   if outlook is some(next) { @follow_kinds(next, new_routes is not none, edit step) }
-  prove step.marks_only_below(step.shared_products())
+
+  // Each product that isn't a suspect has its final mark already.
   prove every product in 0..step.shared_products() {
     step.suspects.has(product)
       or has_product(step.changed, product)
@@ -369,6 +369,8 @@ inline fn Row.advance(
   @first_kind = @routes.warehouse * after.products
 
   @compare_labels(edit step)
+
+  // Now the suspects' marks are right too.
   prove every product in 0..step.shared_products() {
     has_product(step.changed, product) == @has_changed(after, old self, before, product)
   }
@@ -391,9 +393,6 @@ inline fn Row.note_labels(self, edit step: Step) {
   step.labels.clear()
   for done, product in step.suspects {
     invariant step.labels.size == done
-    invariant every i in 0..done {
-      step.labels[i] == label_of(@expected(step.before, step.suspects[i]))
-    }
 
     step.labels.push(@label(step.before, product))
   }
@@ -410,7 +409,7 @@ inline fn Row.compare_labels(edit self, edit step: Step) {
   claim @has_compared(step, old step.changed, step.suspects.size)
 
   for i, product in step.suspects {
-    invariant @remembers_rightly(step.after) and step.marks_only_below(step.shared_products())
+    // A suspect that's listed twice has the same old label both times, so it gets the same mark.
     invariant @has_compared(step, old step.changed, i)
 
     differs = @new_label(step.after, product) != step.labels[i]
@@ -427,16 +426,7 @@ inline fn Step.mark_new_products(edit self) {
       == (has_product(old @changed, product) or @before.products <= product < @after.products)
   }
 
-  for new in @before.products..@after.products {
-    invariant @changed.size == old @changed.size
-    invariant every product: Size {
-      has_product(@changed, product)
-        == (has_product(old @changed, product)
-          or @before.products <= product < min(new, @after.products))
-    }
-
-    set_product(edit @changed, new, true)
-  }
+  for new in @before.products..@after.products { set_product(edit @changed, new, true) }
 }
 
 // Starts the suspects with the products whose own records may differ.
@@ -454,20 +444,12 @@ inline fn Row.list_touched(edit self, edits: [Edit], warehouse: Size, edit step:
   products = step.shared_products()
   step.suspects.clear()
   if warehouse != @routes.warehouse {
-    for product in 0..products {
-      invariant step.suspects.size == product and every i in 0..product { step.suspects[i] == i }
-
-      step.suspects.push(product)
-    }
-
-    prove every product in 0..products { step.suspects[product] == product }
+    for product in 0..products { step.suspects.push(product) }
     return
   }
 
   step.suspects.extend(step.after.depots[warehouse].touched)
   for at, change in edits {
-    invariant step.are_suspects_shared()
-    invariant every product in step.after.depots[warehouse].touched { step.suspects.has(product) }
     invariant every i in 0..at { step.suspects.has(edits[i].product) }
 
     step.suspects.push(change.product)

@@ -246,8 +246,6 @@ pub simd fn Supply.edits_to(self, stock: [Stock]) -> List<Edit> {
       if first + k < shared and @ready(first + k) != readiness_of(stock[first + k]) {
         has_bit(differs & known, k)
       }
-    } by {
-      ready_at(self, at, k)
     }
 
     each_lane(differs & known, k => {
@@ -326,11 +324,7 @@ pub inline fn Supply.apply_all(edit self, edits: [Edit]) {
   claim never panics
   claim @is_after(old self, edits)
 
-  for at, change in edits {
-    invariant @is_after(old self, edits[..at])
-
-    @apply(change)
-  }
+  for change in edits { @apply(change) }
 }
 
 pub inline fn Supply.apply(edit self, change: Edit) {
@@ -359,10 +353,6 @@ inline fn Supply.set_free(edit self, at: Size, lane: masks.Lane64, is_free: Bool
   claim is_edited(self, old self, at, lane, if is_free { free_now } else { no_time })
 
   @blocks[at].free = (@blocks[at].free & ~(u64(1) << lane)) | (u64(is_free) << lane)
-  prove every k in 0..lanes {
-    has_bit(@blocks[at].free, k)
-      == if k == lane { is_free } else { has_bit((old @blocks)[at].free, k) }
-  }
 }
 
 inline fn Supply.move_restock(edit self, at: Size, lane: masks.Lane64, restock_at: i32) {
@@ -451,7 +441,6 @@ fn Supply.close_gaps(edit self) {
   var live = List<i32>()
   live.reserve_exact(@restocks.size)
   for at, edit block in @blocks {
-    invariant @blocks.size == old @blocks.size
     invariant every minute in live {
       is_restock(minute) and not (@quiet_from <= minute < @quiet_until)
     }
@@ -497,23 +486,6 @@ pub spec fn lapses(ready: Int, then: Int, now: Int) -> Bool {
   min(then, now) <= ready < max(then, now)
 }
 
-// Whether the list adds only products of the supply to `before`, and has each below `end` whose
-// restock lapses.
-spec fn has_lapsed(
-  list: [Size],
-  before: [Size],
-  supply: Supply,
-  then: Int,
-  now: Int,
-  end: Int,
-) -> Bool {
-  before.is_prefix_of(list)
-    and (every i in before.size..list.size { list[i] < supply.products })
-    and every product in 0..min(end, supply.products) {
-      if lapses(supply.ready(product), then, now) { list.has(product) }
-    }
-}
-
 // Adds each product whose restock lapses between these times.
 pub inline fn Supply.add_lapsed(edit self, then: Minute, now: Minute, edit products: List<Size>) {
   claim never panics
@@ -525,9 +497,7 @@ pub inline fn Supply.add_lapsed(edit self, then: Minute, now: Minute, edit produ
   if @quiet_from <= early and late <= @quiet_until { return }
 
   var next_due = no_time
-  for at, minute in @restocks {
-    invariant every i in 0..at { not (now <= @restocks[i] < next_due) }
-
+  for minute in @restocks {
     next_due = min(next_due, if minute >= now { minute } else { no_time })
   }
 
@@ -544,9 +514,7 @@ pub inline fn Supply.add_lapsed(edit self, then: Minute, now: Minute, edit produ
     }
 
     if (block.start > last) | (block.end() <= first) { continue }
-    spec before = products
     block.add_due(@restocks, at * lanes, early, late, edit products)
-    prove every product in before { products.has(product) }
   }
 }
 

@@ -8,7 +8,7 @@ import ./chain { Run, Site }
 import ./hours { Opening }
 import ./memory { prefetch_start }
 import ./minutes { no_time }
-import ./route { Offer, Route, is_better, no_offer, offer_is_best }
+import ./route { Offer, Route, no_offer }
 
 // A search compares this many deadlines at once.
 const page_size = 16
@@ -63,6 +63,7 @@ fn worth_catching(catchable: [(Offer, Bool)], is_cold: Bool) -> List<Offer> {
   var latest_first: List<Offer> = [no_offer]
   var soonest = no_time
   for at, (offer, is_cooled) in reverse catchable {
+    // Each allowed run that's been seen is kept, or is no better than one that is.
     invariant is_frontier(latest_first, catchable, at, is_cold)
     invariant soonest == latest_first[latest_first.size - 1].arrival
 
@@ -84,7 +85,6 @@ fn pages_of(catchable: [(Offer, Bool)], is_cold: Bool, route: ProofOnly<Route>) 
   empty = Page { deadlines: [no_time; page_size], arrivals: [no_time; page_size] }
   var pages = List.filled(latest_first.size.ceil_div(page_size), empty)
   for at in 0..latest_first.size {
-    invariant pages.size == latest_first.size.ceil_div(page_size)
     invariant every i in 0..pages.size * page_size {
       entry(pages, i) == if i < at { latest_first[latest_first.size - 1 - i] } else { no_offer }
     }
@@ -178,7 +178,5 @@ pub inline fn Timetable.offer_from(self, ready: i32, is_cold: Bool) -> Offer {
   prove at < page_size
     and ready <= page.deadlines[at]
     and (at == 0 or page.deadlines[at - 1] < ready)
-  prove passed == 0 or entry(pages, passed * page_size - 1).order_by < ready
-  prove entry(pages, passed * page_size + at) == @route.offer(ready, is_cold)
   Offer { arrival: page.arrivals[at], order_by: page.deadlines[at] }
 }

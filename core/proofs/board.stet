@@ -26,7 +26,6 @@ proof fn a_row_has_the_plain_promise(
     == plain.promise_for(chain, branch, product, network.now)
 
   is_the_plain_promise(chain, branch, product, network.now)
-  prove rows[branch].expected(network, product) == promise_in(chain, branch, product, network.now)
 }
 
 // Whether the news is enough to take the row at this position from `before` to `after`.
@@ -106,19 +105,6 @@ spec fn is_update(edits: Edits, chain: Chain, network: Network, after: Network) 
     }
 }
 
-proof fn an_update_can_step(
-  network: Network,
-  rows: [Row],
-  chain: Chain,
-  edits: Edits,
-  after: Network,
-) {
-  require are_made_from(network, rows, chain), is_update(edits, chain, network, after)
-  claim every at, row in rows { can_step(row, at, :edits(edits), network, after) }
-
-  edits_follow_the_chain(chain, edits.changes)
-}
-
 proof fn an_update_follows_the_chain(
   network: Network,
   were: [Row],
@@ -138,10 +124,6 @@ proof fn an_update_follows_the_chain(
 
   edits_follow_the_chain(chain, edits.changes)
   prove fits_together(next)
-  prove after.matches(next)
-  prove every at, row in rows {
-    row.fits(after) and row.is_after(were[at], edits_at(edits.changes, :branch(at)))
-  }
 }
 
 proof fn edits_follow_the_chain(chain: Chain, changes: [StockChange]) {

@@ -60,8 +60,6 @@ proof fn one_more_is_filled(
   )
 
   earlier_edits_come_first(changes, at + 1, change.place)
-  counts_rise(changes, site, site_of(change.place, branches), branches)
-  counts_rise(changes, site_of(change.place, branches), site, branches)
 }
 
 proof fn earlier_edits_come_first(changes: [StockChange], at: Int, place: Place) {

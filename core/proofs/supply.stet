@@ -55,8 +55,6 @@ proof fn rank_with_one_more(fewer: u64, more: u64, lane: Int) {
   require 0 <= lane < lanes, not has_bit(fewer, lane)
   require every k in 0..lanes { has_bit(more, k) == (has_bit(fewer, k) or k == lane) }
   claim every k in 0..=lanes { rank(more, k) == rank(fewer, k) + Int(lane < k) }
-
-  prove every k in 0..lanes + 1 { rank(more, k) == rank(fewer, k) + Int(lane < k) }
 }
 
 // Where the restock of a block's lane is, or for `lanes`, where the block's restocks end.
@@ -86,11 +84,6 @@ spec fn is_laid_out(blocks: [Block], products: Int, restocks: Int) -> Bool {
 spec fn ready_in(block: Block, restocks: [i32], lane: Int) -> Int {
   if has_bit(block.waiting, lane) { return restocks.get(position(block, lane)) else no_time }
   if has_bit(block.free, lane) { free_now } else { no_time }
-}
-
-proof fn ready_at(supply: Supply, at: Int, lane: Int) {
-  require 0 <= at < supply.blocks.size, 0 <= lane < lanes
-  claim supply.ready(at * lanes + lane) == ready_in(supply.blocks[at], supply.restocks, lane)
 }
 
 // Whether the masks are those of the 64 records from `first` on.
@@ -176,5 +169,22 @@ spec fn has_due(
       if has_bit(block.waiting, k) and early <= ready_in(block, restocks, k) < late {
         any product in list { product == first + k }
       }
+    }
+}
+
+// Whether the list adds only products of the supply to `before`, and has each below `end` whose
+// restock lapses.
+spec fn has_lapsed(
+  list: [Size],
+  before: [Size],
+  supply: Supply,
+  then: Int,
+  now: Int,
+  end: Int,
+) -> Bool {
+  before.is_prefix_of(list)
+    and (every i in before.size..list.size { list[i] < supply.products })
+    and every product in 0..min(end, supply.products) {
+      if lapses(supply.ready(product), then, now) { list.has(product) }
     }
 }

@@ -88,12 +88,6 @@ proof fn frontier_has_the_offer(
   require 0 <= at < offers.size, ready <= offers[at].order_by
   require at + 1 == offers.size or offers[at + 1].order_by < ready
   claim offers[at] == route.offer(ready, is_cold)
-
-  offer_is_best(route, ready, is_cold)
-  prove at == 0 or any run in route.runs { offers[at] == route.offer_by(run, ready, is_cold) }
-  prove every run in route.runs {
-    not is_better(route.offer_by(run, ready, is_cold), offers[at])
-  }
 }
 
 proof fn packing_loses_nothing(a: Run, b: Run) { claim (packed(a) ^ packed(b) == 0) == (a == b) }
