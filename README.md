@@ -99,25 +99,52 @@ and an update is slower still. The board takes about 1.5 bytes a record here, in
 timetables a branch.
 
 ## What's proved, and what's tested
-These are proved of the plain version, `promise_for`, for every chain:
-- A promise is the arrival of a real run, which is cooled if the product must stay cold, and which
-  collects while the site is open, at least the packing time after `order_by`.
-- The units on hand, with any restock that's due at least the packing time before that run's cutoff,
-  exceed the reserved ones.
-- Ordering later never gives an earlier arrival from the same data.
-- A promise stays the same through `order_by`. After that the arrival is later, or there's none.
-- If a unit is free now and can be packed in one stretch just before an allowed run, the promise is
-  no later than that run's arrival.
+These are proved of `board.promise` and `promise_for`, for every chain, and after any series of
+refreshes and updates:
+- **A promise can be kept.** It's the arrival of a real run, which is cooled if the product must
+  stay cold, and which collects while the site is open. Every order up to `order_by` has an
+  unreserved unit, and enough open minutes to pack it. A restock that's late isn't counted.
+- **It's the best that can be kept:** the earliest arrival, then the latest expiry, and then the
+  shelf's. It's none only if no run can take the order.
+- **Ordering later never gives an earlier arrival** from the same data.
+- **A promise stays the same through `order_by`,** from the same data. After that the arrival is
+  later, or there's none.
+- **The board gives exactly the plain version's promises.**
 
-It's also proved that a refresh or an update that fails leaves the board as it was.
+These are proved of the other calls:
+- **A refresh or an update reports exactly the labels that are new or have another arrival.** A loop
+  over them gets each one once, in order of branch and then product.
+- **An update gives the same promises and labels** as making its changes to the chain and
+  refreshing.
+- A refresh succeeds just when the chain's lists fit together, and an update just when the board has
+  all its records. A failure names a real fault, and leaves the board as it was.
+- `Hours` has the same open minutes and collection times as the openings that it's given.
+- `minute_of` rounds up, and `moment_of` is exact.
+
+The proofs stop here:
+- They go by the definitions in core/rules.stet and at the top of core/hours.stet, so read those to
+  see that they're the rules that you mean. proved.stet states each rule of NOTES.md as a law.
+- They're about the data and the time that you pass. They can't tell that your stock counts are
+  right, or that you stop showing a promise when it expires.
+- They trust the compiler and its standard library, and assume that memory doesn't run out and that
+  work on several cores has a plain loop's result.
+- Reading a promise or the next label always returns. A refresh or an update isn't proved to finish.
+  It's proved not to panic outside `Network.new`. That keeps an overflow guard on the number of
+  warehouse records, which would only fail for more of them than any memory holds.
+
+These are checked at run time, and panic:
+- `board.promise` needs a branch and a product that the board `covers`, and `promise_for` needs a
+  chain that has their records.
+- An opening has to close after it opens, and a run can't arrive before its cutoff.
 
 These are only tested:
-- **The board gives exactly the plain version's promises,** after a refresh or an update, and so
-  keeps the rules above. The two are compared on generated chains as they change, and on all 20
-  million records of the benchmark.
-- Exactly the labels that changed are reported.
-- Overlapping openings are joined, packing pauses while a site is shut, a late restock isn't
-  counted, and a restock gets the earliest run that it can. These are compared with a model that
-  follows an order minute by minute.
+- `count()` of the changed labels.
+- The board's list of restocks doesn't keep growing.
+- The machine code, as it's optimized with and without AVX-512, gives the plain version's promises
+  and labels on all 20 million records of the benchmark.
+
+The tests also compare the promises with a model that follows an order minute by minute, which is a
+second opinion on the definitions. Speed and memory are only measured, and nothing checks the
+wording of a failure.
 
 NOTES.md has the questions that SPEC.md leaves open, and what was decided.
