@@ -18,6 +18,10 @@ pub type Depot {
   // The products whose promises the last step may have changed, at any branch that this serves.
   pub readonly touched: List<Size>,
 }
+  // Every branch works through the list, so no product may be in it twice.
+  claim every j in 0..@touched.size {
+    every i in 0..j { @touched[i] != @touched[j] }
+  }
 
 type KindByte = u8 where it < 16
 
