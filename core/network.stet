@@ -23,6 +23,15 @@ pub type Depot {
     every i in 0..j { @touched[i] != @touched[j] }
   }
 
+fn Depot.new(take supply: Supply, take touched: List<Size>) -> Depot {
+  claim identical(result.supply, supply)
+  claim every product: Size { result.touched.has(product) == touched.has(product) }
+
+  touched.sort()
+  touched.dedup()
+  Depot { supply, touched }
+}
+
 type KindByte = u8 where it < 16
 
 pub type Network {
@@ -162,14 +171,14 @@ fn Depot.refreshed(self, stock: [Stock], reclassed: [Size], then: Minute, now: M
   claim result.supply.matches(stock) and result.follows(self, then, now, shared)
   claim every product in reclassed { result.touched.has(product) }
 
-  var depot = @edited(@supply.edits_to(stock), then, now)
-  depot.touched.extend(reclassed)
+  edited = @edited(@supply.edits_to(stock), then, now)
+  var supply = take edited.supply, touched = edited.touched + reclassed
   if stock.size != @supply.products {
-    depot.supply = Supply.of(stock)
-    depot.touched.retain(product => product < stock.size)
+    supply = Supply.of(stock)
+    touched.retain(product => product < stock.size)
   }
 
-  depot
+  Depot(supply, touched)
 }
 
 // Returns the network after the warehouses' edits, with what's been touched since this one.
@@ -196,15 +205,15 @@ simd fn Depot.edited(self, edits: [Edit], then: Minute, now: Minute) -> Depot {
   claim never panics
   claim result.supply.is_after(@supply, edits) and result.follows(self, then, now, @supply.products)
 
-  var depot = Depot { supply: @supply, touched: [] }
-  depot.supply.add_lapsed(then, now, edit depot.touched)
+  var supply = @supply, touched = List<Size>()
+  supply.add_lapsed(then, now, edit touched)
   for change in edits {
-    if depot.supply.readiness(change.product) == change.ready { continue }
-    depot.supply.apply(change)
-    depot.touched.push(change.product)
+    if supply.readiness(change.product) == change.ready { continue }
+    supply.apply(change)
+    touched.push(change.product)
   }
 
-  depot
+  Depot(supply, touched)
 }
 
 fn masks_of(flags: [Bool]) -> List<u64> {
