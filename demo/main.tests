@@ -20,3 +20,31 @@ test "the demo prints only the labels that change" {
     "  Salbutamol   Thu 19:00 from the shelf, if ordered by Thu 17:45",
   ]
 }
+
+// Returns the line that the website has for each product, once these have been published in turn.
+fn website_after(states: [(Chain, Minute)]) -> List<Text> {
+  var stdout = FakeStdout.new(), board = Board()
+  with Console = edit stdout {
+    for (chain, now) in states { publish(edit board, chain, now, "news") }
+  }
+
+  printed = stdout.out.utf8_lossy()
+  lines = printed.lines()
+  names.map(
+    name => "{lines.last_where(line => line.contains(name)) else panic("it was published")}"
+  )
+}
+
+test "the website isn't left with an old expiry when the arrival stays the same" {
+  var chain = sample_chain()
+  chain.branches[0].shelf.stock[1] = Stock {
+    on_hand: 1,
+    reserved: 1,
+    incoming: 6,
+    restock_at: local(0, 10),
+  }
+
+  first = (sample_chain(), local(0, 9))
+  last = (chain, local(0, 9, 5))
+  expect website_after([first, last]) == website_after([last])
+}
