@@ -1,3 +1,4 @@
+import random
 import system { FakeLog, FakeStdout }
 
 test "the demo prints only the labels that change" {
@@ -47,4 +48,22 @@ test "the website isn't left with an old expiry when the arrival stays the same"
   first = (sample_chain(), local(0, 9))
   last = (chain, local(0, 9, 5))
   expect website_after([first, last]) == website_after([last])
+}
+
+test "the website has what a fresh start would give it, whatever has changed" (seed: u32) {
+  var rng = random.new(seed), chain = sample_chain(), states = List<(Chain, Minute)>()
+  for hour in 8..14 {
+    edit site = if rng.below(2) == 0 { chain.branches[0].shelf } else { chain.warehouses[0] }
+    site.packing_minutes = u32(rng.below(90))
+    site.stock[rng.below(names.size)] = Stock {
+      on_hand: u32(rng.below(3)),
+      reserved: u32(rng.below(3)),
+      incoming: u32(rng.below(3)),
+      restock_at: local(0, rng.below(24)),
+    }
+
+    states.push((chain, local(0, hour)))
+  }
+
+  expect website_after(states) == website_after(states.last_items(1))
 }
