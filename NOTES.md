@@ -7,7 +7,9 @@
 - **Does a warehouse order pass through the branch?** Here it goes straight to the customer, so the
   warehouse's hours count and the branch's don't. Each branch has one warehouse.
 - **What is a label?** Here it's the arrival minute, or "unavailable". A promise whose expiry or
-  source changes, with the same arrival, isn't a changed label. The wording is the website's job.
+  source changes, with the same arrival, isn't a changed label, even if it now expires sooner. So a
+  website has to read each expiry from the board. If it's meant to store them, as for a countdown on
+  a cached page, a new expiry should count as a changed label. The wording is the website's job.
 - **Is "the last run" in the same process?** Here it's the last refresh or update of the same
   board. Nothing is saved, so after a restart every label is reported once.
 

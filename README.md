@@ -29,15 +29,19 @@ fn main() {
   var board = Board()  // Keep it for the next refresh.
   for (at, product) in board.refresh(chain, 540) {
     match board.promise(at, product) {
-      some(promise) => Console.print("{product}: {promise.arrival}, order by {promise.order_by}")
+      some(promise) => Console.print("{product}: {promise.arrival}")
       none => Console.print("{product}: unavailable")
     }
   }
+
+  // An expiry can change without its label, so read it each time that it's needed.
+  if board.promise(0, 1) is some(promise) { Console.print("order insulin by {promise.order_by}") }
 }
 ```
 ```text
-0: 660, order by 585
-1: 1020, order by 660
+0: 660
+1: 1020
+order insulin by 660
 ```
 
 | Call | What it does |
@@ -60,6 +64,9 @@ fn main() {
 - **A courier collects at its cutoff,** so the site must be open then, and must have had
   `packing_minutes` of open time since the order came and a unit was free.
 - **A board doesn't watch the clock.** Don't show a promise after its `order_by`. Refresh instead.
+- **A label is just the arrival, so don't store `order_by` or `source` with it.** They can change
+  with no report. For example, `order_by` can become earlier when the last unit is reserved, and a
+  restock is due in time for the same courier. Read them from the board when you show them.
 - **A promise is for one unit, and doesn't reserve it.**
 - **Building an opening that doesn't close after it opens, or a run that arrives before its cutoff,
   panics,** so check times that come from outside.

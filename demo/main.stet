@@ -1,5 +1,5 @@
 // Follows three products at one branch in Mexico City through a day, and prints the labels that the
-// website would have to update.
+// website would have to update, and what a customer is told at the checkout.
 
 import promises { Board, Branch, Chain, Hours, Minute, Opening, Promise, Run, Site, Stock }
 import time
@@ -20,7 +20,10 @@ fn clock_text(minute: Minute) -> Text {
   "{weekdays[since / 1440]} {(since / 60 % 24).zero_pad(2)}:{(since % 60).zero_pad(2)}"
 }
 
-fn label(promise: Promise?) -> Text {
+// The website keeps this until the label is reported again, so it can only depend on the arrival.
+fn label(arrival: Minute?) -> Text { arrival.map(clock_text) else "unavailable" }
+
+fn terms(promise: Promise?) -> Text {
   made = promise else return "unavailable"
   "{clock_text(made.arrival)} from the {made.source}, if ordered by {clock_text(made.order_by)}"
 }
@@ -67,8 +70,13 @@ fn sample_chain() -> Chain {
 fn publish(edit board: Board, chain: Chain, now: Minute, news: Str) {
   Console.print("{clock_text(now)}: {news}")
   for (branch, product) in board.refresh(chain, now) {
-    Console.print("  {names[product].pad_end(12)} {label(board.promise(branch, product))}")
+    Console.print("  {names[product].pad_end(12)} {label(board.promise(branch, product)?.arrival)}")
   }
+}
+
+// The expiry and the source can change without the label, so they're read when they're needed.
+fn check_out(board: Board, product: Size) {
+  Console.print("At the checkout: {names[product]}, {terms(board.promise(0, product))}")
 }
 
 fn main() {
@@ -78,8 +86,11 @@ fn main() {
 
   chain.branches[0].shelf.stock[1].reserved = 1
   publish(edit board, chain, local(0, 11), "the branch's last insulin is reserved")
+  check_out(board, 1)
+  check_out(board, 2)
   publish(edit board, chain, local(0, 16, 5), "the salbutamol is late")
 
   chain.branches[0].shelf.stock[2] = Stock { on_hand: 12 }
   publish(edit board, chain, local(0, 16, 30), "the salbutamol is booked in")
+  check_out(board, 2)
 }
