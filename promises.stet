@@ -32,6 +32,7 @@ pub type UnknownRecord = board.UnknownRecord
 
 // Rounds up to a whole minute. Returns none if that's before 1970 or past early 6053.
 pub fn minute_of(moment: Moment) -> Minute? {
+  claim never panics
   claim every minute: Minute {
     (result == minute) == (moment_of(minute) - 1m < moment <= moment_of(minute))
   }
@@ -40,6 +41,7 @@ pub fn minute_of(moment: Moment) -> Minute? {
 }
 
 pub fn moment_of(minute: Minute) -> Moment {
+  claim never panics
   claim result == Moment.epoch() + 1m * minute
 
   minutes.moment_of(minute)
@@ -49,6 +51,9 @@ pub fn moment_of(minute: Minute) -> Moment {
 // Returns none if no courier can deliver the product. It panics if the chain lacks the branch, its
 // warehouse or their records of the product.
 pub fn promise_for(chain: Chain, branch: Size, product: Size, now: Minute) -> Promise? {
+  require records.has_record(chain, branch, product)
+  claim never panics
+  claim terminates
   claim rules.is_right(result, chain, branch, product, now)
 
   plain.promise_for(chain, branch, product, now)
