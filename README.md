@@ -135,7 +135,7 @@ The proofs stop here:
   right, or that you stop showing a promise when it expires.
 - They trust the compiler and its standard library, and assume that memory doesn't run out and that
   work on several cores has a plain loop's result.
-- Reading a promise or the next label always returns. A refresh or an update isn't proved to finish.
+- Reading a promise or the next label always returns. A refresh or an update always finishes.
   It's proved not to panic outside `Network.new`. That keeps an overflow guard on the number of
   warehouse records, which would only fail for more of them than any memory holds.
 

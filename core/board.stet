@@ -110,6 +110,7 @@ pub spec fn Board.differs_by(self, before: Board, changes: Changes) -> Bool {
 // differs from the last refresh's, or that it didn't cover. A failure changes nothing.
 pub fn Board.refresh(edit self, chain: Chain, now: Minute) -> Changes fails Problem {
   claim never panics except [Network.new]
+  claim terminates
   claim succeeds == fits_together(chain)
   claim if fails problem { has_problem(chain, problem) and identical(self, old self) }
   claim if succeeds { @chain == chain and @now() == now }
@@ -153,6 +154,7 @@ fn new_rows(chain: Chain, first: Size, network: Network) -> List<Row> {
 // the other records. A failure changes nothing.
 pub fn Board.update(edit self, changes: [StockChange], now: Minute) -> Changes fails UnknownRecord {
   claim never panics except [Network.new]
+  claim terminates
   claim succeeds == every change in changes { names_a_record(change, old @chain) }
   claim if fails unknown {
     changes.get(unknown.position) is some(change)
