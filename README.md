@@ -120,7 +120,8 @@ refreshes and updates:
 
 These are proved of the other calls:
 - **A refresh or an update reports exactly the labels that are new or have another arrival.** A loop
-  over them gets each one once, in order of branch and then product.
+  over them gets each one once, in order of branch and then product, and then ends. `count()` is
+  how many it would still get.
 - **An update gives the same promises and labels** as making its changes to the chain and
   refreshing.
 - A refresh succeeds just when the chain's lists fit together, and an update just when the board has
@@ -137,7 +138,8 @@ The proofs stop here:
   work on several cores has a plain loop's result.
 - Reading a promise or the next label always returns. A refresh or an update always finishes.
   It's proved not to panic outside `Network.new`. That keeps an overflow guard on the number of
-  warehouse records, which would only fail for more of them than any memory holds.
+  warehouse records, which would only fail for more of them than any memory holds. `count()` keeps
+  such guards on the number of labels.
 
 These are checked at run time, and panic:
 - `board.promise` needs a branch and a product that the board `covers`, and `promise_for` needs a
@@ -145,7 +147,6 @@ These are checked at run time, and panic:
 - An opening has to close after it opens, and a run can't arrive before its cutoff.
 
 These are only tested:
-- `count()` of the changed labels.
 - The board's list of restocks doesn't keep growing.
 - The machine code, as it's optimized with and without AVX-512, gives the plain version's promises
   and labels on all 20 million records of the benchmark.

@@ -126,7 +126,8 @@ spec fn is_in_order(labels: [(Size, Size)]) -> Bool {
 }
 
 fn labels_in(take changes: Changes) -> List<(Size, Size)> {
-  claim is_in_order(result)
+  claim terminates
+  claim is_in_order(result) and result.size == changes.left()
   claim every branch: Size {
     every product: Size {
       result.has((branch, product)) == changes.has(branch, product)
@@ -135,6 +136,7 @@ fn labels_in(take changes: Changes) -> List<(Size, Size)> {
 
   var labels = List<(Size, Size)>()
   for label in take changes {
+    invariant labels.size + _rest.left() == (old changes).left()
     invariant every branch: Size {
       every product: Size {
         (old changes).has(branch, product)
@@ -144,6 +146,8 @@ fn labels_in(take changes: Changes) -> List<(Size, Size)> {
           }
       }
     }
+
+    decreases _rest.left()
 
     labels.push(label)
   }

@@ -113,7 +113,10 @@ pub type Changes {
 }
   claim @part <= @parts.size and @next_new <= @branches
   claim are_parts_in_order(@parts, @next_new)
-  claim @part < @parts.size or @next_group == 0 or @next_group * lanes < @products
+  claim @part >= @parts.size or @next_group <= @parts[@part].size
+  claim @part < @parts.size
+    or @next_group == 0
+    or (@next_new < @branches and @next_group * lanes < @products)
   claim every branch: Size {
     every product: Size {
       if @mask != 0 and @has_later(branch, product) {
@@ -158,11 +161,34 @@ pub fn changes_of(
   Changes { parts, next_new: known_branches, branches, products }
 }
 
+spec fn labels_of(groups: [Group]) -> Int { groups.sum(group => Int(group.mask.count_ones())) }
+
+// The number of labels that have still to be given out.
+pub spec fn Changes.left(self) -> Int {
+  claim result >= 0
+
+  in_parts = if @part < @parts.size {
+    labels_of(@parts[@part][@next_group..]) + @parts[@part + 1..].sum(groups => labels_of(groups))
+  } else {
+    -@next_group * lanes
+  }
+
+  @mask.count_ones() + in_parts + (@branches - @next_new) * @products
+}
+
 // Counts the labels without visiting each one.
 pub fn Changes.count(self) -> Int {
+  claim result == @left()
+
   var count = Int(@mask.count_ones()) + (@branches - @next_new) * @products
   if @part == @parts.size { return count - @next_group * lanes }
   for at in @part..@parts.size {
+    invariant if at > @part {
+      count + @parts[at..].sum(groups => labels_of(groups)) == @left()
+    } else {
+      count == @mask.count_ones() + (@branches - @next_new) * @products
+    }
+
     groups = @parts[at][if at == @part { @next_group } else { 0 }..]
     count += groups.sum(group => Int(group.mask.count_ones()))
   }
@@ -173,6 +199,8 @@ pub fn Changes.count(self) -> Int {
 inline fn Changes.take_group(edit self) -> Group? {
   proved require @mask == 0
   claim @mask == 0
+  claim (old self).left()
+    == if result is some(group) { @left() + group.mask.count_ones() } else { 0 }
   claim every branch: Size {
     every product: Size {
       (old self).has_later(branch, product)
@@ -184,6 +212,7 @@ inline fn Changes.take_group(edit self) -> Group? {
   }
 
   while @part < @parts.size {
+    invariant @left() == (old self).left()
     invariant every branch: Size {
       every product: Size {
         @has_later(branch, product) == (old self).has_later(branch, product)
@@ -223,6 +252,9 @@ pub Changes is Iterator {
           }
       }
     }
+
+    // So the count is the number of labels that a loop would still get.
+    claim (old self).left() == if result is none { 0 } else { @left() + 1 }
 
     if @mask == 0 {
       group = try @take_group()

@@ -168,6 +168,7 @@ pub inline fn add_lanes(edit products: List<Size>, first: Size, mask: u64) {
 // The lanes of the block that starts at product `first` whose products are below `end`.
 pub inline fn lanes_below(end: Int, first: Int) -> u64 {
   claim every k in 0..lanes { has_bit(result, k) == (first + k < end) }
+  claim result.count_ones() == min(max(end - first, 0), lanes)
 
   if end - first >= lanes { ~u64(0) } else { (u64(1) << max(end - first, 0)) - 1 }
 }
