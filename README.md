@@ -126,6 +126,8 @@ These are proved of the other calls:
   refreshing.
 - A refresh succeeds just when the chain's lists fit together, and an update just when the board has
   all its records. A failure names a real fault, and leaves the board as it was.
+- The board's list of a site's restocks doesn't keep growing. It has two items at most for each
+  product, with the products rounded up to a multiple of 64.
 - `Hours` has the same open minutes and collection times as the openings that it's given.
 - `minute_of` rounds up, and `moment_of` is exact.
 
@@ -147,7 +149,6 @@ These are checked at run time, and panic:
 - An opening has to close after it opens, and a run can't arrive before its cutoff.
 
 These are only tested:
-- The board's list of restocks doesn't keep growing.
 - The machine code, as it's optimized with and without AVX-512, gives the plain version's promises
   and labels on all 20 million records of the benchmark.
 

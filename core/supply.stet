@@ -58,6 +58,9 @@ pub type Supply {
     is_restock(minute) and not (@quiet_from <= minute < @quiet_until)
   }
 
+  // However many edits there are, the list has two slots at most for each of the blocks' lanes.
+  claim max(@restocks.size, @capacity) <= 2 * lanes * @blocks.size
+
 // All that a supply says of a product.
 pub spec fn Supply.ready(self, product: Int) -> Int {
   opaque
@@ -184,7 +187,7 @@ pub simd fn Supply.of(stock: [Stock]) -> Supply {
   var blocks = List<Block>(), count: Size = 0
   blocks.reserve_exact(stock.size.ceil_div(lanes))
   for at in 0..stock.size.ceil_div(lanes) {
-    invariant blocks.size == at
+    invariant blocks.size == at and count <= at * lanes
     invariant are_packed(blocks, count, stock)
 
     (free, waiting) = masks_at(stock, at * lanes)
@@ -430,6 +433,7 @@ fn capacity_for(restocks: Size, products: Size) -> Size {
 
 // The list stays where it is if it can, since the space that it would leave is seldom reused.
 fn Supply.close_gaps(edit self) {
+  claim @restocks.size <= lanes * @blocks.size
   claim @products == old @products
     and @quiet_from == old @quiet_from
     and @quiet_until == old @quiet_until
@@ -442,6 +446,7 @@ fn Supply.close_gaps(edit self) {
   var live = List<i32>()
   live.reserve_exact(@restocks.size)
   for at, edit block in @blocks {
+    invariant live.size <= at * lanes
     invariant every minute in live {
       is_restock(minute) and not (@quiet_from <= minute < @quiet_until)
     }
