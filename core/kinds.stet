@@ -222,6 +222,7 @@ pub simd fn Outlook.new(
   (shelf, warehouse) = (offers_of(shelf_timetable, now), offers_of(warehouse_timetable, now))
   var choices = [u8(0); kinds], arrivals = [no_time; kinds]
   for k in 0..kinds {
+    // Each lane decides its own kind, and leaves the earlier ones alone.
     invariant every kind in 0..k { is_chosen(choices[kind], arrivals[kind], prospects, kind) }
 
     by_shelf = if has(k, free_on_shelf) { shelf.arrivals[k] } else { no_time }

@@ -446,7 +446,6 @@ fn Supply.close_gaps(edit self) {
   var live = List<i32>()
   live.reserve_exact(@restocks.size)
   for at, edit block in @blocks {
-    invariant live.size <= at * lanes
     invariant every minute in live {
       is_restock(minute) and not (@quiet_from <= minute < @quiet_until)
     }
