@@ -102,8 +102,9 @@ by a fifth or more:
 
 A refresh takes little longer than reading the chain from memory does. Each changed record is
 handled by itself, so with one change for every two records, a refresh is about ten times slower,
-and an update is slower still. The board takes about 1.5 bytes a record here, including 4 KB of
-timetables a branch.
+and an update is slower still. Every update also rewrites a byte for each warehouse record, which
+takes about 3 ms if there are 20 million of them. The board takes about 1.5 bytes a record here,
+including 4 KB of timetables a branch.
 
 ## What's proved, and what's tested
 These are proved of `board.promise` and `promise_for`, for every chain, and after any series of
@@ -136,8 +137,8 @@ The proofs stop here:
   see that they're the rules that you mean. proved.stet states each rule of NOTES.md as a law.
 - They're about the data and the time that you pass. They can't tell that your stock counts are
   right, or that you stop showing a promise when it expires.
-- They trust the compiler and its standard library, and assume that memory doesn't run out and that
-  work on several cores has a plain loop's result.
+- They trust the compiler and its standard library, and assume that memory doesn't run out, that
+  nothing stops a call partway, and that work on several cores has a plain loop's result.
 - Reading a promise or the next label always returns. A refresh or an update always finishes.
   It's proved not to panic outside `Network.new`. That keeps an overflow guard on the number of
   warehouse records, which would only fail for more of them than any memory holds. `count()` keeps
@@ -150,7 +151,7 @@ These are checked at run time, and panic:
 
 These are only tested:
 - The machine code, as it's optimized with and without AVX-512, gives the plain version's promises
-  and labels on all 20 million records of the benchmark.
+  and labels on all 20 million records of the benchmark, at the end of a morning's changes.
 
 The tests also compare the promises with a model that follows an order minute by minute, which is a
 second opinion on the definitions. Speed and memory are only measured, and nothing checks the
