@@ -1,17 +1,7 @@
 # Notes
 
 ## Open questions about the spec
-- **Does a late restock still count?** Here it doesn't. Once its time has passed and the units
-  aren't on hand, nobody knows when they'll come. So a promise that rests on a restock expires when
-  the restock is due, and comes back when the units are booked in or given a new time.
-- **Does a warehouse order pass through the branch?** Here it goes straight to the customer, so the
-  warehouse's hours count and the branch's don't. Each branch has one warehouse.
-- **What is a label?** Here it's the arrival minute, or "unavailable". A promise whose expiry or
-  source changes, with the same arrival, isn't a changed label, even if it now expires sooner. So a
-  website has to read each expiry from the board. If it's meant to store them, as for a countdown on
-  a cached page, a new expiry should count as a changed label. The wording is the website's job.
-- **Is "the last run" in the same process?** Here it's the last refresh or update of the same
-  board. Nothing is saved, so after a restart every label is reported once.
+None.
 
 ## Rules that must always hold
 1. A refrigerated item is never promised by an uncooled courier.
@@ -20,10 +10,25 @@
 4. The promise is the earliest arrival that stock, opening hours and cutoffs really allow, and
    matches the plain version to the minute.
 5. A promise holds until it expires, and no longer.
-6. Every label that changed is reported, and no other.
+6. Every label that's new or changed is reported, and no other. So a label whose arrival and expiry
+   are both as before is never reported.
 7. An update gives the same answers as making its changes to the chain and refreshing.
+8. A website that stores the arrival and expiry of just the reported labels has the board's own
+   arrival and expiry for every product at every branch, after every refresh and update.
 
 ## Other rules
+The owner has decided these:
+- A label is the arrival together with its `order_by`, or "unavailable". It has changed if either
+  minute is earlier or later than at the last successful refresh or update, whatever the cause. The
+  source isn't part of it, and changes that cancel out within one update don't count.
+- A late restock stops counting until it's booked in or given a new time. So a promise that rests on
+  a restock expires when the restock is due.
+- A warehouse order goes straight to the customer, so the warehouse's hours count and the branch's
+  don't. Each branch has one warehouse.
+- The last run is the same board's last refresh or update. Nothing is saved, so after a restart
+  every label is reported once.
+
+These are the package's own:
 - Of two equal arrivals, the one that expires later is promised. If that ties too, it's the shelf's.
 - If an update changes a record more than once, the last change counts.
 - A courier who comes at the very minute of opening or closing can collect.
