@@ -76,8 +76,8 @@ pub proof fn a_promise_holds_until_it_expires(
   plain.a_promise_holds_until_it_expires(first.chain, branch, product, first.now(), later.now())
 }
 
-// Rule 6, as a caller's loop sees it. Each label that's new or has another arrival comes once, in
-// order, and no other does.
+// Rule 6, as a caller's loop sees it. Each label that's new or has another arrival or expiry comes
+// once, in order, and no other does.
 pub fn labels_of_refresh(edit board: Board, chain: Chain, now: Minute) -> List<(Size, Size)> {
   claim if succeeds { is_in_order(result) }
   claim if succeeds {

@@ -25,7 +25,8 @@ fn count_mistakes(
       var mistakes = 0
       for product in 0..products {
         expected = promise_for(chain, branch, product, now)
-        has_changed = expected?.arrival != before.promise(branch, product)?.arrival
+        was = before.promise(branch, product)
+        has_changed = expected?.arrival != was?.arrival or expected?.order_by != was?.order_by
         mistakes += Int(board.promise(branch, product) != expected)
         mistakes += Int(is_reported[branch * products + product] != has_changed)
       }

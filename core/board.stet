@@ -90,14 +90,23 @@ pub inline fn Board.promise(self, branch: Size, product: Size) -> Promise? {
   @rows[branch].promise(@network, product)
 }
 
-// Whether this label is new since `before`, or has another arrival.
+// A label is the arrival and the expiry, or none if the product is unavailable. This is worded
+// apart from the code's `label_of`.
+pub spec fn Board.label(self, branch: Size, product: Size) -> (Minute, Minute)? {
+  require @covers(branch, product)
+
+  promise = try @promise(branch, product)
+  (promise.arrival, promise.order_by)
+}
+
+// Whether this label is new since `before`, or has another arrival or expiry.
 pub spec fn Board.has_new_label(self, before: Board, branch: Size, product: Size) -> Bool {
   if not @covers(branch, product) { return false }
   if not before.covers(branch, product) { return true }
-  @promise(branch, product)?.arrival != before.promise(branch, product)?.arrival
+  @label(branch, product) != before.label(branch, product)
 }
 
-// Whether the changes are just the labels that are new since `before`, or have another arrival.
+// Whether the changes are just the labels that are new since `before`, or have changed.
 pub spec fn Board.differs_by(self, before: Board, changes: Changes) -> Bool {
   every branch: Size {
     every product: Size {
@@ -107,7 +116,8 @@ pub spec fn Board.differs_by(self, before: Board, changes: Changes) -> Bool {
 }
 
 // Works out every promise for an order that's placed at `now`, and returns the labels whose arrival
-// differs from the last refresh's, or that it didn't cover. A failure changes nothing.
+// or expiry differs from the last refresh's or update's, or that it didn't cover. A failure changes
+// nothing.
 pub fn Board.refresh(edit self, chain: Chain, now: Minute) -> Changes fails Problem {
   claim never panics except [Network.new]
   claim terminates
@@ -201,7 +211,7 @@ fn Board.report(
   prove every branch in 0..known_branches {
     every product in 0..min(@network.products, before.network.products) {
       @rows[branch].has_changed(@network, before.rows[branch], before.network, product)
-        == (@promise(branch, product)?.arrival != before.promise(branch, product)?.arrival)
+        == (@label(branch, product) != before.label(branch, product))
     }
   }
 

@@ -5,7 +5,7 @@ import ./chain { Chain, Promise, Run, Site, Source, Stock, has_record }
 import ./kinds { Kind, Prospects, kind_with }
 import ./minutes { Minute, no_time }
 import ./plain
-import ./route { Offer, Route, choose, is_offer, no_offer, offer_after_waiting }
+import ./route { Offer, Route, choose, is_offer, label_of, no_offer, offer_after_waiting }
 import ./supply { free_now, is_restock, lapses, readiness_of }
 
 // All that a promise needs to know of its product.
@@ -40,14 +40,12 @@ pub spec fn Item.promise(self, shelf: Route, warehouse: Route, now: Minute) -> P
   )
 }
 
-pub spec fn label_of(promise: Promise?) -> Int { promise?.arrival else no_time }
-
 pub proof fn a_settled_kind_decides(item: Item, shelf: Route, warehouse: Route, now: Minute) {
   spec prospects = Prospects.of(shelf, warehouse, now)
 
   claim if prospects.settles(item.kind()) {
     item.promise(shelf, warehouse, now) == prospects.promise(item.kind())
-      and label_of(item.promise(shelf, warehouse, now)) == prospects.arrival(item.kind())
+      and label_of(item.promise(shelf, warehouse, now)) == prospects.label(item.kind())
   }
 
   kinds_have_their_flags(item)
@@ -66,8 +64,8 @@ pub proof fn a_label_moves_with_its_kind(
   now: Minute,
 ) {
   require not lapses(item.on_shelf, then, now), not lapses(item.at_warehouse, then, now)
-  claim if Prospects.of(shelf, warehouse, then).arrival(item.kind())
-      == Prospects.of(shelf, warehouse, now).arrival(item.kind()) {
+  claim if Prospects.of(shelf, warehouse, then).label(item.kind())
+      == Prospects.of(shelf, warehouse, now).label(item.kind()) {
     label_of(item.promise(shelf, warehouse, then)) == label_of(item.promise(shelf, warehouse, now))
   }
 

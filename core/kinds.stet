@@ -4,7 +4,7 @@
 import masks
 import ./chain { Promise, Source }
 import ./minutes { Minute, no_time }
-import ./route { Offer, Route, choose, no_offer, offer_after_waiting }
+import ./route { Offer, Route, choose, is_better, no_offer, offer_after_waiting }
 import ./timetable { Timetable }
 
 const kinds = 16
@@ -105,15 +105,16 @@ pub spec fn Prospects.promise(self, kind: Kind) -> Promise? {
   choose(shelf, warehouse)
 }
 
-pub spec fn Prospects.arrival(self, kind: Kind) -> Int {
+// The arrival and the expiry of the kind's promise, or `no_offer`.
+pub spec fn Prospects.label(self, kind: Kind) -> Offer {
   (shelf, warehouse) = @offers(kind, true)
-  min(shelf.arrival, warehouse.arrival)
+  if is_better(warehouse, shelf) { warehouse } else { shelf }
 }
 
 // Whether no restock could arrive as soon as the units that are free.
 pub spec fn Prospects.settles(self, kind: Kind) -> Bool {
   (shelf, warehouse) = @offers(kind, false)
-  not has_flag(kind, waiting) or @arrival(kind) < min(shelf.arrival, warehouse.arrival)
+  not has_flag(kind, waiting) or @label(kind).arrival < min(shelf.arrival, warehouse.arrival)
 }
 
 // What the units that are free now give each kind.
@@ -125,8 +126,8 @@ pub type Outlook {
   // backs is never chosen.
   promises: [Promise; 4],
 
-  // For each kind, its promise's arrival or `no_time`.
-  arrivals: [i32; kinds],
+  // For each kind, its promise's arrival and expiry, or `no_offer`.
+  labels: Offers,
 
   // The outlook is the same from the time that it was made for through this one.
   pub readonly lasts_until: i32,
@@ -136,7 +137,7 @@ pub type Outlook {
     @choices[kind] < 2 * needs_search
       and @choices[kind] % needs_search <= no_choice
       and @promises.get(@choices[kind] % needs_search) == @prospects.promise(kind)
-      and @arrivals[kind] == @prospects.arrival(kind)
+      and @labels.at(kind) == @prospects.label(kind)
       and (@choices[kind] < needs_search) == @prospects.settles(kind)
   }
   claim every at in 0..2 {
@@ -168,6 +169,12 @@ const needs_search = 8
 
 type Offers { arrivals: [i32; kinds], order_by: [i32; kinds] }
 
+const no_offers = Offers { arrivals: [no_time; kinds], order_by: [no_time; kinds] }
+
+inline fn Offers.at(self, kind: Kind) -> Offer {
+  Offer { arrival: @arrivals[kind], order_by: @order_by[kind] }
+}
+
 const all_kinds: [i32; kinds] = [0, 1, 2, 3, 4, 5, 6, 7, 8, 9, 10, 11, 12, 13, 14, 15]
 
 inline fn has(kind: Kind, flag: i32) -> Bool {
@@ -179,12 +186,11 @@ inline fn has(kind: Kind, flag: i32) -> Bool {
 // What each kind would get from one site, if a unit were free there.
 inline fn offers_of(timetable: Timetable, now: Minute) -> Offers {
   claim every k in 0..kinds {
-    Offer { arrival: result.arrivals[k], order_by: result.order_by[k] }
-      == timetable.route.offer(now, has_flag(k, cold))
+    result.at(k) == timetable.route.offer(now, has_flag(k, cold))
   }
 
   (ambient, cooled) = (timetable.offer_from(now, false), timetable.offer_from(now, true))
-  var offers = Offers { arrivals: [no_time; kinds], order_by: [no_time; kinds] }
+  var offers = no_offers
   for k in 0..kinds {
     offers.arrivals[k] = if has(k, cold) { cooled.arrival } else { ambient.arrival }
     offers.order_by[k] = if has(k, cold) { cooled.order_by } else { ambient.order_by }
@@ -198,15 +204,15 @@ inline fn Offers.promise(self, kind: Kind, source: Source) -> Promise {
   Promise { arrival: Minute(@arrivals[kind]), order_by: Minute(@order_by[kind]), source }
 }
 
-// Whether this is the kind's choice and its arrival.
-spec fn is_chosen(choice: u8, arrival: i32, prospects: Prospects, kind: Kind) -> Bool {
+// Whether this is the kind's choice and its label.
+spec fn is_chosen(choice: u8, label: Offer, prospects: Prospects, kind: Kind) -> Bool {
   position = match prospects.promise(kind) {
     none => no_choice
     some(promise) => Int(has_flag(kind, cold))
       + if promise.source == :warehouse { from_warehouse } else { 0 }
   }
 
-  arrival == prospects.arrival(kind)
+  label == prospects.label(kind)
     and choice == position + if prospects.settles(kind) { 0 } else { needs_search }
 }
 
@@ -220,10 +226,10 @@ pub simd fn Outlook.new(
   claim result.prospects == prospects
 
   (shelf, warehouse) = (offers_of(shelf_timetable, now), offers_of(warehouse_timetable, now))
-  var choices = [u8(0); kinds], arrivals = [no_time; kinds]
+  var choices = [u8(0); kinds], labels = no_offers
   for k in 0..kinds {
     // Each lane decides its own kind, and leaves the earlier ones alone.
-    invariant every kind in 0..k { is_chosen(choices[kind], arrivals[kind], prospects, kind) }
+    invariant every kind in 0..k { is_chosen(choices[kind], labels.at(kind), prospects, kind) }
 
     by_shelf = if has(k, free_on_shelf) { shelf.arrivals[k] } else { no_time }
     by_warehouse = if has(k, free_at_warehouse) { warehouse.arrivals[k] } else { no_time }
@@ -232,9 +238,12 @@ pub simd fn Outlook.new(
       Offer { arrival: by_shelf, order_by: shelf.order_by[k] },
     )
 
-    arrivals[k] = min(by_shelf, by_warehouse)
+    arrival = min(by_shelf, by_warehouse)
+    order_by = if warehouse_wins { warehouse.order_by[k] } else { shelf.order_by[k] }
+    labels.arrivals[k] = arrival
+    labels.order_by[k] = if arrival == no_time { no_time } else { order_by }
     winner = (all_kinds[k] & cold) | (if warehouse_wins { i32(from_warehouse) } else { 0 })
-    choice = if arrivals[k] == no_time { i32(no_choice) } else { winner }
+    choice = if arrival == no_time { i32(no_choice) } else { winner }
 
     // A restock can't arrive sooner than a unit that's free now at the same site would.
     rival = min(
@@ -242,9 +251,9 @@ pub simd fn Outlook.new(
       if has(k, free_at_warehouse) { no_time } else { warehouse.arrivals[k] },
     )
 
-    is_unsettled = has(k, waiting) & (rival <= arrivals[k])
+    is_unsettled = has(k, waiting) & (rival <= arrival)
     choices[k] = u8(if is_unsettled { choice | needs_search } else { choice })
-    prove is_chosen(choices[k], arrivals[k], prospects, k)
+    prove is_chosen(choices[k], labels.at(k), prospects, k)
   }
 
   Outlook {
@@ -255,7 +264,7 @@ pub simd fn Outlook.new(
       warehouse.promise(0, :warehouse),
       warehouse.promise(cold, :warehouse),
     ],
-    arrivals,
+    labels,
     lasts_until: min(
       min(shelf.order_by[0], shelf.order_by[cold]),
       min(warehouse.order_by[0], warehouse.order_by[cold]),
@@ -288,10 +297,10 @@ pub inline fn Outlook.is_settled(self, kind: Kind) -> Bool {
   @choices[kind] < needs_search
 }
 
-pub inline fn Outlook.arrival(self, kind: Kind) -> i32 {
-  claim result == @prospects.arrival(kind)
+pub inline fn Outlook.label(self, kind: Kind) -> Offer {
+  claim result == @prospects.label(kind)
 
-  @arrivals[kind]
+  @labels.at(kind)
 }
 
 // Returns a bit for each kind that needs a search.
@@ -301,11 +310,11 @@ pub inline fn Outlook.unsettled(self) -> u16 {
   masks.bitmask_x16(k => not @is_settled(k))
 }
 
-// Returns a bit for each kind whose arrival differs.
+// Returns a bit for each kind whose label differs.
 pub inline fn Outlook.moved_since(self, before: Outlook) -> u16 {
   claim every kind in 0..kinds {
-    has_bit(result, kind) == (@prospects.arrival(kind) != before.prospects.arrival(kind))
+    has_bit(result, kind) == (@prospects.label(kind) != before.prospects.label(kind))
   }
 
-  masks.bitmask_x16(k => @arrivals[k] != before.arrivals[k])
+  masks.bitmask_x16(k => @labels.at(k) != before.labels.at(k))
 }

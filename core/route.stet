@@ -37,6 +37,12 @@ pub spec fn choose(shelf: Offer, warehouse: Offer) -> Promise? {
   Promise { arrival: try Minute.of(offer.arrival), order_by: try Minute.of(offer.order_by), source }
 }
 
+// What the website shows of a promise, which is all but its source.
+pub inline fn label_of(promise: Promise?) -> Offer {
+  made = promise else return no_offer
+  Offer { arrival: made.arrival, order_by: made.order_by }
+}
+
 // What one run offers, for a unit that can be packed from `ready` on.
 pub spec fn Route.offer_by(self, run: Run, ready: Int, is_cold: Bool) -> Offer {
   deadline = @hours.deadline(run.cutoff, @packing_minutes) else return no_offer

@@ -6,14 +6,14 @@ part proofs/row
 import ./chain { Branch, Promise, Site, Source }
 import ./changes { Group, add_groups, are_in_order, has_label }
 import ./expected {
-  Item, a_label_moves_with_its_kind, a_settled_kind_decides, kinds_have_their_flags, label_of,
+  Item, a_label_moves_with_its_kind, a_settled_kind_decides, kinds_have_their_flags,
   offer_of_restock,
 }
 import ./kinds { Flags, Kind, Outlook, Prospects, an_outlook_lasts, beats }
 import ./memory
 import ./minutes { Minute, no_time }
 import ./network { Network, kinds_repeat_the_fields }
-import ./route { Offer, Route, no_offer }
+import ./route { Offer, Route, label_of, no_offer }
 import ./supply {
   Edit, Readiness, Supply, add_lanes, bits_show_readiness, has_product, lanes, lanes_below, lapses,
   ready_after, set_product,
@@ -123,8 +123,8 @@ pub inline fn Row.promise(self, network: Network, product: Size) -> Promise? {
   })
 }
 
-// Returns the promise's arrival, or `no_time`.
-inline fn Row.label(self, network: Network, product: Size) -> i32 {
+// Returns the promise's arrival and expiry, or `no_offer`.
+inline fn Row.label(self, network: Network, product: Size) -> Offer {
   proved require @can_read(network, product)
   claim result == label_of(@expected(network, product))
 
@@ -135,13 +135,12 @@ inline fn Row.label(self, network: Network, product: Size) -> i32 {
     network.now,
   )
   kind = @kind_of(network, product)
-  if @outlook.is_settled(kind) { return @outlook.arrival(kind) }
-  promise = @promise_with_restocks(network, product, kind) else return no_time
-  promise.arrival
+  if @outlook.is_settled(kind) { return @outlook.label(kind) }
+  label_of(@promise_with_restocks(network, product, kind))
 }
 
 // Like `label`, and remembers a promise that took a search.
-inline fn Row.new_label(edit self, network: Network, product: Size) -> i32 {
+inline fn Row.new_label(edit self, network: Network, product: Size) -> Offer {
   proved require @can_read(network, product) and @remembers_rightly(network)
   claim result == label_of(@expected(network, product)) and @remembers_rightly(network)
 
@@ -152,10 +151,10 @@ inline fn Row.new_label(edit self, network: Network, product: Size) -> i32 {
     network.now,
   )
   kind = @kind_of(network, product)
-  if @outlook.is_settled(kind) { return @outlook.arrival(kind) }
+  if @outlook.is_settled(kind) { return @outlook.label(kind) }
   promise = @promise_with_restocks(network, product, kind)
   @found[product % found_slots] = Found { product, promise }
-  if promise is some(made) { made.arrival } else { no_time }
+  label_of(promise)
 }
 
 simd fn Row.promise_with_restocks(self, network: Network, product: Size, kind: Kind) -> Promise? {
@@ -169,11 +168,7 @@ simd fn Row.promise_with_restocks(self, network: Network, product: Size, kind: K
   proof unfold item.promise(@routes.from_shelf.route, @routes.from_warehouse.route, network.now)
   is_cold = kind & kinds.cold != 0
   var best = @outlook.promise_without_restocks(kind)
-  var offer = if best is some(promise) {
-    Offer { arrival: promise.arrival, order_by: promise.order_by }
-  } else {
-    no_offer
-  }
+  var offer = label_of(best)
 
   shelf = restock_offer(@routes.from_shelf, @shelf.readiness(product), is_cold, network.now, offer)
   if shelf.arrival != no_time and not beats(offer, shelf) {
@@ -225,7 +220,7 @@ pub type Step {
 
   // The products that are worked out one by one, some of them twice, and their old labels.
   suspects: List<Size> = [],
-  labels: List<i32> = [],
+  labels: List<Offer> = [],
 
   // A mask of the changed labels for each block.
   changed: List<u64> = [],
@@ -238,7 +233,7 @@ pub fn Step.into_groups(take self) -> List<Group> { take @groups }
 // The number of products that both networks have.
 inline fn Step.shared_products(self) -> Size { min(@before.products, @after.products) }
 
-// Whether the label is new, or has another arrival than the one that `was` gave it with `before`.
+// Whether the label is new, or differs from the one that `was` gave it with `before`.
 pub spec fn Row.has_changed(
   self,
   after: Network,
@@ -459,7 +454,7 @@ inline fn Row.list_touched(edit self, edits: [Edit], warehouse: Size, edit step:
   if products < @shelf.products { step.suspects.retain(product => product < products) }
 }
 
-// Marks the products whose kind has another arrival in `next`, and suspects those that a restock
+// Marks the products whose kind has another label in `next`, and suspects those that a restock
 // may decide. A restock's own offer only changes with the routes, or when it's touched.
 inline fn Row.follow_kinds(self, next: Outlook, has_new_routes: Bool, edit step: Step) {
   proved require @fits(step.before) and step.are_suspects_shared() and step.marks_only_below(0)
@@ -468,7 +463,7 @@ inline fn Row.follow_kinds(self, next: Outlook, has_new_routes: Bool, edit step:
   claim every product in 0..step.shared_products() {
     kind = @item(step.before, product).kind()
     has_product(step.changed, product)
-        == (next.prospects.arrival(kind) != @outlook.prospects.arrival(kind))
+        == (next.prospects.label(kind) != @outlook.prospects.label(kind))
       and if is_doubtful(kind, @outlook.prospects, next.prospects, has_new_routes) {
         step.suspects.has(product)
       }

@@ -1,5 +1,5 @@
 import promises { Board, Minute, Problem, Stock, StockChange, UnknownRecord, promise_for }
-import ./model { modeled }
+import ./model { label_of, modeled }
 import ./town { aspirin, at, town }
 import ./worlds { World }
 
@@ -86,7 +86,7 @@ test "a chain with more branches than parts is reported in order" {
   for branch in 0..515 {
     for product in 0..2 {
       before = promise_for(chain, branch, product, then)
-      if promise_for(chain, branch, product, now)?.arrival != before?.arrival {
+      if label_of(promise_for(chain, branch, product, now)) != label_of(before) {
         expected.push((branch, product))
       }
     }

@@ -1,4 +1,5 @@
 import promises { Board, Chain, Changes, Minute, Run, Site, Stock, StockChange, promise_for }
+import ./model { Label, label_of }
 import ./town { aspirin, at, insulin, town }
 import ./worlds { World, span }
 
@@ -25,11 +26,11 @@ test "reserving the last unit withdraws its promise" {
   expect board.promise(0, insulin) is none
 }
 
-test "a new expiry for the same arrival is kept, but isn't a changed label" {
+test "a new expiry for the same arrival is a changed label" {
   var board = Board(), chain = town(Stock { on_hand: 1 }, Stock {})
   _ = board.refresh(chain, at(9))
   chain.branches[0].shelf.packing_minutes = 30
-  expect board.refresh(chain, at(9)).count() == 0
+  expect board.refresh(chain, at(9)).list() == [(0, aspirin), (0, insulin)]
   expect board.promise(0, aspirin)?.order_by == at(9, 30)
 }
 
@@ -42,11 +43,11 @@ test "a new source for the same arrival and expiry is kept, but isn't a changed 
   expect board.promise(0, aspirin)?.source == :warehouse
 }
 
-fn labels(chain: Chain, now: Minute) -> Map<(Size, Size), Minute?> {
-  var all = Map<(Size, Size), Minute?>()
+fn labels(chain: Chain, now: Minute) -> Map<(Size, Size), Label> {
+  var all = Map<(Size, Size), Label>()
   for branch in 0..chain.branches.size {
     for product in 0..chain.must_stay_cold.size {
-      all[(branch, product)] = promise_for(chain, branch, product, now)?.arrival
+      all[(branch, product)] = label_of(promise_for(chain, branch, product, now))
     }
   }
 
@@ -126,7 +127,7 @@ fn restock(edit site: Site, edit world: World) {
 type Steps = List<Step> where it.size <= 10
 
 test "exactly the labels that differ are reported, as the chain changes" (seed: u32, steps: Steps) {
-  var world = World(seed), board = Board(), shown = Map<(Size, Size), Minute?>()
+  var world = World(seed), board = Board(), shown = Map<(Size, Size), Label>()
   var chain = world.chain(2, 70)
   var now: Minute = world.minute()
   for step in [Step.jump] + steps {
@@ -148,7 +149,7 @@ fn expect_exact(
   take changes: Changes,
   chain: Chain,
   now: Minute,
-  edit shown: Map<(Size, Size), Minute?>,
+  edit shown: Map<(Size, Size), Label>,
 ) {
   current = labels(chain, now)
   expected = current.keys().filter(key => not shown.has(key) or shown[key] != current[key])
@@ -183,7 +184,7 @@ fn change_stock(edit chain: Chain, edit world: World) -> List<StockChange> {
 }
 
 test "an update is the same as editing the chain and refreshing" (seed: u32, steps: Steps) {
-  var world = World(seed), board = Board(), shown = Map<(Size, Size), Minute?>()
+  var world = World(seed), board = Board(), shown = Map<(Size, Size), Label>()
   var chain = world.chain(2, 70)
   var now: Minute = world.minute()
   for step in [Step.jump] + steps {

@@ -46,6 +46,11 @@ pub fn modeled(chain: Chain, branch: Size, product: Size, now: Minute) -> Promis
   promise
 }
 
+// A label is the arrival together with its `order_by`, or none for "unavailable".
+pub type Label = (Minute, Minute)?
+
+pub fn label_of(promise: Promise?) -> Label { promise.map(made => (made.arrival, made.order_by)) }
+
 test "the plain version agrees with the model" (seed: u32) {
   var world = World(seed)
   chain = world.chain(1, 6)

@@ -95,7 +95,7 @@ spec fn Step.marks_only_below(self, end: Int) -> Bool {
 // Whether a restock may decide if the labels of this kind change.
 spec fn is_doubtful(kind: Kind, before: Prospects, after: Prospects, has_new_routes: Bool) -> Bool {
   not (before.settles(kind) and after.settles(kind))
-    and (has_new_routes or before.arrival(kind) != after.arrival(kind))
+    and (has_new_routes or before.label(kind) != after.label(kind))
 }
 
 // An untouched product that isn't doubtful changes its label just when its kind does.
@@ -115,7 +115,7 @@ proof fn kind_decides_change(
     or lapses(item.at_warehouse, then, now)
     or is_doubtful(item.kind(), before, after, has_new_routes)
     or (label_of(routes.promise(item, then)) == label_of(next.promise(item, now)))
-      == (before.arrival(item.kind()) == after.arrival(item.kind()))
+      == (before.label(item.kind()) == after.label(item.kind()))
 
   a_settled_kind_decides(item, routes.from_shelf.route, routes.from_warehouse.route, then)
   a_settled_kind_decides(item, next.from_shelf.route, next.from_warehouse.route, now)
