@@ -29,24 +29,20 @@ fn main() {
   var board = Board()  // Keep it for the next refresh.
   for (at, product) in board.refresh(chain, 540) {
     match board.promise(at, product) {
-      some(promise) => Console.print("{product}: {promise.arrival}")
+      some(promise) => Console.print("{product}: {promise.arrival}, order by {promise.order_by}")
       none => Console.print("{product}: unavailable")
     }
   }
-
-  // An expiry can change without its label, so read it each time that it's needed.
-  if board.promise(0, 1) is some(promise) { Console.print("order insulin by {promise.order_by}") }
 }
 ```
 ```text
-0: 660
-1: 1020
-order insulin by 660
+0: 660, order by 585
+1: 1020, order by 660
 ```
 
 | Call | What it does |
 |-|-|
-| `board.refresh(chain, now)` | Works out every promise, and returns the `(branch, product)` of each label whose arrival changed. The first refresh returns them all. It fails with a `Problem`, and changes nothing, if the chain's lists don't fit together. |
+| `board.refresh(chain, now)` | Works out every promise, and returns the `(branch, product)` of each label whose arrival or `order_by` changed since the last successful refresh or update. The first refresh returns them all. It fails with a `Problem`, and changes nothing, if the chain's lists don't fit together. |
 | `board.update(changes, now)` | Does the same as making a list of `StockChange`s to the chain that the board last saw, and refreshing. It fails with an `UnknownRecord`, and changes nothing, if one names a record that the board doesn't have. |
 | `board.promise(branch, product)` | Returns the `arrival`, its `source`, and `order_by`, after which it has expired. It's none if nothing can deliver. Ask `board.covers` first about numbers from outside. |
 | `promise_for(chain, branch, product, now)` | Works out one promise by the plain version, with no board. |
@@ -64,9 +60,10 @@ order insulin by 660
 - **A courier collects at its cutoff,** so the site must be open then, and must have had
   `packing_minutes` of open time since the order came and a unit was free.
 - **A board doesn't watch the clock.** Don't show a promise after its `order_by`. Refresh instead.
-- **A label is just the arrival, so don't store `order_by` or `source` with it.** They can change
-  with no report. For example, `order_by` can become earlier when the last unit is reserved, and a
-  restock is due in time for the same courier. Read them from the board when you show them.
+- **A label is the arrival with its `order_by`, or "unavailable".** It's reported when either minute
+  moves, earlier or later, so a website can keep its own copy of both.
+- **Don't store `source` with a label.** It can change with no report, so read it from the board
+  when you need it.
 - **A promise is for one unit, and doesn't reserve it.**
 - **Building an opening that doesn't close after it opens, or a run that arrives before its cutoff,
   panics,** so check times that come from outside.

@@ -20,8 +20,11 @@ fn clock_text(minute: Minute) -> Text {
   "{weekdays[since / 1440]} {(since / 60 % 24).zero_pad(2)}:{(since % 60).zero_pad(2)}"
 }
 
-// The website keeps this until the label is reported again, so it can only depend on the arrival.
-fn label(arrival: Minute?) -> Text { arrival.map(clock_text) else "unavailable" }
+// The website keeps this until the label is reported again, so it mustn't depend on the source.
+fn label(promise: Promise?) -> Text {
+  made = promise else return "unavailable"
+  "{clock_text(made.arrival)}, if ordered by {clock_text(made.order_by)}"
+}
 
 fn terms(promise: Promise?) -> Text {
   made = promise else return "unavailable"
@@ -70,11 +73,11 @@ fn sample_chain() -> Chain {
 fn publish(edit board: Board, chain: Chain, now: Minute, news: Str) {
   Console.print("{clock_text(now)}: {news}")
   for (branch, product) in board.refresh(chain, now) {
-    Console.print("  {names[product].pad_end(12)} {label(board.promise(branch, product)?.arrival)}")
+    Console.print("  {names[product].pad_end(12)} {label(board.promise(branch, product))}")
   }
 }
 
-// The expiry and the source can change without the label, so they're read when they're needed.
+// The source can change without the label, so it's read when it's needed.
 fn check_out(board: Board, product: Size) {
   Console.print("At the checkout: {names[product]}, {terms(board.promise(0, product))}")
 }

@@ -7,20 +7,20 @@ test "the demo prints only the labels that change" {
   expect code == 0
   expect stdout.out.utf8_lossy().lines() == [
     "Thu 09:00: the first refresh",
-    "  Paracetamol  Thu 11:00",
-    "  Insulin      Thu 15:00",
-    "  Salbutamol   Thu 19:00",
+    "  Paracetamol  Thu 11:00, if ordered by Thu 09:45",
+    "  Insulin      Thu 15:00, if ordered by Thu 13:45",
+    "  Salbutamol   Thu 19:00, if ordered by Thu 16:00",
     "Thu 09:50: it's too late to pack for the 10:00 courier",
-    "  Paracetamol  Thu 15:00",
+    "  Paracetamol  Thu 15:00, if ordered by Thu 13:45",
     "Thu 11:00: the branch's last insulin is reserved",
-    "  Insulin      Fri 12:00",
+    "  Insulin      Fri 12:00, if ordered by Fri 04:30",
     "At the checkout: Insulin, Fri 12:00 from the warehouse, if ordered by Fri 04:30",
     "At the checkout: Salbutamol, Thu 19:00 from the shelf, if ordered by Thu 16:00",
     "Thu 16:05: the salbutamol is late",
-    "  Paracetamol  Thu 19:00",
+    "  Paracetamol  Thu 19:00, if ordered by Thu 17:45",
     "  Salbutamol   unavailable",
     "Thu 16:30: the salbutamol is booked in",
-    "  Salbutamol   Thu 19:00",
+    "  Salbutamol   Thu 19:00, if ordered by Thu 17:45",
     "At the checkout: Salbutamol, Thu 19:00 from the shelf, if ordered by Thu 17:45",
   ]
 }
@@ -51,6 +51,7 @@ test "the website isn't left with an old expiry when the arrival stays the same"
   first = (sample_chain(), local(0, 9))
   last = (chain, local(0, 9, 5))
   expect website_after([first, last]) == website_after([last])
+  expect website_after([first, last])[1] == "  Insulin      Thu 15:00, if ordered by Thu 10:00"
 }
 
 test "the website has what a fresh start would give it, whatever has changed" (seed: u32) {
