@@ -91,6 +91,24 @@ pub fn labels_of_refresh(edit board: Board, chain: Chain, now: Minute) -> List<(
   labels_in(board.refresh(chain, now))
 }
 
+// Rule 6, in the promises' own terms. `refresh` and `update` both claim `differs_by`.
+pub proof fn an_unchanged_label_is_never_reported(
+  before: Board,
+  board: Board,
+  changes: Changes,
+  branch: Size,
+  product: Size,
+) {
+  require board.differs_by(before, changes)
+  require before.covers(branch, product), board.covers(branch, product)
+
+  spec (was, promise) = (before.promise(branch, product), board.promise(branch, product))
+
+  claim if promise?.arrival == was?.arrival and promise?.order_by == was?.order_by {
+    not changes.has(branch, product)
+  }
+}
+
 // Rule 7. The two boards end with the same promises, and report the same labels.
 pub fn update_one_and_refresh_another(
   board: Board,
@@ -117,6 +135,66 @@ pub fn update_one_and_refresh_another(
   by_update = updated.update(changes, now)
   by_refresh = refreshed.refresh(changed, now)
   (updated, by_update, refreshed, by_refresh)
+}
+
+// A website's own copy of each label's arrival and expiry.
+pub type Website = Map<(Size, Size), (Minute?, Minute?)>
+
+spec fn is_up_to_date(website: Website, board: Board) -> Bool {
+  every branch: Size {
+    every product: Size {
+      if board.covers(branch, product) { has_the_promise(website, board, branch, product) }
+    }
+  }
+}
+
+spec fn has_the_promise(website: Website, board: Board, branch: Size, product: Size) -> Bool {
+  require board.covers(branch, product)
+
+  promise = board.promise(branch, product)
+  website.get((branch, product)) == (promise?.arrival, promise?.order_by)
+}
+
+// Rule 8. An empty website is up to date with a new board, and the next two laws keep it so, even
+// when a call fails.
+pub fn start_a_website() -> (Website, Board) {
+  claim is_up_to_date(result.0, result.1)
+
+  (Website(), Board())
+}
+
+pub fn refresh_a_website(edit website: Website, edit board: Board, chain: Chain, now: Minute) {
+  proved require is_up_to_date(website, board)
+  claim is_up_to_date(website, board)
+
+  labels = labels_in(board.refresh(chain, now))
+  store(edit website, board, labels)
+}
+
+pub fn update_a_website(
+  edit website: Website,
+  edit board: Board,
+  changes: [StockChange],
+  now: Minute,
+) {
+  proved require is_up_to_date(website, board)
+  claim is_up_to_date(website, board)
+
+  labels = labels_in(board.update(changes, now))
+  store(edit website, board, labels)
+}
+
+fn store(edit website: Website, board: Board, labels: [(Size, Size)]) {
+  proved require every label in labels { board.covers(label.0, label.1) }
+  claim every label in labels { has_the_promise(website, board, label.0, label.1) }
+  claim every label: (Size, Size) {
+    labels.has(label) or website.get(label) == (old website).get(label)
+  }
+
+  for (branch, product) in labels {
+    promise = board.promise(branch, product)
+    website[(branch, product)] = (promise?.arrival, promise?.order_by)
+  }
 }
 
 spec fn is_in_order(labels: [(Size, Size)]) -> Bool {
