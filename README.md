@@ -117,9 +117,12 @@ refreshes and updates:
 - **The board gives exactly the plain version's promises.**
 
 These are proved of the other calls:
-- **A refresh or an update reports exactly the labels that are new or have another arrival.** A loop
-  over them gets each one once, in order of branch and then product, and then ends. `count()` is
-  how many it would still get.
+- **A refresh or an update reports exactly the labels that are new, or have another arrival or
+  expiry.** A loop over them gets each one once, in order of branch and then product, and then ends.
+  `count()` is how many it would still get.
+- **A website that stores each reported label has the board's own arrival and expiry** for every
+  product at every branch that the board covers, after every refresh and update. It has to start
+  with the board's first refresh, and store all of a call's labels before the next call.
 - **An update gives the same promises and labels** as making its changes to the chain and
   refreshing.
 - A refresh succeeds just when the chain's lists fit together, and an update just when the board has
