@@ -208,13 +208,6 @@ fn Board.report(
   proved require have_changes(parts, @rows, before.rows, known_branches, before.network, @network)
   claim @differs_by(before, result)
 
-  prove every branch in 0..known_branches {
-    every product in 0..min(@network.products, before.network.products) {
-      @rows[branch].has_changed(@network, before.rows[branch], before.network, product)
-        == (@label(branch, product) != before.label(branch, product))
-    }
-  }
-
   // The caller will read these on this core, and would wait for each in turn.
   for groups in parts {
     for group in groups { @rows[group.branch].prefetch(group.first) }

@@ -68,9 +68,6 @@ pub proof fn a_label_moves_with_its_kind(
       == Prospects.of(shelf, warehouse, now).label(item.kind()) {
     label_of(item.promise(shelf, warehouse, then)) == label_of(item.promise(shelf, warehouse, now))
   }
-
-  unfold item.promise(shelf, warehouse, then)
-  unfold item.promise(shelf, warehouse, now)
 }
 
 pub proof fn kinds_have_their_flags(item: Item) {

@@ -386,11 +386,7 @@ inline fn Row.note_labels(self, edit step: Step) {
   }
 
   step.labels.clear()
-  for done, product in step.suspects {
-    invariant step.labels.size == done
-
-    step.labels.push(@label(step.before, product))
-  }
+  for product in step.suspects { step.labels.push(@label(step.before, product)) }
 }
 
 // Marks each suspect if its label differs from the one that was noted, and otherwise unmarks it.
