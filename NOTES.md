@@ -15,6 +15,12 @@ None.
 7. An update gives the same answers as making its changes to the chain and refreshing.
 8. A website that stores the arrival and expiry of just the reported labels has the board's own
    arrival and expiry for every product at every branch, after every refresh and update.
+9. A basket's quote can be kept. Its parcels hold exactly the basket, no reserved unit is counted,
+   and nothing cold goes uncooled.
+10. No allowed delivery beats the quote, and "no delivery" means that there's none. A basket of one
+    unit gets exactly that product's promise.
+11. From the same data, a quote stays the same through its expiry, and ordering later or ordering
+    more never gives an earlier arrival.
 
 ## Other rules
 The owner has decided these:
@@ -27,6 +33,13 @@ The owner has decided these:
   don't. Each branch has one warehouse.
 - The last run is the same board's last refresh or update. Nothing is saved, so after a restart
   every label is reported once.
+- A basket goes in one parcel from the shelf or the warehouse, or in one from each if the customer
+  accepts. A product's units may be divided between them. No parcel is empty.
+- A parcel goes whole on one run. It's packed once, starting when the order is placed and all its
+  units are free. If it needs more than the unreserved units on hand, it rests on that restock.
+- The quote is the delivery with the earliest arrival. Ties go to fewer parcels, the earlier first
+  parcel, the later expiry, more units from the shelf (lowest product first), and then each parcel's
+  later cutoff and uncooled run.
 
 These are the package's own:
 - Of two equal arrivals, the one that expires later is promised. If that ties too, it's the shelf's.
@@ -34,3 +47,6 @@ These are the package's own:
 - A courier who comes at the very minute of opening or closing can collect.
 - A product or a branch that's new to the end of its list has all its labels reported. One that's
   dropped from the end isn't reported.
+- A basket's line that has a zero quantity and also an unknown product fails for its quantity.
+- A quote only checks the records that its basket names, so a chain that a refresh would refuse can
+  still be quoted from.
