@@ -1,16 +1,18 @@
 // Works out the earliest honest delivery time for every product at every branch of a pharmacy
 // chain. Describe the chain in a Chain, keep a Board, and call its `refresh` whenever stock or the
-// time has moved on, or its `update` if you know which stock records changed. README.md has an
-// example.
+// time has moved on, or its `update` if you know which stock records changed. At the checkout,
+// call `quote_for` with the whole basket. README.md has examples.
 
 pub module
 
+import ./core/basket
 import ./core/board
 import ./core/chain as records
 import ./core/changes
 import ./core/hours
 import ./core/minutes
 import ./core/plain
+import ./core/quotes
 import ./core/rules
 
 pub type Minute = minutes.Minute
@@ -29,6 +31,13 @@ pub type Board = board.Board
 pub type Changes = changes.Changes
 pub type Problem = board.Problem
 pub type UnknownRecord = board.UnknownRecord
+pub type Line = basket.Line
+pub type Item = basket.Item
+pub type Parcel = basket.Parcel
+pub type Quote = basket.Quote
+pub type Shortfall = basket.Shortfall
+pub type Answer = basket.Answer
+pub type BadOrder = basket.BadOrder
 
 // Rounds up to a whole minute. Returns none if that's before 1970 or past early 6053.
 pub fn minute_of(moment: Moment) -> Minute? {
@@ -57,4 +66,16 @@ pub fn promise_for(chain: Chain, branch: Size, product: Size, now: Minute) -> Pr
   claim rules.is_right(result, chain, branch, product, now)
 
   plain.promise_for(chain, branch, product, now)
+}
+
+// Returns the best delivery of a whole basket that's ordered at `now`, or says that there's none.
+// Lines for the same product add up. It reserves nothing.
+pub fn quote_for(
+  chain: Chain,
+  branch: Int,
+  now: Minute,
+  lines: [Line],
+  accepts_two_parcels: Bool,
+) -> Answer fails BadOrder {
+  quotes.quote_for(chain, branch, now, lines, accepts_two_parcels)
 }

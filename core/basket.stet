@@ -1,9 +1,26 @@
-// Checks a customer's basket, and gathers what the chain knows of each product in it.
+// A customer's basket, and the answers that it can get. This checks its lines, and gathers what the
+// chain knows of each product in it.
 
-import ./chain { Chain, Stock, has_record }
+import ./chain { Chain, Run, Source, Stock, has_record }
+import ./minutes { Minute }
 
 // The product may be any number, so that one from outside fails a quote and doesn't panic.
 pub data Line { product: Int, quantity: u32 }
+
+pub data Item { product: Size, quantity: Int }
+
+// The items are in product order.
+pub data Parcel { source: Source, run: Run, items: List<Item> }
+
+// The last parcel comes by `arrival`, for an order that's placed at `order_by` or sooner. The
+// shelf's parcel is listed first.
+pub data Quote { arrival: Minute, order_by: Minute, parcels: List<Parcel> }
+
+// A product whose quantity couldn't be delivered even by itself, and the most that could.
+pub data Shortfall { product: Size, most: Int }
+
+// The shortfalls are in product order. There are none if only the combination is impossible.
+pub type Answer = quote(Quote) | no_delivery(List<Shortfall>)
 
 // The last two hold the position of the line at fault.
 pub type BadOrder =
