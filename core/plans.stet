@@ -40,12 +40,42 @@ fn Plan.beats(self, other: Plan, needs: [Need]) -> Bool {
     < (run_rank(other.pickups.shelf), run_rank(other.pickups.warehouse))
 }
 
-fn pairings(shelf: [Pickup], warehouse: [Pickup], accepts_two_parcels: Bool) -> List<Pairing> {
+// When the warehouse can start to pack what this pickup at the shelf can't carry.
+fn ready_for_the_rest(needs: [Need], shelf: Pickup, now: Minute) -> Minute {
+  var ready = now
+  for need in needs {
+    rest = need.quantity - capacity(shelf, need.shelf, need.is_cold, now)
+    free = max(Int(need.warehouse.on_hand) - need.warehouse.reserved, 0)
+    if rest > free { ready = max(ready, need.warehouse.restock_at) }
+  }
+
+  ready
+}
+
+// Returns the soonest to arrive of the cooled or the uncooled pickups that can wait until `ready`,
+// and of those, the last to leave.
+fn best_pickup(pickups: [Pickup], ready: Minute, is_cooled: Bool) -> Pickup? {
+  pickups
+    .filter(each => ready <= each.deadline and each.run.is_cooled == is_cooled)
+    .min_by(each => (each.run.arrival, -each.run.cutoff))
+}
+
+// Returns the pairings that could be the best. Each pickup at the shelf has only two partners that
+// are worth trying, so the basket isn't read again for every pair of runs.
+fn pairings(
+  needs: [Need],
+  shelf: [Pickup],
+  warehouse: [Pickup],
+  now: Minute,
+  accepts_two_parcels: Bool,
+) -> List<Pairing> {
   var found = warehouse.map(pickup => Pairing { shelf: none, warehouse: pickup })
   for pickup in shelf {
     found.push(Pairing { shelf: pickup, warehouse: none })
     if not accepts_two_parcels { continue }
-    for other in warehouse { found.push(Pairing { shelf: pickup, warehouse: other }) }
+    ready = ready_for_the_rest(needs, pickup, now)
+    found.push(Pairing { shelf: pickup, warehouse: best_pickup(warehouse, ready, true) })
+    found.push(Pairing { shelf: pickup, warehouse: best_pickup(warehouse, ready, false) })
   }
 
   found
@@ -61,7 +91,7 @@ pub fn best_plan(
   accepts_two_parcels: Bool,
 ) -> Plan? {
   var best: Plan? = none
-  for pickups in pairings(shelf, warehouse, accepts_two_parcels) {
+  for pickups in pairings(needs, shelf, warehouse, now, accepts_two_parcels) {
     order_by = pickups.expiry(needs, now) else continue
     plan = Plan { pickups, order_by }
     if best is some(other) and not plan.beats(other, needs) { continue }
