@@ -3,7 +3,7 @@
 A Stet package that works out the earliest honest delivery time for every product at every branch
 of a pharmacy chain. For each one it compares the branch's shelf with its warehouse, allowing for
 stock, restocks, opening hours, courier cutoffs and refrigeration. A refresh gives you every promise,
-when it expires, and the labels that changed.
+when it expires, and the labels that changed. At the checkout, it quotes a whole basket.
 
 ## Using it
 Add it to your program with `stet add PATH_TO_THIS_FOLDER pharmacy/promises`.
@@ -46,6 +46,7 @@ fn main() {
 | `board.update(changes, now)` | Does the same as making a list of `StockChange`s to the chain that the board last saw, and refreshing. It fails with an `UnknownRecord`, and changes nothing, if one names a record that the board doesn't have. |
 | `board.promise(branch, product)` | Returns the `arrival`, its `source`, and `order_by`, after which it has expired. It's none if nothing can deliver. Ask `board.covers` first about numbers from outside. |
 | `promise_for(chain, branch, product, now)` | Works out one promise by the plain version, with no board. |
+| `quote_for(chain, branch, now, lines, accepts_two_parcels)` | Returns the best delivery of a whole basket, or says that there's none. It needs no board, and fails with a `BadOrder` for bad input. |
 | `minute_of(moment)`, `moment_of(minute)` | Convert times. `minute_of` rounds up, so use it for `now`. |
 
 - **If you know which stock records changed, use `update`.** `refresh` has to read every record to
@@ -68,7 +69,47 @@ fn main() {
 - **Building an opening that doesn't close after it opens, or a run that arrives before its cutoff,
   panics,** so check times that come from outside.
 
-The demo follows a branch in Mexico City through a day, with real dates:
+### A basket
+The latest of a basket's labels can be too early, so ask for a quote. With the chain above:
+
+```stet
+lines = [promises.Line { product: 0, quantity: 2 }, promises.Line { product: 1, quantity: 1 }]
+match promises.quote_for(chain, 0, 540, lines, accepts_two_parcels: true) {
+  :quote(quote) => {
+    Console.print("{quote.arrival}, order by {quote.order_by}")
+    for parcel in quote.parcels {
+      for item in parcel.items {
+        Console.print("{parcel.source} by {parcel.run.arrival}: {item.quantity} of {item.product}")
+      }
+    }
+  }
+  :no_delivery(shortfalls) => {
+    Console.print("no delivery")
+    for short in shortfalls { Console.print("at most {short.most} of {short.product}") }
+  }
+}
+```
+```text
+1020, order by 585
+shelf by 660: 2 of 0
+warehouse by 1020: 1 of 1
+```
+
+- **A delivery is one parcel, or one from each site if the customer accepts two.** A parcel is
+  packed once and goes whole on one run. A product's units may be divided between the parcels, and
+  lines for the same product add up. The shelf's parcel is listed first, and items in product order.
+- **The earliest arrival of the last parcel wins.** Ties go to fewer parcels, the earlier first
+  parcel, the later expiry, more units from the shelf (lowest product first), and then each parcel's
+  later cutoff and uncooled run.
+- **`order_by` is the last minute for this same delivery.** Another may arrive as soon after that,
+  so quote again. A quote reserves nothing.
+- **With no delivery,** each shortfall is a product whose quantity couldn't be delivered even by
+  itself, with the most that could. There are none if only the combination is impossible.
+- **A `BadOrder` names the first fault:** `:unknown_branch`, `:unknown_warehouse`, `:empty_basket`,
+  or else the first bad line's position, in `:zero_quantity` or `:unknown_product`.
+
+### The demo
+It follows a branch in Mexico City through a day, with real dates, and checks out a basket:
 
     stet build demo/main.stet -o tmp/demo && tmp/demo
 
@@ -102,6 +143,11 @@ handled by itself, so with one change for every two records, a refresh is about 
 and an update is slower still. Every update also rewrites a byte for each warehouse record, which
 takes about 3 ms if there are 20 million of them. The board takes about 1.5 bytes a record here,
 including 4 KB of timetables a branch.
+
+A quote reads only its branch, that branch's warehouse and the basket's records, so the chain's size
+doesn't matter, and nor do the quantities. Its work grows with the basket's products times the runs,
+and with the shelf's runs times the warehouse's. A clinic's 500 lines of billions of units, with two
+weeks of hourly runs on both routes, take 4 to 7 ms (`sh test/clinic.sh`).
 
 ## What's proved, and what's tested
 These are proved of `board.promise` and `promise_for`, for every chain, and after any series of

@@ -1,7 +1,7 @@
 // Follows three products at one branch in Mexico City through a day, and prints the labels that the
 // website would have to update, and what a customer is told at the checkout.
 
-import promises { Board, Branch, Chain, Hours, Minute, Opening, Promise, Run, Site, Stock }
+import promises { Board, Branch, Chain, Hours, Line, Minute, Opening, Promise, Run, Site, Stock }
 import time
 
 const names: List<Text> = ["Paracetamol", "Insulin", "Salbutamol"]
@@ -82,6 +82,32 @@ fn check_out(board: Board, product: Size) {
   Console.print("At the checkout: {names[product]}, {terms(board.promise(0, product))}")
 }
 
+fn check_out_basket(chain: Chain, now: Minute, lines: [Line], accepts_two_parcels: Bool) {
+  wanted = lines.map(line => "{line.quantity} {names[line.product]}").join(", ")
+  choice = if accepts_two_parcels { "one or two parcels" } else { "one parcel" }
+  Console.print("At the checkout: {wanted}, in {choice}")
+  match promises.quote_for(chain, 0, now, lines, accepts_two_parcels) {
+    :quote(quote) => {
+      Console.print(
+        "  All by {clock_text(quote.arrival)}, if ordered by {clock_text(quote.order_by)}"
+      )
+      for parcel in quote.parcels {
+        items = parcel.items.map(item => "{item.quantity} {names[item.product]}").join(", ")
+        Console.print("  {clock_text(parcel.run.arrival)} from the {parcel.source}: {items}")
+      }
+    }
+    :no_delivery(shortfalls) => {
+      if shortfalls.is_empty() {
+        Console.print("  No delivery: these can't all come together")
+      }
+
+      for short in shortfalls {
+        Console.print("  No delivery: at most {short.most} {names[short.product]}")
+      }
+    }
+  }
+}
+
 fn main() {
   var chain = sample_chain(), board = Board()
   publish(edit board, chain, local(0, 9), "the first refresh")
@@ -91,7 +117,17 @@ fn main() {
   publish(edit board, chain, local(0, 11), "the branch's last insulin is reserved")
   check_out(board, 1)
   check_out(board, 2)
+
+  basket = [
+    Line { product: 0, quantity: 2 },
+    Line { product: 1, quantity: 1 },
+    Line { product: 2, quantity: 3 },
+  ]
+
+  check_out_basket(chain, local(0, 11), basket, accepts_two_parcels: false)
+  check_out_basket(chain, local(0, 11), basket, accepts_two_parcels: true)
   publish(edit board, chain, local(0, 16, 5), "the salbutamol is late")
+  check_out_basket(chain, local(0, 16, 5), basket, accepts_two_parcels: true)
 
   chain.branches[0].shelf.stock[2] = Stock { on_hand: 12 }
   publish(edit board, chain, local(0, 16, 30), "the salbutamol is booked in")

@@ -16,9 +16,17 @@ test "the demo prints only the labels that change" {
     "  Insulin      Fri 12:00, if ordered by Fri 04:30",
     "At the checkout: Insulin, Fri 12:00 from the warehouse, if ordered by Fri 04:30",
     "At the checkout: Salbutamol, Thu 19:00 from the shelf, if ordered by Thu 16:00",
+    "At the checkout: 2 Paracetamol, 1 Insulin, 3 Salbutamol, in one parcel",
+    "  No delivery: these can't all come together",
+    "At the checkout: 2 Paracetamol, 1 Insulin, 3 Salbutamol, in one or two parcels",
+    "  All by Fri 12:00, if ordered by Thu 16:00",
+    "  Thu 19:00 from the shelf: 2 Paracetamol, 3 Salbutamol",
+    "  Fri 12:00 from the warehouse: 1 Insulin",
     "Thu 16:05: the salbutamol is late",
     "  Paracetamol  Thu 19:00, if ordered by Thu 17:45",
     "  Salbutamol   unavailable",
+    "At the checkout: 2 Paracetamol, 1 Insulin, 3 Salbutamol, in one or two parcels",
+    "  No delivery: at most 0 Salbutamol",
     "Thu 16:30: the salbutamol is booked in",
     "  Salbutamol   Thu 19:00, if ordered by Thu 17:45",
     "At the checkout: Salbutamol, Thu 19:00 from the shelf, if ordered by Thu 17:45",
