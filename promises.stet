@@ -6,6 +6,7 @@
 pub module
 
 import ./core/basket
+import ./core/basket_rules
 import ./core/board
 import ./core/chain as records
 import ./core/changes
@@ -77,5 +78,8 @@ pub fn quote_for(
   lines: [Line],
   accepts_two_parcels: Bool,
 ) -> Answer fails BadOrder {
+  claim succeeds == basket_rules.is_good_input(chain, branch, lines)
+  claim if fails fault { basket_rules.is_first_fault(fault, chain, branch, lines) }
+
   quotes.quote_for(chain, branch, now, lines, accepts_two_parcels)
 }

@@ -1,6 +1,7 @@
 // A customer's basket, and the answers that it can get. This checks its lines, and gathers what the
 // chain knows of each product in it.
 
+import ./basket_rules { has_sites, is_first_fault, is_good_input, wanted }
 import ./chain { Chain, Run, Source, Stock, has_record }
 import ./minutes { Minute }
 
@@ -45,13 +46,60 @@ BadOrder is Shown {
 // All of a basket's lines for one product. No list of lines is long enough to overflow an i128.
 pub data Need { product: Size, quantity: i128, is_cold: Bool, shelf: Stock, warehouse: Stock }
 
+pub spec fn Need.is_from(self, chain: Chain, branch: Int) -> Bool {
+  if not has_sites(chain, branch) or not has_record(chain, branch, @product) { return false }
+  here = chain.branches[branch]
+  @is_cold == chain.must_stay_cold[@product]
+    and @shelf == here.shelf.stock[@product]
+    and @warehouse == chain.warehouses[here.warehouse].stock[@product]
+}
+
+pub spec fn are_in_order(needs: [Need]) -> Bool {
+  every j in 0..needs.size {
+    every i in 0..j { needs[i].product < needs[j].product }
+  }
+}
+
+pub spec fn are_totals_of(needs: [Need], lines: [Line]) -> Bool {
+  (every need in needs {
+    0 < need.quantity and need.quantity == wanted(lines, need.product)
+  })
+    and every product: Size {
+      wanted(lines, product) == 0 or any need in needs { need.product == product }
+    }
+}
+
 // Returns one need for each product in the basket, in product order.
 pub fn needs_of(chain: Chain, branch: Int, lines: [Line]) -> List<Need> fails BadOrder {
+  claim never panics
+  claim terminates
+  claim succeeds == is_good_input(chain, branch, lines)
+  claim if fails fault { is_first_fault(fault, chain, branch, lines) }
+  claim if succeeds {
+    result.size > 0 and are_in_order(result) and are_totals_of(result, lines)
+  }
+
+  claim if succeeds {
+    every need in result { need.is_from(chain, branch) }
+  }
+
   check(chain, branch, lines)
 
   here = chain.branches[branch]
   var needs = List<Need>()
-  for line in lines.sorted_by(each => each.product) {
+  sorted = lines.sorted_by(each => each.product)
+  for at, line in sorted {
+    invariant are_in_order(needs) and are_totals_of(needs, sorted[..at])
+    invariant every need in needs {
+      need.is_from(chain, branch) and need.quantity <= at * 0xffff_ffff
+    }
+
+    invariant if at == 0 {
+      needs.size == 0
+    } else {
+      needs.size > 0 and needs[needs.size - 1].product == sorted[at - 1].product
+    }
+
     if needs.last() is some(last) and last.product == line.product {
       needs[needs.size - 1].quantity += line.quantity
     } else {
@@ -65,10 +113,14 @@ pub fn needs_of(chain: Chain, branch: Int, lines: [Line]) -> List<Need> fails Ba
     }
   }
 
+  prove every product: Size { wanted(sorted, product) == wanted(lines, product) }
   needs
 }
 
 fn check(chain: Chain, branch: Int, lines: [Line]) fails BadOrder {
+  claim succeeds == is_good_input(chain, branch, lines)
+  claim if fails fault { is_first_fault(fault, chain, branch, lines) }
+
   here = chain.branches.get(branch) else fail :unknown_branch
   if here.warehouse >= chain.warehouses.size { fail :unknown_warehouse }
   if lines.is_empty() { fail :empty_basket }

@@ -1,6 +1,7 @@
 // Quotes a whole basket. It reads only the branch, its warehouse and the basket's own records.
 
 import ./basket { Answer, BadOrder, Item, Line, Need, Parcel, Quote, Shortfall, needs_of }
+import ./basket_rules { is_first_fault, is_good_input }
 import ./chain { Chain, Source, Stock }
 import ./minutes { Minute }
 import ./pickups { Pickup, capacity, pickups_at }
@@ -13,6 +14,9 @@ pub fn quote_for(
   lines: [Line],
   accepts_two_parcels: Bool,
 ) -> Answer fails BadOrder {
+  claim succeeds == is_good_input(chain, branch, lines)
+  claim if fails fault { is_first_fault(fault, chain, branch, lines) }
+
   needs = needs_of(chain, branch, lines)
   here = chain.branches[branch]
   shelf = pickups_at(here.shelf, here.shelf_runs, now)
