@@ -151,3 +151,34 @@ proof fn an_earlier_start_has_no_less_time(
     an_earlier_start_has_no_less_time(openings, first + 1, second, until)
   }
 }
+
+proof fn a_later_end_has_no_less_time(openings: [Opening], from: Int, first: Int, second: Int) {
+  require first <= second
+  decreases first - from
+  claim open_minutes(openings, from, first) <= open_minutes(openings, from, second)
+
+  if from < first {
+    a_later_end_has_no_less_time(openings, from + 1, first, second)
+  }
+}
+
+pub proof fn a_later_cutoff_has_no_earlier_deadline(
+  hours: Hours,
+  first: Minute,
+  second: Minute,
+  packing_minutes: u32,
+) {
+  claim if first <= second
+      and hours.deadline(first, packing_minutes) is some(a)
+      and hours.deadline(second, packing_minutes) is some(b) {
+    a <= b
+  }
+
+  if first <= second
+      and hours.deadline(first, packing_minutes) is some(a)
+      and hours.deadline(second, packing_minutes) is some(b) {
+    a_later_end_has_no_less_time(hours.openings, a, first, second)
+    prove hours.can_pack(a, first, packing_minutes) and hours.can_pack(b, second, packing_minutes)
+    prove hours.can_pack(a, second, packing_minutes)
+  }
+}

@@ -1,8 +1,10 @@
 // Chooses the couriers that take a basket.
 
+part proofs/plans
+
 import ./basket { Need }
 import ./minutes { Minute, last_minute }
-import ./pickups { Pairing, Pickup, capacity }
+import ./pickups { Pairing, Pickup, capacity, deadlines_follow_cutoffs }
 
 // A delivery, without its lists of products.
 pub data Plan { pickups: Pairing, order_by: Minute }
@@ -17,7 +19,7 @@ pub fn Plan.shelf_units(self, need: Need) -> i128 {
 }
 
 // What's compared before the units from the shelf. Less is better.
-fn Plan.timing(self) -> (Int, Int, Int, Int) {
+pub fn Plan.timing(self) -> (Int, Int, Int, Int) {
   Pairing { shelf, warehouse } = @pickups
   parcels = Int(shelf is not none) + Int(warehouse is not none)
   first = min(shelf?.run.arrival else last_minute, warehouse?.run.arrival else last_minute)
@@ -25,28 +27,65 @@ fn Plan.timing(self) -> (Int, Int, Int, Int) {
 }
 
 // What's compared after them.
+pub fn Plan.run_ranks(self) -> ((Int, Bool), (Int, Bool)) {
+  (run_rank(@pickups.shelf), run_rank(@pickups.warehouse))
+}
+
 fn run_rank(pickup: Pickup?) -> (Int, Bool) {
   Pickup { run, .. } = pickup else return (0, false)
   (-run.cutoff, run.is_cooled)
 }
 
+pub spec fn Plan.ties_up_to(self, other: Plan, needs: [Need], count: Int) -> Bool {
+  every at, need in needs {
+    if at < count { @shelf_units(need) == other.shelf_units(need) }
+  }
+}
+
+pub spec fn Plan.has_more_from_shelf(self, other: Plan, needs: [Need]) -> Bool {
+  any at, need in needs {
+    @shelf_units(need) > other.shelf_units(need) and @ties_up_to(other, needs, at)
+  }
+}
+
+pub spec fn Plan.is_better(self, other: Plan, needs: [Need]) -> Bool {
+  opaque
+  if @timing() != other.timing() { return @timing() < other.timing() }
+  @has_more_from_shelf(other, needs)
+    or (@ties_up_to(other, needs, needs.size) and @run_ranks() < other.run_ranks())
+}
+
 fn Plan.beats(self, other: Plan, needs: [Need]) -> Bool {
+  claim result == @is_better(other, needs)
+
   if @timing() != other.timing() { return @timing() < other.timing() }
   if needs.first_where(each => @shelf_units(each) != other.shelf_units(each)) is some(need) {
     return @shelf_units(need) > other.shelf_units(need)
   }
 
-  (run_rank(@pickups.shelf), run_rank(@pickups.warehouse))
-    < (run_rank(other.pickups.shelf), run_rank(other.pickups.warehouse))
+  @run_ranks() < other.run_ranks()
+}
+
+// Whether this pickup at the shelf leaves more to send than the warehouse has free on hand.
+fn waits_for_warehouse(need: Need, shelf: Pickup, now: Minute) -> Bool {
+  free = max(Int(need.warehouse.on_hand) - need.warehouse.reserved, 0)
+  need.quantity > capacity(shelf, need.shelf, need.is_cold, now) + free
 }
 
 // When the warehouse can start to pack what this pickup at the shelf can't carry.
 fn ready_for_the_rest(needs: [Need], shelf: Pickup, now: Minute) -> Minute {
+  claim now <= result
+  claim result == now or any need in needs {
+    waits_for_warehouse(need, shelf, now) and result == need.warehouse.restock_at
+  }
+
+  claim every need in needs {
+    if waits_for_warehouse(need, shelf, now) { need.warehouse.restock_at <= result }
+  }
+
   var ready = now
   for need in needs {
-    rest = need.quantity - capacity(shelf, need.shelf, need.is_cold, now)
-    free = max(Int(need.warehouse.on_hand) - need.warehouse.reserved, 0)
-    if rest > free { ready = max(ready, need.warehouse.restock_at) }
+    if waits_for_warehouse(need, shelf, now) { ready = max(ready, need.warehouse.restock_at) }
   }
 
   ready
@@ -55,6 +94,17 @@ fn ready_for_the_rest(needs: [Need], shelf: Pickup, now: Minute) -> Minute {
 // Returns the soonest to arrive of the cooled or the uncooled pickups that can wait until `ready`,
 // and of those, the last to leave.
 fn best_pickup(pickups: [Pickup], ready: Minute, is_cooled: Bool) -> Pickup? {
+  claim if result is some(best) {
+    pickups.has(best) and ready <= best.deadline and best.run.is_cooled == is_cooled
+  }
+
+  claim every each in pickups {
+    if ready <= each.deadline and each.run.is_cooled == is_cooled {
+      result is some(best)
+        and (best.run.arrival, -best.run.cutoff) <= (each.run.arrival, -each.run.cutoff)
+    }
+  }
+
   pickups
     .filter(each => ready <= each.deadline and each.run.is_cooled == is_cooled)
     .min_by(each => (each.run.arrival, -each.run.cutoff))
@@ -69,6 +119,12 @@ fn pairings(
   now: Minute,
   accepts_two_parcels: Bool,
 ) -> List<Pairing> {
+  claim every each in result { is_allowed(each, shelf, warehouse, accepts_two_parcels) }
+  claim every pickup in warehouse { result.has(Pairing { shelf: none, warehouse: pickup }) }
+  claim every pickup in shelf {
+    has_pairings_of(result, pickup, needs, warehouse, now, accepts_two_parcels)
+  }
+
   var found = warehouse.map(pickup => Pairing { shelf: none, warehouse: pickup })
   for pickup in shelf {
     found.push(Pairing { shelf: pickup, warehouse: none })
@@ -81,6 +137,24 @@ fn pairings(
   found
 }
 
+pub spec fn is_allowed(
+  pickups: Pairing,
+  shelf: [Pickup],
+  warehouse: [Pickup],
+  accepts_two_parcels: Bool,
+) -> Bool {
+  match (pickups.shelf, pickups.warehouse) {
+    (some(a), some(b)) => accepts_two_parcels and shelf.has(a) and warehouse.has(b)
+    (some(a), none) => shelf.has(a)
+    (none, some(b)) => warehouse.has(b)
+    (none, none) => false
+  }
+}
+
+pub spec fn Plan.works(self, needs: [Need], now: Minute) -> Bool {
+  now <= @order_by and @pickups.can_take(needs, @order_by)
+}
+
 // Returns none if the basket can't be delivered. The best plan has no empty parcel, since it would
 // lose to its other parcel alone.
 pub fn best_plan(
@@ -90,8 +164,30 @@ pub fn best_plan(
   now: Minute,
   accepts_two_parcels: Bool,
 ) -> Plan? {
+  proved require deadlines_follow_cutoffs(warehouse)
+  claim if result is some(plan) {
+    is_allowed(plan.pickups, shelf, warehouse, accepts_two_parcels) and plan.works(needs, now)
+  }
+
+  claim every other: Plan {
+    if is_allowed(other.pickups, shelf, warehouse, accepts_two_parcels)
+        and other.works(needs, now) {
+      result is some(plan) and not other.is_better(plan, needs)
+    }
+  } by {
+    a_partner_is_as_good(other, needs, warehouse, now)
+  }
+
   var best: Plan? = none
-  for pickups in pairings(needs, shelf, warehouse, now, accepts_two_parcels) {
+  candidates = pairings(needs, shelf, warehouse, now, accepts_two_parcels)
+  for at, pickups in candidates {
+    invariant if best is some(plan) { plan.works(needs, now) and candidates.has(plan.pickups) }
+    invariant every other: Plan {
+      if candidates[..at].has(other.pickups) and other.works(needs, now) {
+        best is some(plan) and not other.is_better(plan, needs)
+      }
+    }
+
     order_by = pickups.expiry(needs, now) else continue
     plan = Plan { pickups, order_by }
     if best is some(other) and not plan.beats(other, needs) { continue }
