@@ -1,8 +1,10 @@
 // What makes the answer to a basket right, in the terms of the order that it's for. This is only
 // for claims. It calls none of the code that works quotes out, and has no deadlines or plans.
 
-import ./basket { BadOrder, Line }
-import ./chain { Chain, has_record }
+import ./basket { BadOrder, Item, Line, Parcel, Quote }
+import ./chain { Chain, Source, has_record }
+import ./minutes { Minute }
+import ./rules { free_units, route_of }
 
 pub spec fn wanted(lines: [Line], product: Int) -> Int {
   lines.sum(line => if line.product == product { Int(line.quantity) } else { 0 })
@@ -38,4 +40,122 @@ pub spec fn is_first_fault(fault: BadOrder, chain: Chain, branch: Int, lines: [L
       and not is_known(chain, branch, lines[at].product)
     :unknown_branch | :unknown_warehouse => false
   }
+}
+
+pub data Order {
+  chain: Chain,
+  branch: Int,
+  now: Minute,
+  lines: List<Line>,
+  accepts_two_parcels: Bool,
+}
+
+pub spec fn Order.is_good(self) -> Bool { is_good_input(@chain, @branch, @lines) }
+
+// Whether each product comes once, in order, and has some units.
+pub spec fn are_listed(items: [Item]) -> Bool {
+  every j in 0..items.size {
+    items[j].quantity > 0 and every i in 0..j { items[i].product < items[j].product }
+  }
+}
+
+pub spec fn units_in(items: [Item], product: Int) -> Int {
+  opaque
+
+  claim result == 0 or any item in items { item.product == product and item.quantity == result }
+  claim if are_listed(items) {
+    every item in items {
+      if item.product == product { item.quantity == result }
+    }
+  }
+
+  items.first_where(item => item.product == product)?.quantity else 0
+}
+
+// Whether this parcel can go on its run, for an order that's placed at `ordered`.
+pub spec fn can_send(parcel: Parcel, chain: Chain, branch: Int, ordered: Int) -> Bool {
+  opaque
+  if not has_sites(chain, branch) or parcel.items.size == 0 { return false }
+  (site, runs) = route_of(chain, branch, parcel.source)
+  runs.has(parcel.run)
+    and are_listed(parcel.items)
+    and (every item in parcel.items {
+      has_record(chain, branch, item.product)
+        and (parcel.run.is_cooled or not chain.must_stay_cold[item.product])
+    })
+    and any start: Minute {
+      ordered <= start
+        and site.hours.can_pack(start, parcel.run.cutoff, site.packing_minutes)
+        and every item in parcel.items {
+          item.quantity <= free_units(site.stock[item.product], ordered, start)
+        }
+    }
+}
+
+pub spec fn parcel_from(quote: Quote, source: Source) -> Parcel? {
+  quote.parcels.first_where(parcel => parcel.source == source)
+}
+
+pub spec fn units_from(quote: Quote, source: Source, product: Int) -> Int {
+  parcel = parcel_from(quote, source) else return 0
+  units_in(parcel.items, product)
+}
+
+pub spec fn units_held(quote: Quote, product: Int) -> Int {
+  units_from(quote, :shelf, product) + units_from(quote, :warehouse, product)
+}
+
+// Whether these parcels are allowed, and arrive as quoted for every order until the quote expires.
+pub spec fn can_be_sent(quote: Quote, order: Order) -> Bool {
+  has_its_parcels = match quote.parcels {
+    [only] => quote.arrival == only.run.arrival
+    [a, b] => order.accepts_two_parcels
+      and a.source == :shelf
+      and b.source == :warehouse
+      and quote.arrival == max(a.run.arrival, b.run.arrival)
+    else => false
+  }
+
+  has_its_parcels and order.now <= quote.order_by and every parcel in quote.parcels {
+    every ordered in order.now..=quote.order_by {
+      can_send(parcel, order.chain, order.branch, ordered)
+    }
+  }
+}
+
+pub spec fn delivers(quote: Quote, order: Order) -> Bool {
+  can_be_sent(quote, order)
+    and every product: Size { units_held(quote, product) == wanted(order.lines, product) }
+}
+
+// The first four rules of choice. Less is better.
+pub spec fn timing(quote: Quote) -> (Int, Int, Int, Int) {
+  first = if quote.parcels is [a, b] { min(a.run.arrival, b.run.arrival) } else { quote.arrival }
+  (quote.arrival, quote.parcels.size, first, -quote.order_by)
+}
+
+pub spec fn run_rank(quote: Quote, source: Source) -> (Int, Bool) {
+  parcel = parcel_from(quote, source) else return (0, false)
+  (-parcel.run.cutoff, parcel.run.is_cooled)
+}
+
+pub spec fn has_more_from_shelf(a: Quote, b: Quote) -> Bool {
+  any product: Size {
+    units_from(a, :shelf, product) > units_from(b, :shelf, product)
+      and every lower in 0..product { units_from(a, :shelf, lower) == units_from(b, :shelf, lower) }
+  }
+}
+
+pub spec fn has_the_same_from_shelf(a: Quote, b: Quote) -> Bool {
+  every product: Size {
+    units_from(a, :shelf, product) == units_from(b, :shelf, product)
+  }
+}
+
+// All six rules of choice, in turn.
+pub spec fn beats(a: Quote, b: Quote) -> Bool {
+  opaque
+  if timing(a) != timing(b) { return timing(a) < timing(b) }
+  if not has_the_same_from_shelf(a, b) { return has_more_from_shelf(a, b) }
+  (run_rank(a, :shelf), run_rank(a, :warehouse)) < (run_rank(b, :shelf), run_rank(b, :warehouse))
 }

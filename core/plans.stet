@@ -155,6 +155,11 @@ pub spec fn Plan.works(self, needs: [Need], now: Minute) -> Bool {
   now <= @order_by and @pickups.can_take(needs, @order_by)
 }
 
+pub spec fn Plan.has_no_empty_parcel(self, needs: [Need]) -> Bool {
+  (@pickups.shelf is none or any need in needs { @shelf_units(need) > 0 })
+    and (@pickups.warehouse is none or any need in needs { @shelf_units(need) < need.quantity })
+}
+
 // Returns none if the basket can't be delivered. The best plan has no empty parcel, since it would
 // lose to its other parcel alone.
 pub fn best_plan(
@@ -167,6 +172,12 @@ pub fn best_plan(
   proved require deadlines_follow_cutoffs(warehouse)
   claim if result is some(plan) {
     is_allowed(plan.pickups, shelf, warehouse, accepts_two_parcels) and plan.works(needs, now)
+  }
+
+  claim if result is some(plan) and any need in needs { need.quantity > 0 } {
+    plan.has_no_empty_parcel(needs)
+  } by {
+    if result is some(plan) { an_empty_parcel_loses(plan, needs, now) }
   }
 
   claim every other: Plan {

@@ -1,11 +1,20 @@
 // Quotes a whole basket. It reads only the branch, its warehouse and the basket's own records.
 
-import ./basket { Answer, BadOrder, Item, Line, Need, Parcel, Quote, Shortfall, needs_of }
-import ./basket_rules { is_first_fault, is_good_input }
-import ./chain { Chain, Source, Stock }
+part proofs/quotes
+
+import ./basket {
+  Answer, BadOrder, Item, Line, Need, Parcel, Quote, Shortfall, are_in_order, are_totals_of,
+  needs_of,
+}
+import ./basket_rules {
+  Order, are_listed, can_be_sent, can_send, delivers, has_sites, is_first_fault, is_good_input,
+  units_from, units_held, wanted,
+}
+import ./chain { Chain, Source, Stock, has_record }
 import ./minutes { Minute }
-import ./pickups { Pickup, capacity, pickups_at }
-import ./plans { Plan, best_plan }
+import ./pickups { Pickup, are_pickups_at, capacity, pickups_at }
+import ./plans { Plan, best_plan, is_allowed }
+import ./rules { route_of }
 
 pub fn quote_for(
   chain: Chain,
@@ -14,20 +23,32 @@ pub fn quote_for(
   lines: [Line],
   accepts_two_parcels: Bool,
 ) -> Answer fails BadOrder {
+  spec order = Order { chain, branch, now, lines, accepts_two_parcels }
+
+  claim never panics
+  claim terminates
   claim succeeds == is_good_input(chain, branch, lines)
   claim if fails fault { is_first_fault(fault, chain, branch, lines) }
+  claim if succeeds and result is :quote(quote) { delivers(quote, order) }
 
   needs = needs_of(chain, branch, lines)
   here = chain.branches[branch]
   shelf = pickups_at(here.shelf, here.shelf_runs, now)
   warehouse = pickups_at(chain.warehouses[here.warehouse], here.warehouse_runs, now)
   match best_plan(needs, shelf, warehouse, now, accepts_two_parcels) {
-    some(plan) => :quote(quote_of(plan, needs))
+    some(plan) => {
+      quote = quote_of(plan, needs)
+      proof a_plan_can_be_kept(quote, plan, order, needs, shelf, warehouse)
+      :quote(quote)
+    }
     none => :no_delivery(shortfalls(needs, shelf, warehouse, now, accepts_two_parcels))
   }
 }
 
 fn quote_of(plan: Plan, needs: [Need]) -> Quote {
+  proved require are_in_order(needs)
+  claim is_quote_of(result, plan, needs)
+
   var parcels = List<Parcel>()
   if plan.pickups.shelf is some(pickup) {
     parcels.push(Parcel { source: :shelf, run: pickup.run, items: items_from(:shelf, plan, needs) })
@@ -41,11 +62,20 @@ fn quote_of(plan: Plan, needs: [Need]) -> Quote {
   Quote { arrival: plan.arrival(), order_by: plan.order_by, parcels }
 }
 
+fn share_of(source: Source, plan: Plan, need: Need) -> i128 {
+  from_shelf = plan.shelf_units(need)
+  if source == :shelf { from_shelf } else { need.quantity - from_shelf }
+}
+
 fn items_from(source: Source, plan: Plan, needs: [Need]) -> List<Item> {
+  proved require are_in_order(needs)
+  claim are_items_from(result, source, plan, needs)
+
   var items = List<Item>()
-  for need in needs {
-    from_shelf = plan.shelf_units(need)
-    units = if source == :shelf { from_shelf } else { need.quantity - from_shelf }
+  for at, need in needs {
+    invariant are_items_from(items, source, plan, needs[..at])
+
+    units = share_of(source, plan, need)
     if units > 0 {
       items.push(Item { product: need.product, quantity: Int(units) })
     }

@@ -7,7 +7,7 @@ import ./minutes { Minute }
 
 // The unreserved units that can be packed at `start`. A restock that was already late when the
 // order came doesn't count.
-spec fn free_units(stock: Stock, ordered: Int, start: Int) -> Int {
+pub spec fn free_units(stock: Stock, ordered: Int, start: Int) -> Int {
   restocked = if ordered <= stock.restock_at <= start { stock.incoming } else { 0 }
   stock.on_hand + restocked - stock.reserved
 }

@@ -66,3 +66,18 @@ proof fn a_partner_is_as_good(plan: Plan, needs: [Need], warehouse: [Pickup], no
     prove ready_for_the_rest(needs, first, now) <= second.deadline
   }
 }
+
+proof fn an_empty_parcel_loses(plan: Plan, needs: [Need], now: Minute) {
+  require plan.works(needs, now), any need in needs { need.quantity > 0 }
+
+  spec first = Plan { ..plan, pickups: Pairing { ..plan.pickups, warehouse: none } }
+  spec second = Plan { ..plan, pickups: Pairing { ..plan.pickups, shelf: none } }
+
+  claim if plan.pickups.shelf is none or plan.pickups.warehouse is none {
+    plan.has_no_empty_parcel(needs)
+  }
+
+  claim plan.has_no_empty_parcel(needs)
+    or (first.works(needs, now) and first.is_better(plan, needs))
+    or (second.works(needs, now) and second.is_better(plan, needs))
+}
