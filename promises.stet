@@ -78,8 +78,13 @@ pub fn quote_for(
   lines: [Line],
   accepts_two_parcels: Bool,
 ) -> Answer fails BadOrder {
+  spec order = basket_rules.Order { chain, branch, now, lines, accepts_two_parcels }
+
+  claim never panics
+  claim terminates
   claim succeeds == basket_rules.is_good_input(chain, branch, lines)
   claim if fails fault { basket_rules.is_first_fault(fault, chain, branch, lines) }
+  claim if succeeds { basket_rules.is_best(result, order) }
 
   quotes.quote_for(chain, branch, now, lines, accepts_two_parcels)
 }

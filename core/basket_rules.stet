@@ -1,7 +1,7 @@
 // What makes the answer to a basket right, in the terms of the order that it's for. This is only
 // for claims. It calls none of the code that works quotes out, and has no deadlines or plans.
 
-import ./basket { BadOrder, Item, Line, Parcel, Quote }
+import ./basket { Answer, BadOrder, Item, Line, Parcel, Quote }
 import ./chain { Chain, Source, has_record }
 import ./minutes { Minute }
 import ./rules { free_units, route_of }
@@ -158,4 +158,24 @@ pub spec fn beats(a: Quote, b: Quote) -> Bool {
   if timing(a) != timing(b) { return timing(a) < timing(b) }
   if not has_the_same_from_shelf(a, b) { return has_more_from_shelf(a, b) }
   (run_rank(a, :shelf), run_rank(a, :warehouse)) < (run_rank(b, :shelf), run_rank(b, :warehouse))
+}
+
+pub spec fn holds_at_least(quote: Quote, lines: [Line]) -> Bool {
+  every product: Size { units_held(quote, product) >= wanted(lines, product) }
+}
+
+// Whether the answer is no later than `other`, even if that holds more than the basket, and isn't
+// beaten by it if it holds just the basket.
+pub spec fn is_as_good(answer: Answer, other: Quote, order: Order) -> Bool {
+  :quote(quote) = answer else return false
+  quote.arrival <= other.arrival and not (delivers(other, order) and beats(other, quote))
+}
+
+// Whether this is the best delivery that can be kept, or says that there's none and is right to.
+pub spec fn is_best(answer: Answer, order: Order) -> Bool {
+  (if answer is :quote(quote) { delivers(quote, order) }) and every other: Quote {
+    if can_be_sent(other, order) and holds_at_least(other, order.lines) {
+      is_as_good(answer, other, order)
+    }
+  }
 }

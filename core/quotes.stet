@@ -7,12 +7,13 @@ import ./basket {
   needs_of,
 }
 import ./basket_rules {
-  Order, are_listed, can_be_sent, can_send, delivers, has_sites, is_first_fault, is_good_input,
-  units_from, units_held, wanted,
+  Order, are_listed, beats, can_be_sent, can_send, delivers, has_more_from_shelf, has_sites,
+  has_the_same_from_shelf, holds_at_least, is_as_good, is_best, is_first_fault, is_good_input,
+  parcel_from, run_rank, timing, units_from, units_held, wanted,
 }
 import ./chain { Chain, Source, Stock, has_record }
 import ./minutes { Minute }
-import ./pickups { Pickup, are_pickups_at, capacity, pickups_at }
+import ./pickups { Pairing, Pickup, are_pickups_at, capacity, pickups_at }
 import ./plans { Plan, best_plan, is_allowed }
 import ./rules { route_of }
 
@@ -29,20 +30,20 @@ pub fn quote_for(
   claim terminates
   claim succeeds == is_good_input(chain, branch, lines)
   claim if fails fault { is_first_fault(fault, chain, branch, lines) }
-  claim if succeeds and result is :quote(quote) { delivers(quote, order) }
+  claim if succeeds { is_best(result, order) }
 
   needs = needs_of(chain, branch, lines)
   here = chain.branches[branch]
   shelf = pickups_at(here.shelf, here.shelf_runs, now)
   warehouse = pickups_at(chain.warehouses[here.warehouse], here.warehouse_runs, now)
-  match best_plan(needs, shelf, warehouse, now, accepts_two_parcels) {
-    some(plan) => {
-      quote = quote_of(plan, needs)
-      proof a_plan_can_be_kept(quote, plan, order, needs, shelf, warehouse)
-      :quote(quote)
-    }
+  best = best_plan(needs, shelf, warehouse, now, accepts_two_parcels)
+  answer: Answer = match best {
+    some(plan) => :quote(quote_of(plan, needs))
     none => :no_delivery(shortfalls(needs, shelf, warehouse, now, accepts_two_parcels))
   }
+
+  proof the_best_plan_is_the_best_answer(answer, best, order, needs, shelf, warehouse)
+  answer
 }
 
 fn quote_of(plan: Plan, needs: [Need]) -> Quote {

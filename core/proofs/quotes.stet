@@ -95,6 +95,12 @@ proof fn a_planned_parcel_fits(
   claim fits(parcel, order.chain, order.branch, plan.order_by) by { cases parcel.source }
 }
 
+spec fn has_only(quote: Quote, source: Source, needs: [Need]) -> Bool {
+  every product: Size {
+    units_from(quote, source, product) == 0 or any need in needs { need.product == product }
+  }
+}
+
 proof fn a_quote_has_its_shares(quote: Quote, source: Source, plan: Plan, needs: [Need]) {
   require is_quote_of(quote, plan, needs), plan.pickups.can_take(needs, plan.order_by)
   require are_in_order(needs), every need in needs { need.quantity > 0 }
@@ -102,9 +108,7 @@ proof fn a_quote_has_its_shares(quote: Quote, source: Source, plan: Plan, needs:
     units_from(quote, source, need.product) == share_of(source, plan, need)
   }
 
-  claim every product: Size {
-    units_from(quote, source, product) == 0 or any need in needs { need.product == product }
-  }
+  claim has_only(quote, source, needs)
 }
 
 proof fn a_plan_can_be_kept(
@@ -133,4 +137,163 @@ proof fn a_plan_can_be_kept(
   a_quote_has_its_shares(quote, :shelf, plan, needs)
   a_quote_has_its_shares(quote, :warehouse, plan, needs)
   prove every product: Size { units_held(quote, product) == wanted(order.lines, product) }
+}
+
+spec fn pickup_of(quote: Quote, source: Source, order: Order) -> Pickup? {
+  if not has_sites(order.chain, order.branch) { return none }
+  (site, _) = route_of(order.chain, order.branch, source)
+  run = (try parcel_from(quote, source)).run
+  Pickup { run, deadline: try site.hours.deadline(run.cutoff, site.packing_minutes) }
+}
+
+// The plan that has this quote's runs and expiry. It may divide the basket differently.
+spec fn plan_of(quote: Quote, order: Order) -> Plan {
+  Plan {
+    pickups: Pairing {
+      shelf: pickup_of(quote, :shelf, order),
+      warehouse: pickup_of(quote, :warehouse, order),
+    },
+    order_by: quote.order_by,
+  }
+}
+
+spec fn are_ranked_alike(quote: Quote, plan: Plan) -> Bool {
+  timing(quote) == plan.timing()
+    and (run_rank(quote, :shelf), run_rank(quote, :warehouse)) == plan.run_ranks()
+}
+
+proof fn a_parcel_has_a_pickup(
+  quote: Quote,
+  source: Source,
+  order: Order,
+  needs: [Need],
+  shelf: [Pickup],
+  warehouse: [Pickup],
+) {
+  require describe(order, needs, shelf, warehouse), can_be_sent(quote, order)
+
+  spec pickup = pickup_of(quote, source, order)
+
+  claim pickup?.run == parcel_from(quote, source)?.run
+  claim if pickup is some(found) {
+    if source == :shelf { shelf.has(found) } else { warehouse.has(found) }
+  }
+
+  claim if pickup is some(found) { quote.order_by <= found.deadline }
+  claim every product: Size { units_from(quote, source, product) >= 0 }
+  claim every need in needs {
+    stock = if source == :shelf { need.shelf } else { need.warehouse }
+    units_from(quote, source, need.product) <= capacity(pickup, stock, need.is_cold, quote.order_by)
+  }
+
+  if parcel_from(quote, source) is some(parcel) {
+    a_parcel_can_go_if_it_fits(parcel, order.chain, order.branch, quote.order_by)
+    prove fits(parcel, order.chain, order.branch, quote.order_by)
+  }
+}
+
+proof fn a_delivery_has_a_plan(
+  quote: Quote,
+  order: Order,
+  needs: [Need],
+  shelf: [Pickup],
+  warehouse: [Pickup],
+) {
+  require describe(order, needs, shelf, warehouse), can_be_sent(quote, order)
+  require holds_at_least(quote, order.lines)
+
+  spec plan = plan_of(quote, order)
+
+  claim is_allowed(plan.pickups, shelf, warehouse, order.accepts_two_parcels)
+  claim plan.works(needs, order.now)
+  claim are_ranked_alike(quote, plan)
+  claim if delivers(quote, order) {
+    every need in needs {
+      units_from(quote, :shelf, need.product) <= plan.shelf_units(need)
+    }
+  }
+
+  claim if delivers(quote, order) { has_only(quote, :shelf, needs) }
+
+  a_parcel_has_a_pickup(quote, :shelf, order, needs, shelf, warehouse)
+  a_parcel_has_a_pickup(quote, :warehouse, order, needs, shelf, warehouse)
+}
+
+proof fn a_better_quote_has_a_better_plan(
+  a: Quote,
+  b: Quote,
+  first: Plan,
+  second: Plan,
+  needs: [Need],
+) {
+  require are_in_order(needs), are_ranked_alike(a, first), are_ranked_alike(b, second)
+  require has_only(a, :shelf, needs), has_only(b, :shelf, needs)
+  require every need in needs {
+    units_from(a, :shelf, need.product) <= first.shelf_units(need)
+  }
+
+  require every need in needs {
+    units_from(b, :shelf, need.product) == second.shelf_units(need)
+  }
+
+  claim if beats(a, b) { first.is_better(second, needs) }
+
+  if needs.find_where(need => first.shelf_units(need) != second.shelf_units(need)) is some(at) {
+    prove first.ties_up_to(second, needs, at)
+    prove if has_the_same_from_shelf(a, b) or has_more_from_shelf(a, b) {
+      first.shelf_units(needs[at]) > second.shelf_units(needs[at])
+    }
+  } else {
+    prove first.ties_up_to(second, needs, needs.size)
+    prove not has_more_from_shelf(a, b)
+  }
+}
+
+proof fn the_best_plan_is_the_best_answer(
+  answer: Answer,
+  best: Plan?,
+  order: Order,
+  needs: [Need],
+  shelf: [Pickup],
+  warehouse: [Pickup],
+) {
+  require describe(order, needs, shelf, warehouse)
+  require match best {
+    some(plan) => answer is :quote(quote)
+      and is_quote_of(quote, plan, needs)
+      and is_allowed(plan.pickups, shelf, warehouse, order.accepts_two_parcels)
+      and plan.works(needs, order.now)
+      and plan.has_no_empty_parcel(needs)
+    none => answer is :no_delivery(_)
+  }
+
+  require every other: Plan {
+    if is_allowed(other.pickups, shelf, warehouse, order.accepts_two_parcels)
+        and other.works(needs, order.now) {
+      best is some(plan) and not other.is_better(plan, needs)
+    }
+  }
+
+  claim is_best(answer, order)
+
+  if best is some(plan) and answer is :quote(quote) {
+    a_plan_can_be_kept(quote, plan, order, needs, shelf, warehouse)
+  }
+
+  prove every other: Quote {
+    if can_be_sent(other, order) and holds_at_least(other, order.lines) {
+      is_as_good(answer, other, order)
+    }
+  } by {
+    a_delivery_has_a_plan(other, order, needs, shelf, warehouse)
+    prove best is some(plan) and not plan_of(other, order).is_better(plan, needs)
+    if best is some(plan) and answer is :quote(quote) {
+      prove are_ranked_alike(quote, plan)
+      prove quote.arrival <= other.arrival
+      a_quote_has_its_shares(quote, :shelf, plan, needs)
+      if delivers(other, order) {
+        a_better_quote_has_a_better_plan(other, quote, plan_of(other, order), plan, needs)
+      }
+    }
+  }
 }
