@@ -85,6 +85,9 @@ pub fn quote_for(
   claim succeeds == basket_rules.is_good_input(chain, branch, lines)
   claim if fails fault { basket_rules.is_first_fault(fault, chain, branch, lines) }
   claim if succeeds { basket_rules.is_best(result, order) }
+  claim if succeeds and result is :no_delivery(found) {
+    basket_rules.are_the_shortfalls(found, order)
+  }
 
   quotes.quote_for(chain, branch, now, lines, accepts_two_parcels)
 }

@@ -1,7 +1,7 @@
 // What makes the answer to a basket right, in the terms of the order that it's for. This is only
 // for claims. It calls none of the code that works quotes out, and has no deadlines or plans.
 
-import ./basket { Answer, BadOrder, Item, Line, Parcel, Quote }
+import ./basket { Answer, BadOrder, Item, Line, Parcel, Quote, Shortfall }
 import ./chain { Chain, Source, has_record }
 import ./minutes { Minute }
 import ./rules { free_units, route_of }
@@ -178,4 +178,36 @@ pub spec fn is_best(answer: Answer, order: Order) -> Bool {
       is_as_good(answer, other, order)
     }
   }
+}
+
+pub spec fn holds_just(quote: Quote, product: Int, quantity: Int) -> Bool {
+  every each: Size {
+    units_held(quote, each) == if each == product { quantity } else { 0 }
+  }
+}
+
+// Whether this many units of the product could be delivered by themselves, and no more could.
+pub spec fn is_the_most(most: Int, product: Size, order: Order) -> Bool {
+  opaque
+  (most == 0 or any quote: Quote {
+    can_be_sent(quote, order) and holds_just(quote, product, most)
+  })
+    and every quote: Quote {
+      if can_be_sent(quote, order) { units_held(quote, product) <= most }
+    }
+}
+
+pub spec fn are_the_shortfalls(found: [Shortfall], order: Order) -> Bool {
+  (every j, short in found {
+    is_the_most(short.most, short.product, order)
+      and short.most < wanted(order.lines, short.product)
+      and every i in 0..j { found[i].product < short.product }
+  })
+    and every product: Size {
+      wanted(order.lines, product) == 0
+        or (any short in found { short.product == product })
+        or any most: Int {
+          is_the_most(most, product, order) and wanted(order.lines, product) <= most
+        }
+    }
 }

@@ -7,9 +7,10 @@ import ./basket {
   needs_of,
 }
 import ./basket_rules {
-  Order, are_listed, beats, can_be_sent, can_send, delivers, has_more_from_shelf, has_sites,
-  has_the_same_from_shelf, holds_at_least, is_as_good, is_best, is_first_fault, is_good_input,
-  parcel_from, run_rank, timing, units_from, units_held, wanted,
+  Order, are_listed, are_the_shortfalls, beats, can_be_sent, can_send, delivers,
+  has_more_from_shelf, has_sites, has_the_same_from_shelf, holds_at_least, holds_just, is_as_good,
+  is_best, is_first_fault, is_good_input, is_the_most, parcel_from, run_rank, timing, units_from,
+  units_held, units_in, wanted,
 }
 import ./chain { Chain, Source, Stock, has_record }
 import ./minutes { Minute }
@@ -31,6 +32,7 @@ pub fn quote_for(
   claim succeeds == is_good_input(chain, branch, lines)
   claim if fails fault { is_first_fault(fault, chain, branch, lines) }
   claim if succeeds { is_best(result, order) }
+  claim if succeeds and result is :no_delivery(found) { are_the_shortfalls(found, order) }
 
   needs = needs_of(chain, branch, lines)
   here = chain.branches[branch]
@@ -43,6 +45,16 @@ pub fn quote_for(
   }
 
   proof the_best_plan_is_the_best_answer(answer, best, order, needs, shelf, warehouse)
+  prove every need in needs {
+    is_the_most(
+      most_delivered(need, shelf, warehouse, now, accepts_two_parcels),
+      need.product,
+      order,
+    )
+  } by {
+    the_most_is_right(need, order, needs, shelf, warehouse)
+  }
+
   answer
 }
 
@@ -92,23 +104,37 @@ fn shortfalls(
   now: Minute,
   accepts_two_parcels: Bool,
 ) -> List<Shortfall> {
-  var found = List<Shortfall>()
-  for need in needs {
-    from_shelf = most_carried(shelf, need.shelf, need.is_cold, now)
-    from_warehouse = most_carried(warehouse, need.warehouse, need.is_cold, now)
-    most = if accepts_two_parcels {
-      from_shelf + from_warehouse
-    } else {
-      max(from_shelf, from_warehouse)
-    }
+  proved require are_in_order(needs)
+  claim are_short(result, needs, shelf, warehouse, now, accepts_two_parcels)
 
+  var found = List<Shortfall>()
+  for at, need in needs {
+    invariant are_short(found, needs[..at], shelf, warehouse, now, accepts_two_parcels)
+
+    most = most_delivered(need, shelf, warehouse, now, accepts_two_parcels)
     if most < need.quantity { found.push(Shortfall { product: need.product, most }) }
   }
 
   found
 }
 
+fn most_delivered(
+  need: Need,
+  shelf: [Pickup],
+  warehouse: [Pickup],
+  now: Minute,
+  accepts_two_parcels: Bool,
+) -> Int {
+  from_shelf = most_carried(shelf, need.shelf, need.is_cold, now)
+  from_warehouse = most_carried(warehouse, need.warehouse, need.is_cold, now)
+  if accepts_two_parcels { from_shelf + from_warehouse } else { max(from_shelf, from_warehouse) }
+}
+
 fn most_carried(pickups: [Pickup], stock: Stock, is_cold: Bool, now: Minute) -> Int {
+  claim 0 <= result <= stock.on_hand + stock.incoming
+  claim result == 0 or any pickup in pickups { result == capacity(pickup, stock, is_cold, now) }
+  claim every pickup in pickups { capacity(pickup, stock, is_cold, now) <= result }
+
   var most = 0
   for pickup in pickups { most = max(most, capacity(pickup, stock, is_cold, now)) }
   most

@@ -297,3 +297,113 @@ proof fn the_best_plan_is_the_best_answer(
     }
   }
 }
+
+spec fn are_short(
+  found: [Shortfall],
+  needs: [Need],
+  shelf: [Pickup],
+  warehouse: [Pickup],
+  now: Minute,
+  accepts_two_parcels: Bool,
+) -> Bool {
+  (every j, short in found {
+    (every i in 0..j { found[i].product < short.product }) and any need in needs {
+      need.product == short.product
+        and short.most < need.quantity
+        and short.most == most_delivered(need, shelf, warehouse, now, accepts_two_parcels)
+    }
+  })
+    and every need in needs {
+      need.quantity <= most_delivered(need, shelf, warehouse, now, accepts_two_parcels)
+        or any short in found { short.product == need.product }
+    }
+}
+
+// The parcel that has all of this product that the site can send.
+spec fn fullest_parcel(need: Need, source: Source, pickups: [Pickup], now: Minute) -> Parcel? {
+  stock = if source == :shelf { need.shelf } else { need.warehouse }
+  most = most_carried(pickups, stock, need.is_cold, now)
+  if most == 0 { return none }
+  pickup = try pickups.first_where(each => capacity(each, stock, need.is_cold, now) == most)
+  Parcel { source, run: pickup.run, items: [Item { product: need.product, quantity: most }] }
+}
+
+proof fn the_fullest_parcel_can_go(
+  need: Need,
+  source: Source,
+  order: Order,
+  needs: [Need],
+  shelf: [Pickup],
+  warehouse: [Pickup],
+) {
+  require describe(order, needs, shelf, warehouse), needs.has(need)
+
+  spec pickups = if source == :shelf { shelf } else { warehouse }
+  spec stock = if source == :shelf { need.shelf } else { need.warehouse }
+  spec most = most_carried(pickups, stock, need.is_cold, order.now)
+
+  claim match fullest_parcel(need, source, pickups, order.now) {
+    none => most == 0
+    some(parcel) => parcel.source == source
+      and can_send(parcel, order.chain, order.branch, order.now)
+      and every product: Size {
+        units_in(parcel.items, product) == if product == need.product { most } else { 0 }
+      }
+  }
+
+  if fullest_parcel(need, source, pickups, order.now) is some(parcel) {
+    prove fits(parcel, order.chain, order.branch, order.now)
+    a_parcel_can_go_if_it_fits(parcel, order.chain, order.branch, order.now)
+  }
+}
+
+proof fn the_most_is_right(
+  need: Need,
+  order: Order,
+  needs: [Need],
+  shelf: [Pickup],
+  warehouse: [Pickup],
+) {
+  require describe(order, needs, shelf, warehouse), needs.has(need)
+
+  spec most = most_delivered(need, shelf, warehouse, order.now, order.accepts_two_parcels)
+
+  claim is_the_most(most, need.product, order)
+
+  prove every quote: Quote {
+    if can_be_sent(quote, order) { units_held(quote, need.product) <= most }
+  } by {
+    a_parcel_has_a_pickup(quote, :shelf, order, needs, shelf, warehouse)
+    a_parcel_has_a_pickup(quote, :warehouse, order, needs, shelf, warehouse)
+    prove units_from(quote, :shelf, need.product)
+      <= most_carried(shelf, need.shelf, need.is_cold, order.now)
+    prove units_from(quote, :warehouse, need.product)
+      <= most_carried(warehouse, need.warehouse, need.is_cold, order.now)
+  }
+
+  the_fullest_parcel_can_go(need, :shelf, order, needs, shelf, warehouse)
+  the_fullest_parcel_can_go(need, :warehouse, order, needs, shelf, warehouse)
+  first = fullest_parcel(need, :shelf, shelf, order.now)
+  second = fullest_parcel(need, :warehouse, warehouse, order.now)
+  if first is some(a) {
+    quote = Quote { arrival: a.run.arrival, order_by: order.now, parcels: [a] }
+    prove can_be_sent(quote, order)
+      and holds_just(quote, need.product, units_in(a.items, need.product))
+  }
+
+  if second is some(b) {
+    quote = Quote { arrival: b.run.arrival, order_by: order.now, parcels: [b] }
+    prove can_be_sent(quote, order)
+      and holds_just(quote, need.product, units_in(b.items, need.product))
+  }
+
+  if order.accepts_two_parcels and first is some(a) and second is some(b) {
+    quote = Quote {
+      arrival: max(a.run.arrival, b.run.arrival),
+      order_by: order.now,
+      parcels: [a, b],
+    }
+
+    prove can_be_sent(quote, order) and holds_just(quote, need.product, most)
+  }
+}
