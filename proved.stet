@@ -1,12 +1,23 @@
-// The rules of NOTES.md, as they hold of a board that any refreshes and updates have led to. This
-// file is only here for its proofs, and the package's users can't import it.
+// The rules of NOTES.md, as they hold of a board that any refreshes and updates have led to, and of
+// a basket's quote. This file is only here for its proofs, and the package's users can't import it.
 
+part core/proofs/laws
+
+import ./core/basket { Answer, Item, Line, Parcel, Quote }
+import ./core/basket_rules {
+  Order, are_listed, beats, can_be_sent, can_send, delivers, has_more_from_shelf,
+  has_the_same_from_shelf, holds_at_least, is_best, parcel_from, timing, units_from, units_held,
+  units_in, wanted,
+}
 import ./core/board { Board }
-import ./core/chain { Chain, Promise, StockChange }
+import ./core/chain { Chain, Promise, Run, Source, StockChange, has_record }
 import ./core/changes { Changes }
 import ./core/minutes { Minute }
 import ./core/plain
-import ./core/rules { changed_by, is_right, names_a_record, route_of }
+import ./core/quotes { a_parcel_can_be_ordered_sooner }
+import ./core/rules {
+  can_be_kept, can_take, changed_by, is_as_good, is_right, names_a_record, route_of,
+}
 
 // Rule 1.
 pub proof fn a_cold_product_has_a_cooled_courier(board: Board, branch: Size, product: Size) {
@@ -231,4 +242,84 @@ fn labels_in(take changes: Changes) -> List<(Size, Size)> {
   }
 
   labels
+}
+
+// Rule 9, from the side of the customer and of whoever holds a reservation. Here and below,
+// `is_best` is what `quote_for` claims of each answer, and is itself the first half of rule 10.
+pub proof fn a_quote_takes_nothing_reserved_and_spoils_nothing(
+  quote: Quote,
+  order: Order,
+  parcel: Parcel,
+  item: Item,
+) {
+  require is_best(:quote(quote), order), quote.parcels.has(parcel), parcel.items.has(item)
+  claim parcel.run.is_cooled or not order.chain.must_stay_cold[item.product]
+  claim parcel.run.arrival <= quote.arrival
+  claim route_of(order.chain, order.branch, parcel.source).0.stock.get(item.product) is some(stock)
+    and (item.quantity + stock.reserved <= stock.on_hand
+      or (item.quantity + stock.reserved <= stock.on_hand + stock.incoming
+        and order.now <= quote.order_by <= stock.restock_at <= parcel.run.cutoff))
+
+  prove can_send(parcel, order.chain, order.branch, quote.order_by)
+}
+
+// Rule 10.
+pub proof fn one_unit_gets_its_promise(answer: Answer, order: Order, product: Size) {
+  require order.is_good(), order.lines == [Line { product, quantity: 1 }], is_best(answer, order)
+
+  spec promise = plain.promise_for(order.chain, order.branch, product, order.now)
+
+  claim match answer {
+    :quote(Quote { arrival, order_by, parcels }) => parcels is [only]
+      and promise == Promise { arrival, order_by, source: only.source }
+    :no_delivery(_) => promise is none
+  }
+
+  if answer is :quote(quote) {
+    a_delivery_of_one_unit_can_be_promised(quote, order, product)
+  }
+
+  if promise is some(made) { no_promise_beats_the_answer(made, answer, order, product) }
+  if answer is :quote(quote) and promise is some(made) {
+    prove is_as_good(made, quote.arrival, quote.order_by, quote.parcels[0].source)
+  }
+}
+
+// Rule 11. With `later` the same as now, this also says that `is_best` leaves no quote open.
+pub proof fn a_quote_holds_until_it_expires(
+  quote: Quote,
+  second: Answer,
+  order: Order,
+  later: Minute,
+) {
+  require is_best(:quote(quote), order), is_best(second, Order { ..order, now: later })
+  require order.now <= later <= quote.order_by
+  claim second == :quote(quote)
+
+  prove delivers(quote, Order { ..order, now: later })
+
+  if second is :quote(other) {
+    a_quote_can_be_ordered_sooner(other, Order { ..order, now: later }, order)
+    prove delivers(other, order)
+    only_one_quote_is_best(quote, other, order)
+  }
+}
+
+// Rule 11.
+pub proof fn ordering_later_or_more_is_never_sooner(
+  first: Answer,
+  second: Answer,
+  order: Order,
+  later: Minute,
+  more: List<Line>,
+) {
+  require is_best(first, order), is_best(second, Order { ..order, now: later, lines: more })
+  require order.now <= later,
+    every product: Size { wanted(order.lines, product) <= wanted(more, product) }
+  claim if second is :quote(b) { first is :quote(a) and a.arrival <= b.arrival }
+
+  if second is :quote(b) {
+    a_quote_can_be_ordered_sooner(b, Order { ..order, now: later, lines: more }, order)
+    prove holds_at_least(b, order.lines)
+  }
 }

@@ -23,7 +23,7 @@ pub spec fn can_take(site: Site, stock: Stock, is_cold: Bool, run: Run, ordered:
 }
 
 // The earlier arrival wins, then the later expiry, and then the shelf.
-spec fn is_as_good(promise: Promise, arrival: Int, order_by: Int, source: Source) -> Bool {
+pub spec fn is_as_good(promise: Promise, arrival: Int, order_by: Int, source: Source) -> Bool {
   if promise.arrival != arrival { return promise.arrival < arrival }
   if promise.order_by != order_by { return promise.order_by > order_by }
   promise.source == :shelf or source == :warehouse
