@@ -296,11 +296,8 @@ pub proof fn a_quote_holds_until_it_expires(
   require order.now <= later <= quote.order_by
   claim second == :quote(quote)
 
-  prove delivers(quote, Order { ..order, now: later })
-
   if second is :quote(other) {
     a_quote_can_be_ordered_sooner(other, Order { ..order, now: later }, order)
-    prove delivers(other, order)
     only_one_quote_is_best(quote, other, order)
   }
 }
@@ -320,6 +317,5 @@ pub proof fn ordering_later_or_more_is_never_sooner(
 
   if second is :quote(b) {
     a_quote_can_be_ordered_sooner(b, Order { ..order, now: later, lines: more }, order)
-    prove holds_at_least(b, order.lines)
   }
 }

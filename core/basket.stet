@@ -90,10 +90,9 @@ pub fn needs_of(chain: Chain, branch: Int, lines: [Line]) -> List<Need> fails Ba
   sorted = lines.sorted_by(each => each.product)
   for at, line in sorted {
     invariant are_in_order(needs) and are_totals_of(needs, sorted[..at])
-    invariant every need in needs {
-      need.is_from(chain, branch) and need.quantity <= at * 0xffff_ffff
-    }
 
+    // This is why a total can't overflow.
+    invariant every need in needs { need.quantity <= at * 0xffff_ffff }
     invariant if at == 0 {
       needs.size == 0
     } else {

@@ -178,7 +178,5 @@ pub proof fn a_later_cutoff_has_no_earlier_deadline(
       and hours.deadline(first, packing_minutes) is some(a)
       and hours.deadline(second, packing_minutes) is some(b) {
     a_later_end_has_no_less_time(hours.openings, a, first, second)
-    prove hours.can_pack(a, first, packing_minutes) and hours.can_pack(b, second, packing_minutes)
-    prove hours.can_pack(a, second, packing_minutes)
   }
 }

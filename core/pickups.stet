@@ -86,6 +86,7 @@ pub fn Pairing.expiry(self, needs: [Need], now: Minute) -> Minute? {
 
   var last: Minute = min(@shelf?.deadline else last_minute, @warehouse?.deadline else last_minute)
   for at, need in needs {
+    // `last` is the expiry of the products so far.
     invariant every ordered: Minute { @can_take(needs[..at], ordered) == (ordered <= last) }
 
     // Capacity is only lost when a restock becomes late, so go back to when one was due.

@@ -192,7 +192,6 @@ pub fn best_plan(
   var best: Plan? = none
   candidates = pairings(needs, shelf, warehouse, now, accepts_two_parcels)
   for at, pickups in candidates {
-    invariant if best is some(plan) { plan.works(needs, now) and candidates.has(plan.pickups) }
     invariant every other: Plan {
       if candidates[..at].has(other.pickups) and other.works(needs, now) {
         best is some(plan) and not other.is_better(plan, needs)

@@ -85,9 +85,7 @@ fn items_from(source: Source, plan: Plan, needs: [Need]) -> List<Item> {
   claim are_items_from(result, source, plan, needs)
 
   var items = List<Item>()
-  for at, need in needs {
-    invariant are_items_from(items, source, plan, needs[..at])
-
+  for need in needs {
     units = share_of(source, plan, need)
     if units > 0 {
       items.push(Item { product: need.product, quantity: Int(units) })
@@ -108,9 +106,7 @@ fn shortfalls(
   claim are_short(result, needs, shelf, warehouse, now, accepts_two_parcels)
 
   var found = List<Shortfall>()
-  for at, need in needs {
-    invariant are_short(found, needs[..at], shelf, warehouse, now, accepts_two_parcels)
-
+  for need in needs {
     most = most_delivered(need, shelf, warehouse, now, accepts_two_parcels)
     if most < need.quantity { found.push(Shortfall { product: need.product, most }) }
   }

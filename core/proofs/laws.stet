@@ -4,12 +4,6 @@ proof fn a_quote_can_be_ordered_sooner(quote: Quote, order: Order, sooner: Order
   require can_be_sent(quote, order), sooner.now <= order.now
   require sooner == Order { ..order, now: sooner.now, lines: sooner.lines }
   claim can_be_sent(quote, sooner)
-
-  prove every parcel in quote.parcels {
-    every ordered in 0..=quote.order_by { can_send(parcel, order.chain, order.branch, ordered) }
-  } by {
-    a_parcel_can_be_ordered_sooner(parcel, order.chain, order.branch, quote.order_by)
-  }
 }
 
 proof fn a_delivery_of_one_unit_can_be_promised(quote: Quote, order: Order, product: Size) {
@@ -60,14 +54,9 @@ proof fn no_promise_beats_the_answer(
     parcel = Parcel { source: promise.source, run, items: [Item { product, quantity: 1 }] }
     a_parcel_can_be_ordered_sooner(parcel, order.chain, order.branch, promise.order_by)
     other = Quote { arrival: promise.arrival, order_by: promise.order_by, parcels: [parcel] }
-    prove delivers(other, order)
     prove answer is :quote(quote) and not beats(other, quote)
     if answer is :quote(quote) {
       a_delivery_of_one_unit_can_be_promised(quote, order, product)
-      if promise.source == :shelf and quote.parcels[0].source == :warehouse {
-        prove units_from(other, :shelf, product) > units_from(quote, :shelf, product)
-        prove has_more_from_shelf(other, quote)
-      }
     }
   }
 }
@@ -76,9 +65,6 @@ proof fn the_same_units_are_listed_alike(a: [Item], b: [Item]) {
   require are_listed(a), are_listed(b)
   require every product: Size { units_in(a, product) == units_in(b, product) }
   claim a == b
-
-  prove every item in a { units_in(b, item.product) == item.quantity and b.has(item) }
-  prove every item in b { units_in(a, item.product) == item.quantity and a.has(item) }
 
   same_members_sorted(a, b, (x, y) => x.product < y.product)
 }
@@ -119,10 +105,6 @@ proof fn only_one_quote_is_best(a: Quote, b: Quote, order: Order) {
 proof fn parcels_hold_the_same(a: Quote, b: Quote, source: Source, order: Order) {
   require delivers(a, order), delivers(b, order), has_the_same_from_shelf(a, b)
   claim parcel_from(a, source)?.items == parcel_from(b, source)?.items
-
-  prove every product: Size {
-    units_from(a, source, product) == units_from(b, source, product)
-  }
 
   if parcel_from(a, source) is some(x) {
     prove can_send(x, order.chain, order.branch, order.now)

@@ -60,11 +60,6 @@ proof fn a_partner_is_as_good(plan: Plan, needs: [Need], warehouse: [Pickup], no
 
   claim tried.works(needs, now)
   claim tried == plan or tried.is_better(plan, needs)
-
-  if plan.pickups.shelf is some(first) and plan.pickups.warehouse is some(second) {
-    prove plan.pickups.can_take(needs, now)
-    prove ready_for_the_rest(needs, first, now) <= second.deadline
-  }
 }
 
 proof fn an_empty_parcel_loses(plan: Plan, needs: [Need], now: Minute) {

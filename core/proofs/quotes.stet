@@ -92,7 +92,7 @@ proof fn a_planned_parcel_fits(
   require describe(order, needs, shelf, warehouse), is_parcel_of(parcel, plan, needs)
   require is_allowed(plan.pickups, shelf, warehouse, order.accepts_two_parcels)
   require plan.works(needs, order.now), plan.has_no_empty_parcel(needs)
-  claim fits(parcel, order.chain, order.branch, plan.order_by) by { cases parcel.source }
+  claim fits(parcel, order.chain, order.branch, plan.order_by)
 }
 
 spec fn has_only(quote: Quote, source: Source, needs: [Need]) -> Bool {
@@ -132,11 +132,8 @@ proof fn a_plan_can_be_kept(
     a_parcel_can_be_ordered_sooner(parcel, order.chain, order.branch, plan.order_by)
   }
 
-  prove can_be_sent(quote, order)
-
   a_quote_has_its_shares(quote, :shelf, plan, needs)
   a_quote_has_its_shares(quote, :warehouse, plan, needs)
-  prove every product: Size { units_held(quote, product) == wanted(order.lines, product) }
 }
 
 spec fn pickup_of(quote: Quote, source: Source, order: Order) -> Pickup? {
@@ -188,7 +185,6 @@ proof fn a_parcel_has_a_pickup(
 
   if parcel_from(quote, source) is some(parcel) {
     a_parcel_can_go_if_it_fits(parcel, order.chain, order.branch, quote.order_by)
-    prove fits(parcel, order.chain, order.branch, quote.order_by)
   }
 }
 
@@ -239,13 +235,9 @@ proof fn a_better_quote_has_a_better_plan(
   claim if beats(a, b) { first.is_better(second, needs) }
 
   if needs.find_where(need => first.shelf_units(need) != second.shelf_units(need)) is some(at) {
-    prove first.ties_up_to(second, needs, at)
     prove if has_the_same_from_shelf(a, b) or has_more_from_shelf(a, b) {
       first.shelf_units(needs[at]) > second.shelf_units(needs[at])
     }
-  } else {
-    prove first.ties_up_to(second, needs, needs.size)
-    prove not has_more_from_shelf(a, b)
   }
 }
 
@@ -286,10 +278,7 @@ proof fn the_best_plan_is_the_best_answer(
     }
   } by {
     a_delivery_has_a_plan(other, order, needs, shelf, warehouse)
-    prove best is some(plan) and not plan_of(other, order).is_better(plan, needs)
     if best is some(plan) and answer is :quote(quote) {
-      prove are_ranked_alike(quote, plan)
-      prove quote.arrival <= other.arrival
       a_quote_has_its_shares(quote, :shelf, plan, needs)
       if delivers(other, order) {
         a_better_quote_has_a_better_plan(other, quote, plan_of(other, order), plan, needs)
@@ -352,7 +341,6 @@ proof fn the_fullest_parcel_can_go(
   }
 
   if fullest_parcel(need, source, pickups, order.now) is some(parcel) {
-    prove fits(parcel, order.chain, order.branch, order.now)
     a_parcel_can_go_if_it_fits(parcel, order.chain, order.branch, order.now)
   }
 }
