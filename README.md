@@ -162,6 +162,20 @@ refreshes and updates:
   later, or there's none.
 - **The board gives exactly the plain version's promises.**
 
+These are proved of `quote_for`, for every chain and basket:
+- **A quote can be kept.** Its parcels hold exactly the basket, none is empty, and there are two only
+  if the customer accepts. Each goes on a real run of its site, which is cooled if anything in it must
+  stay cold. Every order up to `order_by` has the unreserved units, and the open minutes to pack them.
+- **No allowed delivery beats it** by the six rules of choice, however that one divides the basket.
+  "No delivery" means that there's none.
+- **The shortfalls are exact.** Each product that the basket has too much of is listed once, in order.
+  Its `most` could be delivered by itself, unless it's 0, and no more could.
+- **A basket of one unit gets that product's promise:** its arrival, expiry and source, or none.
+- **From the same data, a quote stays the same through `order_by`,** and ordering later or ordering
+  more never gives an earlier arrival.
+- **It always finishes, and never panics.** It fails just when the input is bad, and names the first
+  fault.
+
 These are proved of the other calls:
 - **A refresh or an update reports exactly the labels that are new, or have another arrival or
   expiry.** A loop over them gets each one once, in order of branch and then product, and then ends.
@@ -179,8 +193,9 @@ These are proved of the other calls:
 - `minute_of` rounds up, and `moment_of` is exact.
 
 The proofs stop here:
-- They go by the definitions in core/rules.stet and at the top of core/hours.stet, so read those to
-  see that they're the rules that you mean. proved.stet states each rule of NOTES.md as a law.
+- They go by the definitions in core/rules.stet, in core/basket_rules.stet and at the top of
+  core/hours.stet, so read those to see that they're the rules that you mean. proved.stet states
+  each rule of NOTES.md as a law.
 - They're about the data and the time that you pass. They can't tell that your stock counts are
   right, or that you stop showing a promise when it expires.
 - They trust the compiler and its standard library, and assume that memory doesn't run out, that
@@ -198,9 +213,11 @@ These are checked at run time, and panic:
 These are only tested:
 - The machine code, as it's optimized with and without AVX-512, gives the plain version's promises
   and labels on all 20 million records of the benchmark, at the end of a morning's changes.
+- A clinic's 500 lines are quoted within a quarter of a second, in a small chain and a whole one.
 
 The tests also compare the promises with a model that follows an order minute by minute, which is a
-second opinion on the definitions. Speed and memory are only measured, and nothing checks the
-wording of a failure.
+second opinion on the definitions. Quotes have such a model too, which tries every division of a
+small basket. Speed and memory are otherwise only measured, and nothing checks the wording of a
+failure.
 
 NOTES.md has the questions that SPEC.md leaves open, and what was decided.

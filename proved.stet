@@ -245,7 +245,8 @@ fn labels_in(take changes: Changes) -> List<(Size, Size)> {
 }
 
 // Rule 9, from the side of the customer and of whoever holds a reservation. Here and below,
-// `is_best` is what `quote_for` claims of each answer, and is itself the first half of rule 10.
+// `is_best` is what `quote_for` claims of each answer. It already says that the parcels hold
+// exactly the basket, and the first half of rule 10.
 pub proof fn a_quote_takes_nothing_reserved_and_spoils_nothing(
   quote: Quote,
   order: Order,
