@@ -163,13 +163,14 @@ refreshes and updates:
 - **The board gives exactly the plain version's promises.**
 
 These are proved of `quote_for`, for every chain and basket:
-- **A quote can be kept.** Its parcels hold exactly the basket, none is empty, and there are two only
-  if the customer accepts. Each goes on a real run of its site, which is cooled if anything in it must
-  stay cold. Every order up to `order_by` has the unreserved units, and the open minutes to pack them.
+- **A quote can be kept.** Its parcels hold exactly the basket, none is empty, and there are two
+  only if the customer accepts. Each goes on a real run of its site, which is cooled if anything in
+  it must stay cold. Every order up to `order_by` has the unreserved units, and the open minutes to
+  pack them.
 - **No allowed delivery beats it** by the six rules of choice, however that one divides the basket.
   "No delivery" means that there's none.
-- **The shortfalls are exact.** Each product that the basket has too much of is listed once, in order.
-  Its `most` could be delivered by itself, unless it's 0, and no more could.
+- **The shortfalls are exact.** Each product that the basket has too much of is listed once, in
+  order. Its `most` could be delivered by itself, unless it's 0, and no more could.
 - **A basket of one unit gets that product's promise:** its arrival, expiry and source, or none.
 - **From the same data, a quote stays the same through `order_by`,** and ordering later or ordering
   more never gives an earlier arrival.
