@@ -1,7 +1,12 @@
 # Notes
 
 ## Open questions about the spec
-None.
+- **Should a payment be refused if the quote's units are no longer free?** A quote holds nothing, so
+  two customers can be quoted the last unit. The ticket lists no failure for that, but reserving it
+  for both would count reserved stock as available, against rules 2 and 9. So it's refused for now,
+  with `:not_free`, and the checkout has to quote again or refund.
+- **Should a reserved count be able to pass 4,294,967,295?** A parcel can hold more than that, and a
+  record can't. For now the basket is refused, with `:too_many_reserved`.
 
 ## Rules that must always hold
 1. A refrigerated item is never promised by an uncooled courier.
@@ -21,6 +26,9 @@ None.
     unit gets exactly that product's promise.
 11. From the same data, a quote stays the same through its expiry, and ordering later or ordering
     more never gives an earlier arrival.
+12. A reservation's changes reserve exactly the quote's units, at the sites that send them, and alter
+    nothing else.
+13. A basket is reserved whole or not at all.
 
 ## Other rules
 The owner has decided these:
@@ -40,6 +48,10 @@ The owner has decided these:
 - The quote is the delivery with the earliest arrival. Ties go to fewer parcels, the earlier first
   parcel, the later expiry, more units from the shelf (lowest product first), and then each parcel's
   later cutoff and uncooled run.
+- A reservation has one change for each product of each parcel, in the quote's order. Each is the
+  given chain's record with more reserved, even where the parcel rests on a restock.
+- A refused reservation names the first of these: a missing branch or warehouse, a payment after the
+  quote's expiry, and the first product that lacks a record. The minute of expiry is in time.
 
 These are the package's own:
 - Of two equal arrivals, the one that expires later is promised. If that ties too, it's the shelf's.
@@ -50,3 +62,9 @@ These are the package's own:
 - A basket's line that has a zero quantity and also an unknown product fails for its quantity.
 - A quote only checks the records that its basket names, so a chain that a refresh would refuse can
   still be quoted from.
+- A product lacks a record, for a reservation as for a quote, if the shelf, the warehouse or
+  `must_stay_cold` doesn't have it, whichever site sends it.
+- A reservation's other refusals come after the owner's: a malformed quote, and then the first
+  product whose units aren't free or can't be counted. If both are so, it's named as not free.
+- At payment, units are free as they are for a quote. A restock counts only if it isn't late, and
+  leaves time to pack for the parcel's run.
