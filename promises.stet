@@ -1,7 +1,8 @@
 // Works out the earliest honest delivery time for every product at every branch of a pharmacy
 // chain. Describe the chain in a Chain, keep a Board, and call its `refresh` whenever stock or the
 // time has moved on, or its `update` if you know which stock records changed. At the checkout,
-// call `quote_for` with the whole basket. README.md has examples.
+// call `quote_for` with the whole basket, and `reservation_for` when it's paid for. README.md has
+// examples.
 
 pub module
 
@@ -14,6 +15,7 @@ import ./core/hours
 import ./core/minutes
 import ./core/plain
 import ./core/quotes
+import ./core/reservations
 import ./core/rules
 
 pub type Minute = minutes.Minute
@@ -39,6 +41,7 @@ pub type Quote = basket.Quote
 pub type Shortfall = basket.Shortfall
 pub type Answer = basket.Answer
 pub type BadOrder = basket.BadOrder
+pub type Refusal = reservations.Refusal
 
 // Rounds up to a whole minute. Returns none if that's before 1970 or past early 6053.
 pub fn minute_of(moment: Moment) -> Minute? {
@@ -90,4 +93,16 @@ pub fn quote_for(
   }
 
   quotes.quote_for(chain, branch, now, lines, accepts_two_parcels)
+}
+
+// Returns the stock changes that reserve all of a quote's units, one for each product of each
+// parcel, in the quote's order. It changes nothing itself. Each change replaces a whole record, so
+// make them to the chain before it's used for another payment.
+pub fn reservation_for(
+  chain: Chain,
+  branch: Int,
+  quote: Quote,
+  paid_at: Minute,
+) -> List<StockChange> fails Refusal {
+  reservations.reservation_for(chain, branch, quote, paid_at)
 }

@@ -1,0 +1,90 @@
+// Works out the stock changes that reserve a paid quote's units. It reads only the branch, its
+// warehouse and the quote's own records.
+
+import ./basket { Item, Quote }
+import ./chain { Chain, Place, Site, Source, Stock, StockChange, has_record }
+import ./minutes { Minute }
+
+// Why nothing was reserved. Each number is a product, and not a position in the quote.
+pub type Refusal =
+  | unknown_branch
+  | unknown_warehouse
+  | expired
+  | unknown_product(Size)
+  | malformed_quote
+  | too_many_reserved(Size)
+
+Refusal is Shown {
+  fn text(self) -> Text {
+    match self {
+      :unknown_branch => "the chain doesn't have this branch"
+      :unknown_warehouse => "the branch names a warehouse that the chain doesn't have"
+      :expired => "the quote had expired when it was paid for"
+      :unknown_product(product) => "product {product} lacks a record"
+      :malformed_quote => "the quote's parcels or items are empty, repeated or out of order"
+      :too_many_reserved(product) =>
+        "product {product} would have more reserved than its record can count"
+    }
+  }
+}
+
+pub fn reservation_for(
+  chain: Chain,
+  branch: Int,
+  quote: Quote,
+  paid_at: Minute,
+) -> List<StockChange> fails Refusal {
+  check(chain, branch, quote, paid_at)
+
+  here = chain.branches[branch]
+  var changes = List<StockChange>()
+  for parcel in quote.parcels {
+    is_shelf = parcel.source == :shelf
+    place: Place = if is_shelf { :branch(branch) } else { :warehouse(here.warehouse) }
+    site = if is_shelf { here.shelf } else { chain.warehouses[here.warehouse] }
+    for item in parcel.items {
+      changes.push(StockChange { place, product: item.product, stock: with_reserved(site, item) })
+    }
+  }
+
+  changes
+}
+
+fn check(chain: Chain, branch: Int, quote: Quote, paid_at: Minute) fails Refusal {
+  here = chain.branches.get(branch) else fail :unknown_branch
+  if here.warehouse >= chain.warehouses.size { fail :unknown_warehouse }
+  if paid_at > quote.order_by { fail :expired }
+  for parcel in quote.parcels {
+    for item in parcel.items {
+      if not has_record(chain, branch, item.product) { fail :unknown_product(item.product) }
+    }
+  }
+
+  if not is_well_formed(quote) { fail :malformed_quote }
+}
+
+// A checkout may have stored its quote and built it again. If that named a record twice, an update
+// would keep only the last change, and a negative quantity would free someone else's units.
+fn is_well_formed(quote: Quote) -> Bool {
+  match quote.parcels {
+    [only] => is_listing(only.items)
+    [a, b] =>
+      a.source == :shelf and b.source == :warehouse and is_listing(a.items) and is_listing(b.items)
+    else => false
+  }
+}
+
+fn is_listing(items: [Item]) -> Bool {
+  for at, item in items {
+    if item.quantity <= 0 or (at > 0 and items[at - 1].product >= item.product) { return false }
+  }
+
+  items.size > 0
+}
+
+// Returns the site's record of the item's product, with the item's units reserved too.
+fn with_reserved(site: Site, item: Item) -> Stock fails Refusal {
+  stock = site.stock[item.product]
+  reserved = u32.of(i128(stock.reserved) + item.quantity) else fail :too_many_reserved(item.product)
+  Stock { ..stock, reserved }
+}

@@ -1,0 +1,207 @@
+import promises {
+  Board, Branch, Chain, Hours, Item, Line, Minute, Opening, Quote, Run, Shortfall, Site, Stock,
+  StockChange, quote_for, reservation_for,
+}
+
+const paracetamol = 0
+const insulin = 1
+const inhaler = 2
+
+const run_a = Run { cutoff: 600, arrival: 660, is_cooled: false }
+const run_b = Run { cutoff: 630, arrival: 700, is_cooled: true }
+const run_c = Run { cutoff: 780, arrival: 840, is_cooled: false }
+const run_w = Run { cutoff: 720, arrival: 1020, is_cooled: true }
+
+// The two branches are alike, and both use warehouse 1.
+fn pharmacy() -> Chain {
+  hours = Hours([Opening { opens: 480, closes: 1260 }])
+  shelf = Site {
+    hours,
+    packing_minutes: 15,
+    stock: [
+      Stock { on_hand: 9, reserved: 4 },
+      Stock { on_hand: 2 },
+      Stock { on_hand: 1, incoming: 4, restock_at: 700 },
+    ],
+  }
+
+  branch = Branch {
+    shelf,
+    shelf_runs: [run_a, run_b, run_c],
+    warehouse: 1,
+    warehouse_runs: [run_w],
+  }
+
+  empty = Site { hours, packing_minutes: 60, stock: List.filled(3, Stock {}) }
+  stocked = Site { ..empty, stock: [Stock { on_hand: 20 }, Stock { on_hand: 50 }, Stock {}] }
+  Chain {
+    must_stay_cold: [false, true, false],
+    warehouses: [empty, stocked],
+    branches: [branch, branch],
+  }
+}
+
+// Here and below, each pair is a quantity and then its product.
+fn lines_of(pairs: [(u32, Int)]) -> List<Line> {
+  pairs.map(((quantity, product)) => Line { product, quantity })
+}
+
+const mixed_basket: List<(u32, Int)> = [(7, paracetamol), (1, insulin), (3, inhaler)]
+
+fn quote_of(pairs: [(u32, Int)], branch: Int = 0, chain: Chain = pharmacy()) -> Quote {
+  :quote(quote) = quote_for(chain, branch, 540, lines_of(pairs), true) else panic("no delivery")
+  quote
+}
+
+fn terms_of(quote: Quote) -> (List<Run>, Minute) {
+  (quote.parcels.map(parcel => parcel.run), quote.order_by)
+}
+
+fn at_branch(branch: Size, product: Size, stock: Stock) -> StockChange {
+  StockChange { place: :branch(branch), product, stock }
+}
+
+fn at_warehouse(product: Size, stock: Stock) -> StockChange {
+  StockChange { place: :warehouse(1), product, stock }
+}
+
+fn changed(take chain: Chain, changes: [StockChange]) -> Chain {
+  for change in changes {
+    match change.place {
+      :branch(at) => chain.branches[at].shelf.stock[change.product] = change.stock
+      :warehouse(at) => chain.warehouses[at].stock[change.product] = change.stock
+    }
+  }
+
+  chain
+}
+
+fn new_labels(changes: [StockChange]) -> List<Text> {
+  var board = Board(), labels = List<Text>()
+  _ = board.refresh(pharmacy(), 540)
+  for (branch, product) in board.update(changes, 540) {
+    label = board.promise(branch, product).map(made => "{made.arrival}, order by {made.order_by}")
+    labels.push("{product} at {branch}: {label else "unavailable"}")
+  }
+
+  labels
+}
+
+test "a quote is reserved through the minute of its expiry" {
+  quote = quote_of([(3, paracetamol)])
+  expect terms_of(quote) == ([run_a], 585)
+
+  changes = reservation_for(pharmacy(), 0, quote, each(540, 585))
+  expect changes == [at_branch(0, paracetamol, Stock { on_hand: 9, reserved: 7 })]
+  expect new_labels(changes) == []
+  expect reservation_for(pharmacy(), 0, quote, 586) fails :expired
+}
+
+test "a shelf parcel's changes name its own branch" {
+  changes = reservation_for(pharmacy(), 1, quote_of([(5, paracetamol)], 1), 540)
+  expect changes == [at_branch(1, paracetamol, Stock { on_hand: 9, reserved: 9 })]
+  expect new_labels(changes) == ["0 at 1: 1020, order by 660"]
+}
+
+test "two parcels are reserved in the quote's order, and a restock stays as it is" {
+  quote = quote_of(mixed_basket)
+  expect terms_of(quote) == ([run_c, run_w], 660)
+
+  changes = reservation_for(pharmacy(), 0, quote, 540)
+  expect changes == [
+    at_branch(0, paracetamol, Stock { on_hand: 9, reserved: 9 }),
+    at_branch(0, inhaler, Stock { on_hand: 1, reserved: 3, incoming: 4, restock_at: 700 }),
+    at_warehouse(paracetamol, Stock { on_hand: 20, reserved: 2 }),
+    at_warehouse(insulin, Stock { on_hand: 50, reserved: 1 }),
+  ]
+
+  expect new_labels(changes) == ["0 at 0: 1020, order by 660", "2 at 0: 840, order by 700"]
+  expect quote_for(changed(pharmacy(), changes), 0, 540, lines_of(mixed_basket), true)
+    == :no_delivery([Shortfall { product: inhaler, most: 2 }])
+}
+
+test "the last units at both sites can be reserved" {
+  changes = reservation_for(pharmacy(), 0, quote_of([(52, insulin)]), 540)
+  expect changes == [
+    at_branch(0, insulin, Stock { on_hand: 2, reserved: 2 }),
+    at_warehouse(insulin, Stock { on_hand: 50, reserved: 50 }),
+  ]
+
+  expect new_labels(changes) == ["1 at 0: unavailable"]
+}
+
+test "the changes follow the given chain's records and the quote's own parcels" {
+  quote = quote_of([(6, paracetamol)])
+  expect terms_of(quote) == ([run_w], 660)
+
+  chain = changed(pharmacy(), [
+    at_branch(0, paracetamol, Stock { on_hand: 30, reserved: 4 }),
+    at_warehouse(paracetamol, Stock { on_hand: 18, reserved: 3, incoming: 10, restock_at: 900 }),
+  ])
+
+  expect reservation_for(chain, 0, quote, 600) == [
+    at_warehouse(paracetamol, Stock { on_hand: 18, reserved: 9, incoming: 10, restock_at: 900 }),
+  ]
+}
+
+test "a missing branch or warehouse is named before the expiry" {
+  quote = quote_of(mixed_basket)
+  var chain = pharmacy()
+  expect reservation_for(chain, each(2, -1, Int.max_value()), quote, 661) fails :unknown_branch
+
+  chain.warehouses.truncate(1)
+  expect reservation_for(chain, 0, quote, 661) fails :unknown_warehouse
+}
+
+fn with_products(count: Size) -> Chain {
+  var chain = pharmacy()
+  chain.must_stay_cold.truncate(count)
+  for edit warehouse in chain.warehouses { warehouse.stock.truncate(count) }
+  for edit branch in chain.branches { branch.shelf.stock.truncate(count) }
+  chain
+}
+
+test "the expiry is named before the first product in the quote's order that lacks a record" {
+  // The shelf's inhalers come before the warehouse's insulin, though their number is higher.
+  (chain, quote) = (with_products(each(2, 1)), quote_of(mixed_basket))
+  expect reservation_for(chain, 0, quote, 661) fails :expired
+  expect reservation_for(chain, 0, quote, 660) fails :unknown_product(2)
+}
+
+test "a product needs all three of its records, and other products' don't matter" {
+  var chain = pharmacy()
+  match each(0..3) {
+    0 => chain.must_stay_cold.truncate(2)
+    1 => chain.branches[0].shelf.stock.truncate(2)
+    else => chain.warehouses[1].stock.truncate(2)
+  }
+
+  expect reservation_for(chain, 0, quote_of([(1, inhaler)]), 540) fails :unknown_product(2)
+  expect reservation_for(chain, 0, quote_of([(1, insulin)]), 540).size == 1
+}
+
+test "a real quote is refused if a reserved count couldn't hold its units" {
+  most: u32 = 4_294_967_295
+  stock = Stock { on_hand: most, reserved: 1, incoming: most, restock_at: 560 }
+  chain = changed(pharmacy(), [at_branch(0, inhaler, stock)])
+  expect reservation_for(chain, 0, quote_of([(most - 1, inhaler)], 0, chain), 540)
+    == [at_branch(0, inhaler, Stock { ..stock, reserved: most })]
+
+  quote = quote_of([(1, paracetamol), (most, inhaler)], 0, chain)
+  expect reservation_for(chain, 0, quote, 540) fails :too_many_reserved(2)
+}
+
+test "a quote that was rebuilt wrongly is refused" {
+  var quote = quote_of(mixed_basket)
+  match each(0..7) {
+    0 => quote.parcels.clear()
+    1 => quote.parcels.reverse()
+    2 => quote.parcels[1].source = :shelf
+    3 => quote.parcels[1].items.clear()
+    4 => quote.parcels[1].items.reverse()
+    5 => quote.parcels[1].items.push(Item { product: insulin, quantity: 1 })
+    else => quote.parcels[0].items[0].quantity = each(0, -1, Int.min_value())
+  }
+
+  expect reservation_for(pharmacy(), 0, quote, 540) fails :malformed_quote
+}
