@@ -2,7 +2,7 @@
 // warehouse and the quote's own records.
 
 import ./basket { Item, Quote }
-import ./chain { Chain, Place, Site, Source, Stock, StockChange, has_record }
+import ./chain { Chain, Place, Run, Site, Stock, StockChange, has_record }
 import ./minutes { Minute }
 
 // Why nothing was reserved. Each number is a product, and not a position in the quote.
@@ -12,6 +12,7 @@ pub type Refusal =
   | expired
   | unknown_product(Size)
   | malformed_quote
+  | not_free(Size)
   | too_many_reserved(Size)
 
 Refusal is Shown {
@@ -22,6 +23,7 @@ Refusal is Shown {
       :expired => "the quote had expired when it was paid for"
       :unknown_product(product) => "product {product} lacks a record"
       :malformed_quote => "the quote's parcels or items are empty, repeated or out of order"
+      :not_free(product) => "the quote's units of product {product} are no longer free"
       :too_many_reserved(product) =>
         "product {product} would have more reserved than its record can count"
     }
@@ -43,7 +45,8 @@ pub fn reservation_for(
     place: Place = if is_shelf { :branch(branch) } else { :warehouse(here.warehouse) }
     site = if is_shelf { here.shelf } else { chain.warehouses[here.warehouse] }
     for item in parcel.items {
-      changes.push(StockChange { place, product: item.product, stock: with_reserved(site, item) })
+      stock = with_reserved(site, parcel.run, item, paid_at)
+      changes.push(StockChange { place, product: item.product, stock })
     }
   }
 
@@ -83,8 +86,18 @@ fn is_listing(items: [Item]) -> Bool {
 }
 
 // Returns the site's record of the item's product, with the item's units reserved too.
-fn with_reserved(site: Site, item: Item) -> Stock fails Refusal {
+fn with_reserved(site: Site, run: Run, item: Item, paid_at: Minute) -> Stock fails Refusal {
   stock = site.stock[item.product]
-  reserved = u32.of(i128(stock.reserved) + item.quantity) else fail :too_many_reserved(item.product)
+  if not is_free(item.quantity, stock, site, run, paid_at) { fail :not_free(item.product) }
+  reserved = u32.of(item.quantity + stock.reserved) else fail :too_many_reserved(item.product)
   Stock { ..stock, reserved }
+}
+
+// A quote holds nothing, so another customer may have paid for its units since. A restock that
+// comes too late for the run is no help, since the parcel would be packed from their units.
+fn is_free(quantity: Int, stock: Stock, site: Site, run: Run, paid_at: Minute) -> Bool {
+  on_hand = Int(stock.on_hand) - stock.reserved
+  if quantity <= on_hand { return true }
+  deadline = site.hours.deadline(run.cutoff, site.packing_minutes) else return false
+  paid_at <= stock.restock_at <= deadline and quantity <= on_hand + stock.incoming
 }

@@ -205,3 +205,40 @@ test "a quote that was rebuilt wrongly is refused" {
 
   expect reservation_for(pharmacy(), 0, quote, 540) fails :malformed_quote
 }
+
+test "of two customers who were quoted the same units, only the first to pay gets them" {
+  (first, second) = (quote_of([(3, inhaler)]), quote_of(mixed_basket))
+  chain = changed(pharmacy(), reservation_for(pharmacy(), 0, first, 540))
+  expect reservation_for(chain, 0, second, 540) fails :not_free(2)
+  expect reservation_for(chain, 0, quote_of([(2, inhaler)]), 540)
+    == [at_branch(0, inhaler, Stock { on_hand: 1, reserved: 5, incoming: 4, restock_at: 700 })]
+}
+
+test "two branches can't both have their warehouse's last units" {
+  (first, second) = (quote_of([(26, insulin)], 0), quote_of([(26, insulin)], 1))
+  chain = changed(pharmacy(), reservation_for(pharmacy(), 0, first, 540))
+  expect reservation_for(chain, 1, second, 540) fails :not_free(1)
+}
+
+test "a restock stands in for taken units only if it isn't late, and leaves time to pack" {
+  quote = quote_of([(3, paracetamol)])
+  var chain = pharmacy()
+  stock = Stock { on_hand: 9, reserved: 7, incoming: 1, restock_at: each(550, 585) }
+  chain.branches[0].shelf.stock[paracetamol] = stock
+  expect reservation_for(chain, 0, quote, 550)
+    == [at_branch(0, paracetamol, Stock { ..stock, reserved: 10 })]
+
+  chain.branches[0].shelf.stock[paracetamol].restock_at = each(549, 586)
+  expect reservation_for(chain, 0, quote, 550) fails :not_free(0)
+}
+
+test "a missing record is named before an earlier product that isn't free" {
+  chain = changed(with_products(2), [at_branch(0, paracetamol, Stock {})])
+  expect reservation_for(chain, 0, quote_of(mixed_basket), 540) fails :unknown_product(2)
+}
+
+test "the largest quantity is refused without a panic" {
+  var quote = quote_of([(3, paracetamol)])
+  quote.parcels[0].items[0].quantity = Int.max_value()
+  expect reservation_for(pharmacy(), 0, quote, 540) fails :not_free(0)
+}
