@@ -65,7 +65,7 @@ fn at_warehouse(product: Size, stock: Stock) -> StockChange {
   StockChange { place: :warehouse(1), product, stock }
 }
 
-fn changed(take chain: Chain, changes: [StockChange]) -> Chain {
+pub fn changed(take chain: Chain, changes: [StockChange]) -> Chain {
   for change in changes {
     match change.place {
       :branch(at) => chain.branches[at].shelf.stock[change.product] = change.stock
