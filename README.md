@@ -3,7 +3,8 @@
 A Stet package that works out the earliest honest delivery time for every product at every branch
 of a pharmacy chain. For each one it compares the branch's shelf with its warehouse, allowing for
 stock, restocks, opening hours, courier cutoffs and refrigeration. A refresh gives you every promise,
-when it expires, and the labels that changed. At the checkout, it quotes a whole basket.
+when it expires, and the labels that changed. At the checkout, it quotes a whole basket, and works
+out what to reserve when the customer pays.
 
 ## Using it
 Add it to your program with `stet add PATH_TO_THIS_FOLDER pharmacy/promises`.
@@ -47,6 +48,7 @@ fn main() {
 | `board.promise(branch, product)` | Returns the `arrival`, its `source`, and `order_by`, after which it has expired. It's none if nothing can deliver. Ask `board.covers` first about numbers from outside. |
 | `promise_for(chain, branch, product, now)` | Works out one promise by the plain version, with no board. |
 | `quote_for(chain, branch, now, lines, accepts_two_parcels)` | Returns the best delivery of a whole basket, or says that there's none. It needs no board, and fails with a `BadOrder` for bad input. |
+| `reservation_for(chain, branch, quote, paid_at)` | Returns the `StockChange`s that reserve a quote's units, ready for `board.update`. It changes nothing itself, and fails with a `Refusal` if it can't reserve them all. |
 | `minute_of(moment)`, `moment_of(minute)` | Convert times. `minute_of` rounds up, so use it for `now`. |
 
 - **If you know which stock records changed, use `update`.** `refresh` has to read every record to
@@ -108,8 +110,56 @@ warehouse by 1020: 1 of 1
 - **A `BadOrder` names the first fault:** `:unknown_branch`, `:unknown_warehouse`, `:empty_basket`,
   or else the first bad line's position, in `:zero_quantity` or `:unknown_product`.
 
+### Paying for it
+When the customer pays, reserve the quote's units. With the board, chain and lines above, and
+`var chain` so that it can be changed:
+
+```stet
+:quote(quote) = promises.quote_for(chain, 0, 540, lines, accepts_two_parcels: true) else return
+changes = promises.reservation_for(chain, 0, quote, paid_at: 550) catch refusal {
+  Console.print("nothing is reserved: {refusal}")  // Quote again, or refund.
+  return
+}
+
+for change in changes {
+  match change.place {
+    :branch(at) => chain.branches[at].shelf.stock[change.product] = change.stock
+    :warehouse(at) => chain.warehouses[at].stock[change.product] = change.stock
+  }
+
+  Console.print("{change.place}: {change.stock.reserved} of {change.product} reserved")
+}
+
+Console.print("{board.update(changes, 550).count()} labels changed")
+```
+```text
+branch(0): 2 of 0 reserved
+warehouse(0): 1 of 1 reserved
+0 labels changed
+```
+
+- **There's one change for each product of each parcel,** in the quote's order. It's the given
+  chain's record at the site that sends the parcel, with only `reserved` raised.
+- **Take payments one at a time, and make each one's changes to your chain before the next.** A
+  change replaces a whole record, so of two that came from the same chain, one would undo the other.
+- **A quote doesn't know its branch, or that it's been paid for.** Pass the branch that it was made
+  for, and reserve it once.
+- **A `Refusal` names the first fault,** in this order. Its number is the first product at fault, in
+  the quote's order.
+
+  | Refusal | Why |
+  |-|-|
+  | `:unknown_branch`, `:unknown_warehouse` | The chain lacks the branch, or its warehouse. |
+  | `:expired` | The payment came after `order_by`. That minute itself is in time. |
+  | `:unknown_product(product)` | The product lacks a record. |
+  | `:malformed_quote` | The parcels or items are empty, repeated or out of order, or a quantity isn't positive. `quote_for` never makes such a quote. |
+  | `:not_free(product)`, `:too_many_reserved(product)` | The site no longer has the units free for that parcel, as when someone else paid first. Or its `reserved` would pass 4,294,967,295. |
+- **Only the stock is checked again.** If runs, hours or `must_stay_cold` have changed since the
+  quote, quote again before you take the payment.
+
 ### The demo
-It follows a branch in Mexico City through a day, with real dates, and checks out a basket:
+It follows a branch in Mexico City through a day, with real dates. At its checkout, a basket is
+quoted, paid for and reserved:
 
     stet build demo/main.stet -o tmp/demo && tmp/demo
 

@@ -1,7 +1,9 @@
 // Follows three products at one branch in Mexico City through a day, and prints the labels that the
 // website would have to update, and what a customer is told at the checkout.
 
-import promises { Board, Branch, Chain, Hours, Line, Minute, Opening, Promise, Run, Site, Stock }
+import promises {
+  Board, Branch, Chain, Hours, Line, Minute, Opening, Promise, Quote, Run, Site, Stock,
+}
 import time
 
 const names: List<Text> = ["Paracetamol", "Insulin", "Salbutamol"]
@@ -72,9 +74,11 @@ fn sample_chain() -> Chain {
 
 fn publish(edit board: Board, chain: Chain, now: Minute, news: Str) {
   Console.print("{clock_text(now)}: {news}")
-  for (branch, product) in board.refresh(chain, now) {
-    Console.print("  {names[product].pad_end(12)} {label(board.promise(branch, product))}")
-  }
+  for (branch, product) in board.refresh(chain, now) { show_label(board, branch, product) }
+}
+
+fn show_label(board: Board, branch: Size, product: Size) {
+  Console.print("  {names[product].pad_end(12)} {label(board.promise(branch, product))}")
 }
 
 // The source can change without the label, so it's read when it's needed.
@@ -82,7 +86,7 @@ fn check_out(board: Board, product: Size) {
   Console.print("At the checkout: {names[product]}, {terms(board.promise(0, product))}")
 }
 
-fn check_out_basket(chain: Chain, now: Minute, lines: [Line], accepts_two_parcels: Bool) {
+fn check_out_basket(chain: Chain, now: Minute, lines: [Line], accepts_two_parcels: Bool) -> Quote? {
   wanted = lines.map(line => "{line.quantity} {names[line.product]}").join(", ")
   choice = if accepts_two_parcels { "one or two parcels" } else { "one parcel" }
   Console.print("At the checkout: {wanted}, in {choice}")
@@ -95,6 +99,8 @@ fn check_out_basket(chain: Chain, now: Minute, lines: [Line], accepts_two_parcel
         items = parcel.items.map(item => "{item.quantity} {names[item.product]}").join(", ")
         Console.print("  {clock_text(parcel.run.arrival)} from the {parcel.source}: {items}")
       }
+
+      quote
     }
     :no_delivery(shortfalls) => {
       if shortfalls.is_empty() {
@@ -104,8 +110,32 @@ fn check_out_basket(chain: Chain, now: Minute, lines: [Line], accepts_two_parcel
       for short in shortfalls {
         Console.print("  No delivery: at most {short.most} {names[short.product]}")
       }
+
+      none
     }
   }
+}
+
+// The chain gets the changes as well as the board, since the next payment is checked against it.
+fn pay(edit board: Board, edit chain: Chain, quote: Quote, now: Minute) {
+  Console.print("{clock_text(now)}: a customer pays")
+  changes = promises.reservation_for(chain, 0, quote, now) catch refusal {
+    Console.print("  Nothing is reserved: {refusal}")
+    return
+  }
+
+  for change in changes {
+    edit site = match change.place {
+      :branch(at) => chain.branches[at].shelf
+      :warehouse(at) => chain.warehouses[at]
+    }
+
+    site.stock[change.product] = change.stock
+    place = if change.place is :branch(_) { "branch" } else { "warehouse" }
+    Console.print("  The {place} now has {change.stock.reserved} {names[change.product]} reserved")
+  }
+
+  for (branch, product) in board.update(changes, now) { show_label(board, branch, product) }
 }
 
 fn main() {
@@ -124,12 +154,19 @@ fn main() {
     Line { product: 2, quantity: 3 },
   ]
 
-  check_out_basket(chain, local(0, 11), basket, accepts_two_parcels: false)
-  check_out_basket(chain, local(0, 11), basket, accepts_two_parcels: true)
+  _ = check_out_basket(chain, local(0, 11), basket, accepts_two_parcels: false)
+  _ = check_out_basket(chain, local(0, 11), basket, accepts_two_parcels: true)
   publish(edit board, chain, local(0, 16, 5), "the salbutamol is late")
-  check_out_basket(chain, local(0, 16, 5), basket, accepts_two_parcels: true)
+  _ = check_out_basket(chain, local(0, 16, 5), basket, accepts_two_parcels: true)
 
   chain.branches[0].shelf.stock[2] = Stock { on_hand: 12 }
   publish(edit board, chain, local(0, 16, 30), "the salbutamol is booked in")
   check_out(board, 2)
+
+  order = [Line { product: 1, quantity: 1 }, Line { product: 2, quantity: 12 }]
+  if check_out_basket(chain, local(0, 16, 30), order, accepts_two_parcels: true) is some(quote) {
+    // Two customers were given this quote, and there's only enough salbutamol for one.
+    pay(edit board, edit chain, quote, local(0, 16, 35))
+    pay(edit board, edit chain, quote, local(0, 16, 40))
+  }
 }

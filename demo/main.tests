@@ -30,6 +30,16 @@ test "the demo prints only the labels that change" {
     "Thu 16:30: the salbutamol is booked in",
     "  Salbutamol   Thu 19:00, if ordered by Thu 17:45",
     "At the checkout: Salbutamol, Thu 19:00 from the shelf, if ordered by Thu 17:45",
+    "At the checkout: 1 Insulin, 12 Salbutamol, in one or two parcels",
+    "  All by Fri 12:00, if ordered by Thu 17:45",
+    "  Thu 19:00 from the shelf: 12 Salbutamol",
+    "  Fri 12:00 from the warehouse: 1 Insulin",
+    "Thu 16:35: a customer pays",
+    "  The branch now has 12 Salbutamol reserved",
+    "  The warehouse now has 1 Insulin reserved",
+    "  Salbutamol   unavailable",
+    "Thu 16:40: a customer pays",
+    "  Nothing is reserved: the quote's units of product 2 are no longer free",
   ]
 }
 
