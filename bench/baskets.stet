@@ -1,7 +1,10 @@
 // Times a clinic's 500 lines, with two weeks of hourly runs on both routes, in a small chain and a
-// whole one. It exits with 1 if an answer is wrong, or takes a quarter of a second.
+// whole one. It exits with 1 if an answer is wrong, a quote takes a quarter of a second, or a
+// reservation takes 5 ms.
 
-import promises { Answer, Chain, Hours, Line, Minute, Opening, Run, Site, Stock, quote_for }
+import promises {
+  Answer, Chain, Hours, Line, Minute, Opening, Run, Site, Stock, quote_for, reservation_for,
+}
 import ./made_up { Shape, day, first_midnight, hour, made_up_chain }
 
 const line_count = 500
@@ -55,6 +58,24 @@ fn time_quote(chain: Chain, last_quantity: u32, expected: Str) -> Bool {
   found == expected and median < 250ms
 }
 
+// Every line needs both sites' units on hand and their restocks.
+fn time_reservation(chain: Chain) -> Bool {
+  lines = List.filled_by(line_count, product => Line { product, quantity: 4 * billion })
+  :quote(quote) = quote_for(chain, 0, first_midnight, lines, true) else return false
+
+  var times = List<Duration>(), found = 0
+  for _ in 0..5 {
+    start = Clock.monotonic()
+    changes = reservation_for(chain, 0, quote, first_midnight)
+    times.push(Clock.monotonic() - start)
+    found = changes.count(change => change.stock.reserved == 2 * billion)
+  }
+
+  median = times.sorted()[2]
+  Console.print("  {found} records reserved: {median}")
+  found == 2 * line_count and median < 5ms
+}
+
 fn main() -> u8 {
   var passed = List<Bool>()
   for (branches, products) in [(1, line_count), (2000, 10_000)] {
@@ -68,6 +89,7 @@ fn main() -> u8 {
     passed.push(time_quote(chain, 2 * billion, "2 by hour 3"))
     passed.push(time_quote(chain, 4 * billion, "2 by hour 251"))
     passed.push(time_quote(chain, 4 * billion + 1, "1 short"))
+    passed.push(time_reservation(chain))
 
     set_runs(edit chain, arrive_together: true)
     passed.push(time_quote(chain, 3 * billion, "2 by hour 360"))
