@@ -15,6 +15,7 @@ import ./core/hours
 import ./core/minutes
 import ./core/plain
 import ./core/quotes
+import ./core/reservation_rules
 import ./core/reservations
 import ./core/rules
 
@@ -104,5 +105,13 @@ pub fn reservation_for(
   quote: Quote,
   paid_at: Minute,
 ) -> List<StockChange> fails Refusal {
+  spec payment = reservation_rules.Payment { chain, branch, quote, paid_at }
+
+  claim never panics
+  claim terminates
+  claim succeeds == payment.is_good()
+  claim if fails refusal { payment.has_first_fault(refusal) }
+  claim if succeeds { payment.reserves(result, quote.parcels) }
+
   reservations.reservation_for(chain, branch, quote, paid_at)
 }

@@ -14,7 +14,7 @@ pub spec fn has_sites(chain: Chain, branch: Int) -> Bool {
   0 <= branch < chain.branches.size and chain.branches[branch].warehouse < chain.warehouses.size
 }
 
-spec fn is_known(chain: Chain, branch: Int, product: Int) -> Bool {
+pub spec fn is_known(chain: Chain, branch: Int, product: Int) -> Bool {
   has_sites(chain, branch)
     and 0 <= product < chain.must_stay_cold.size
     and has_record(chain, branch, product)

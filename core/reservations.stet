@@ -2,8 +2,10 @@
 // warehouse and the quote's own records.
 
 import ./basket { Item, Quote }
+import ./basket_rules { are_listed }
 import ./chain { Chain, Place, Run, Site, Stock, StockChange, has_record }
 import ./minutes { Minute }
+import ./reservation_rules { Payment, is_a_quote }
 
 // Why nothing was reserved. Each number is a product, and not a position in the quote.
 pub type Refusal =
@@ -36,15 +38,33 @@ pub fn reservation_for(
   quote: Quote,
   paid_at: Minute,
 ) -> List<StockChange> fails Refusal {
+  spec payment = Payment { chain, branch, quote, paid_at }
+
+  claim never panics
+  claim terminates
+  claim succeeds == payment.is_good()
+  claim if fails refusal { payment.has_first_fault(refusal) }
+  claim if succeeds { payment.reserves(result, quote.parcels) }
+
   check(chain, branch, quote, paid_at)
 
   here = chain.branches[branch]
   var changes = List<StockChange>()
-  for parcel in quote.parcels {
+  for at, parcel in quote.parcels {
+    invariant payment.reserves(changes, quote.parcels[..at])
+    invariant every earlier in quote.parcels[..at] { payment.can_reserve(earlier, earlier.items) }
+
+    spec before = changes
     is_shelf = parcel.source == :shelf
     place: Place = if is_shelf { :branch(branch) } else { :warehouse(here.warehouse) }
     site = if is_shelf { here.shelf } else { chain.warehouses[here.warehouse] }
-    for item in parcel.items {
+    for i, item in parcel.items {
+      invariant changes.size == before.size + i and changes[..before.size] == before
+      invariant payment.can_reserve(parcel, parcel.items[..i])
+      invariant every j in 0..i {
+        payment.reserves_item(changes[before.size + j], parcel.source, parcel.items[j])
+      }
+
       stock = with_reserved(site, parcel.run, item, paid_at)
       changes.push(StockChange { place, product: item.product, stock })
     }
@@ -54,6 +74,11 @@ pub fn reservation_for(
 }
 
 fn check(chain: Chain, branch: Int, quote: Quote, paid_at: Minute) fails Refusal {
+  spec payment = Payment { chain, branch, quote, paid_at }
+
+  claim succeeds == payment.is_valid()
+  claim if fails refusal { payment.has_first_fault(refusal) }
+
   here = chain.branches.get(branch) else fail :unknown_branch
   if here.warehouse >= chain.warehouses.size { fail :unknown_warehouse }
   if paid_at > quote.order_by { fail :expired }
@@ -69,6 +94,8 @@ fn check(chain: Chain, branch: Int, quote: Quote, paid_at: Minute) fails Refusal
 // A checkout may have stored its quote and built it again. If that named a record twice, an update
 // would keep only the last change, and a negative quantity would free someone else's units.
 fn is_well_formed(quote: Quote) -> Bool {
+  claim result == is_a_quote(quote)
+
   match quote.parcels {
     [only] => is_listing(only.items)
     [a, b] =>
@@ -78,6 +105,8 @@ fn is_well_formed(quote: Quote) -> Bool {
 }
 
 fn is_listing(items: [Item]) -> Bool {
+  claim result == (items.size > 0 and are_listed(items))
+
   for at, item in items {
     if item.quantity <= 0 or (at > 0 and items[at - 1].product >= item.product) { return false }
   }
