@@ -1,5 +1,6 @@
 // The rules of NOTES.md, as they hold of a board that any refreshes and updates have led to, and of
-// a basket's quote. This file is only here for its proofs, and the package's users can't import it.
+// a basket's quote and reservation. This file is only here for its proofs, and the package's users
+// can't import it.
 
 part core/proofs/laws
 
@@ -9,12 +10,13 @@ import ./core/basket_rules {
   has_the_same_from_shelf, holds_at_least, is_best, parcel_from, timing, units_from, units_held,
   units_in, wanted,
 }
-import ./core/board { Board }
-import ./core/chain { Chain, Promise, Run, Source, StockChange, has_record }
+import ./core/board { Board, differs_only_in_stock }
+import ./core/chain { Chain, Place, Promise, Run, Source, Stock, StockChange, has_record }
 import ./core/changes { Changes }
 import ./core/minutes { Minute }
 import ./core/plain
 import ./core/quotes { a_parcel_can_be_ordered_sooner }
+import ./core/reservation_rules { Payment, is_raised }
 import ./core/rules {
   can_be_kept, can_take, changed_by, is_as_good, is_right, names_a_record, route_of,
 }
@@ -318,5 +320,73 @@ pub proof fn ordering_later_or_more_is_never_sooner(
 
   if second is :quote(b) {
     a_quote_can_be_ordered_sooner(b, Order { ..order, now: later, lines: more }, order)
+  }
+}
+
+spec fn record_at(chain: Chain, place: Place, product: Size) -> Stock? {
+  match place {
+    :branch(at) => (try chain.branches.get(at)).shelf.stock.get(product)
+    :warehouse(at) => (try chain.warehouses.get(at)).stock.get(product)
+  }
+}
+
+spec fn units_sent(payment: Payment, place: Place, product: Size) -> Int {
+  if payment.sends_from(place, :shelf) { return units_from(payment.quote, :shelf, product) }
+  if payment.sends_from(place, :warehouse) { return units_from(payment.quote, :warehouse, product) }
+  0
+}
+
+// Rules 12 and 13, for any record of the chain once the changes are made. Here and below, the
+// `require` is what `reservation_for` claims when it succeeds. When it fails, there are no changes.
+pub proof fn just_the_quotes_units_are_reserved(
+  payment: Payment,
+  changes: [StockChange],
+  place: Place,
+  product: Size,
+) {
+  require payment.is_good(), payment.reserves(changes, payment.quote.parcels)
+
+  spec after = changed_by(payment.chain, changes)
+
+  claim every change in changes { names_a_record(change, payment.chain) }
+  claim differs_only_in_stock(after, payment.chain)
+  claim if record_at(payment.chain, place, product) is some(was) {
+    record_at(after, place, product) is some(stock)
+      and is_raised(stock, was, units_sent(payment, place, product))
+  }
+
+  each_change_is_an_items(payment, changes, payment.quote.parcels)
+  a_record_has_one_of_its_changes(payment.chain, changes, place, product)
+}
+
+// Rule 2, from the side of whoever paid first. No unit is promised to two customers, and a restock
+// that has to make up the count is still to come, before the parcel leaves.
+pub proof fn no_unit_is_reserved_twice(payment: Payment, changes: [StockChange]) {
+  require payment.is_good(), payment.reserves(changes, payment.quote.parcels)
+  claim every change in changes {
+    stock = change.stock
+    stock.reserved <= stock.on_hand
+      or (stock.reserved <= stock.on_hand + stock.incoming and any parcel in payment.quote.parcels {
+        payment.sends_from(change.place, parcel.source)
+          and payment.paid_at <= stock.restock_at <= parcel.run.cutoff
+      })
+  }
+
+  each_change_is_an_items(payment, changes, payment.quote.parcels)
+}
+
+// Rule 9, at payment. The chain that gave a quote refuses it in time only if a count would
+// overflow.
+pub proof fn a_quote_can_be_paid_for(quote: Quote, order: Order, paid_at: Minute) {
+  require is_best(:quote(quote), order), paid_at <= quote.order_by
+
+  spec payment = Payment { chain: order.chain, branch: order.branch, quote, paid_at }
+
+  claim payment.is_good() == every parcel in quote.parcels {
+    every item in parcel.items { payment.can_count(parcel, item) }
+  }
+
+  prove every parcel in quote.parcels {
+    can_send(parcel, order.chain, order.branch, quote.order_by)
   }
 }

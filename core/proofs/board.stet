@@ -144,7 +144,7 @@ proof fn edits_follow_the_chain(chain: Chain, changes: [StockChange]) {
   if changes.size > 0 { edits_follow_the_chain(chain, changes[..changes.size - 1]) }
 }
 
-spec fn differs_only_in_stock(next: Chain, chain: Chain) -> Bool {
+pub spec fn differs_only_in_stock(next: Chain, chain: Chain) -> Bool {
   next.must_stay_cold == chain.must_stay_cold
     and next.warehouses.size == chain.warehouses.size
     and next.branches.size == chain.branches.size

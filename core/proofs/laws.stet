@@ -117,3 +117,52 @@ proof fn parcels_hold_the_same(a: Quote, b: Quote, source: Source, order: Order)
     if parcel_from(a, source) is some(x) { the_same_units_are_listed_alike(x.items, y.items) }
   }
 }
+
+proof fn each_change_is_an_items(payment: Payment, changes: [StockChange], parcels: [Parcel]) {
+  require payment.reserves(changes, parcels)
+  decreases parcels.size
+  claim every change in changes {
+    any parcel in parcels {
+      any item in parcel.items { payment.reserves_item(change, parcel.source, item) }
+    }
+  }
+
+  claim every parcel in parcels {
+    every item in parcel.items {
+      any change in changes { payment.reserves_item(change, parcel.source, item) }
+    }
+  }
+
+  if parcels.last() is some(last) {
+    first = changes.size - last.items.size
+    each_change_is_an_items(payment, changes[..first], parcels[..parcels.size - 1])
+    prove every at in first..changes.size {
+      payment.reserves_item(changes[at], last.source, last.items[at - first])
+    }
+  }
+}
+
+proof fn a_record_has_one_of_its_changes(
+  chain: Chain,
+  changes: [StockChange],
+  place: Place,
+  product: Size,
+) {
+  require every change in changes { names_a_record(change, chain) }
+  decreases changes.size
+
+  spec stock = record_at(changed_by(chain, changes), place, product)
+
+  claim differs_only_in_stock(changed_by(chain, changes), chain)
+  claim if any change in changes { change.place == place and change.product == product } {
+    any change in changes {
+      change.place == place and change.product == product and stock == change.stock
+    }
+  } else {
+    stock == record_at(chain, place, product)
+  }
+
+  if changes.size > 0 {
+    a_record_has_one_of_its_changes(chain, changes[..changes.size - 1], place, product)
+  }
+}
