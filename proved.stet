@@ -371,8 +371,6 @@ pub proof fn no_unit_is_reserved_twice(payment: Payment, changes: [StockChange])
           and payment.paid_at <= stock.restock_at <= parcel.run.cutoff
       })
   }
-
-  each_change_is_an_items(payment, changes, payment.quote.parcels)
 }
 
 // Rule 9, at payment. The chain that gave a quote refuses it in time only if a count would

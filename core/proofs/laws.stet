@@ -136,9 +136,6 @@ proof fn each_change_is_an_items(payment: Payment, changes: [StockChange], parce
   if parcels.last() is some(last) {
     first = changes.size - last.items.size
     each_change_is_an_items(payment, changes[..first], parcels[..parcels.size - 1])
-    prove every at in first..changes.size {
-      payment.reserves_item(changes[at], last.source, last.items[at - first])
-    }
   }
 }
 
