@@ -26,8 +26,8 @@
     unit gets exactly that product's promise.
 11. From the same data, a quote stays the same through its expiry, and ordering later or ordering
     more never gives an earlier arrival.
-12. A reservation's changes reserve exactly the quote's units, at the sites that send them, and alter
-    nothing else.
+12. A reservation's changes reserve exactly the quote's units, at the sites that send them, and
+    alter nothing else.
 13. A basket is reserved whole or not at all.
 
 ## Other rules

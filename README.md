@@ -199,6 +199,9 @@ doesn't matter, and nor do the quantities. Its work grows with the basket's prod
 and with the shelf's runs times the warehouse's. A clinic's 500 lines of billions of units, with two
 weeks of hourly runs on both routes, take 4 to 7 ms (`sh test/clinic.sh`).
 
+A reservation reads only those same records and the two sites' hours. The clinic's 1,000 changes
+take about 0.005 ms, in a small chain or a whole one.
+
 ## What's proved, and what's tested
 These are proved of `board.promise` and `promise_for`, for every chain, and after any series of
 refreshes and updates:
@@ -227,6 +230,17 @@ These are proved of `quote_for`, for every chain and basket:
 - **It always finishes, and never panics.** It fails just when the input is bad, and names the first
   fault.
 
+These are proved of `reservation_for`, for every chain, quote and minute:
+- **It reserves exactly the quote's units.** There's one change for each product of each parcel, in
+  order. Once they're made to the given chain, each sending site's reserved counts are higher by its
+  parcel's quantities, and everything else in the chain is as it was.
+- **A basket is reserved whole or not at all.** It returns all of those changes, or fails.
+- **No unit is reserved twice in the given chain.** A changed record never has more reserved than is
+  on hand, unless a restock makes up the rest, and is due between the payment and the run's cutoff.
+- **It always finishes, and never panics.** It fails just for the faults in the table above, and
+  names the first. The chain that gave a quote accepts it through `order_by`, unless a reserved
+  count would overflow.
+
 These are proved of the other calls:
 - **A refresh or an update reports exactly the labels that are new, or have another arrival or
   expiry.** A loop over them gets each one once, in order of branch and then product, and then ends.
@@ -244,11 +258,12 @@ These are proved of the other calls:
 - `minute_of` rounds up, and `moment_of` is exact.
 
 The proofs stop here:
-- They go by the definitions in core/rules.stet, in core/basket_rules.stet and at the top of
-  core/hours.stet, so read those to see that they're the rules that you mean. proved.stet states
-  each rule of NOTES.md as a law.
+- They go by the definitions in core/rules.stet, core/basket_rules.stet and
+  core/reservation_rules.stet, and at the top of core/hours.stet, so read those to see that they're
+  the rules that you mean. proved.stet states each rule of NOTES.md as a law.
 - They're about the data and the time that you pass. They can't tell that your stock counts are
-  right, or that you stop showing a promise when it expires.
+  right, that you stop showing a promise when it expires, or that your chain has every earlier
+  payment's changes.
 - They trust the compiler and its standard library, and assume that memory doesn't run out, that
   nothing stops a call partway, and that work on several cores has a plain loop's result.
 - Reading a promise or the next label always returns. A refresh or an update always finishes.
@@ -264,11 +279,12 @@ These are checked at run time, and panic:
 These are only tested:
 - The machine code, as it's optimized with and without AVX-512, gives the plain version's promises
   and labels on all 20 million records of the benchmark, at the end of a morning's changes.
-- A clinic's 500 lines are quoted within a quarter of a second, in a small chain and a whole one.
+- A clinic's 500 lines are quoted within a quarter of a second, and reserved within 5 ms, in a small
+  chain and a whole one.
 
 The tests also compare the promises with a model that follows an order minute by minute, which is a
 second opinion on the definitions. Quotes have such a model too, which tries every division of a
-small basket. Speed and memory are otherwise only measured, and nothing checks the wording of a
-failure.
+small basket, and so do customers who are quoted together and pay in turn. Speed and memory are
+otherwise only measured, and the wording of a failure is only checked where the demo prints it.
 
 NOTES.md has the questions that SPEC.md leaves open, and what was decided.
