@@ -1,6 +1,6 @@
 #!/bin/sh
 set -e
-# Has the optimized code quote and reserve a clinic's 500 lines, and checks its answers and its time.
+# Has the optimized code quote and reserve a clinic's 500 lines, and checks the answers and times.
 
 mkdir -p tmp
 stet build bench/baskets.stet -o tmp/baskets
