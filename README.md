@@ -154,8 +154,8 @@ warehouse(0): 1 of 1 reserved
   | `:unknown_product(product)` | The product lacks a record. |
   | `:malformed_quote` | The parcels or items are empty, repeated or out of order, or a quantity isn't positive. `quote_for` never makes such a quote. |
   | `:not_free(product)`, `:too_many_reserved(product)` | The site no longer has the units free for that parcel, as when someone else paid first. Or its `reserved` would pass 4,294,967,295. |
-- **Only the stock is checked again.** If runs, hours or `must_stay_cold` have changed since the
-  quote, quote again before you take the payment.
+- **Only the stock is checked again.** If runs, hours, packing times, the branch's warehouse or
+  `must_stay_cold` have changed since the quote, quote again before you take the payment.
 
 ### The demo
 It follows a branch in Mexico City through a day, with real dates. At its checkout, a basket is
@@ -206,22 +206,22 @@ take about 0.005 ms, in a small chain or a whole one.
 These are proved of `board.promise` and `promise_for`, for every chain, and after any series of
 refreshes and updates:
 - **A promise can be kept.** It's the arrival of a real run, which is cooled if the product must
-  stay cold, and which collects while the site is open. Every order up to `order_by` has an
-  unreserved unit, and enough open minutes to pack it. A restock that's late isn't counted.
+  stay cold, and which collects while the site is open. An order at any minute up to `order_by` has
+  an unreserved unit, and enough open minutes to pack it. A restock that's late isn't counted.
 - **It's the best that can be kept:** the earliest arrival, then the latest expiry, and then the
   shelf's. It's none only if no run can take the order.
 - **Ordering later never gives an earlier arrival** from the same data.
 - **A promise stays the same through `order_by`,** from the same data. After that the arrival is
   later, or there's none.
-- **The board gives exactly the plain version's promises.**
+- **The board gives exactly the promises of the plain version,** `promise_for`.
 
 These are proved of `quote_for`, for every chain and basket:
 - **A quote can be kept.** Its parcels hold exactly the basket, none is empty, and there are two
   only if the customer accepts. Each goes on a real run of its site, which is cooled if anything in
-  it must stay cold. Every order up to `order_by` has the unreserved units, and the open minutes to
-  pack them.
-- **No allowed delivery beats it** by the six rules of choice, however that one divides the basket.
-  "No delivery" means that there's none.
+  it must stay cold. An order at any minute up to `order_by` has the unreserved units, and the open
+  minutes to pack them.
+- **No allowed delivery arrives sooner, or wins a tie** by the rules under "A basket", however it
+  divides the basket. "No delivery" means that there's none.
 - **The shortfalls are exact.** Each product that the basket has too much of is listed once, in
   order. Its `most` could be delivered by itself, unless it's 0, and no more could.
 - **A basket of one unit gets that product's promise:** its arrival, expiry and source, or none.
@@ -232,14 +232,15 @@ These are proved of `quote_for`, for every chain and basket:
 
 These are proved of `reservation_for`, for every chain, quote and minute:
 - **It reserves exactly the quote's units.** There's one change for each product of each parcel, in
-  order. Once they're made to the given chain, each sending site's reserved counts are higher by its
-  parcel's quantities, and everything else in the chain is as it was.
+  order. Once they're made to the given chain, the reserved counts at the given branch and its
+  warehouse are higher by their parcels' quantities, and everything else is as it was.
 - **A basket is reserved whole or not at all.** It returns all of those changes, or fails.
-- **No unit is reserved twice in the given chain.** A changed record never has more reserved than is
-  on hand, unless a restock makes up the rest, and is due between the payment and the run's cutoff.
-- **It always finishes, and never panics.** It fails just for the faults in the table above, and
-  names the first. The chain that gave a quote accepts it through `order_by`, unless a reserved
-  count would overflow.
+- **It never reserves more than the given chain has free.** A changed record's reserved units are
+  all on hand, or in a restock that's due between the payment and the run's cutoff.
+- **A quote is accepted through `order_by` if the chain hasn't changed,** unless a reserved count
+  would overflow.
+- **It always finishes, and never panics.** It fails just for the faults in the table of refusals,
+  and names the first.
 
 These are proved of the other calls:
 - **A refresh or an update reports exactly the labels that are new, or have another arrival or
@@ -252,24 +253,28 @@ These are proved of the other calls:
   refreshing.
 - A refresh succeeds just when the chain's lists fit together, and an update just when the board has
   all its records. A failure names a real fault, and leaves the board as it was.
-- The board's list of a site's restocks doesn't keep growing. It has two items at most for each
-  product, with the products rounded up to a multiple of 64.
+- Old restock times don't pile up in a board. For each site, it keeps at most twice as many as there
+  are products, with the products rounded up to a multiple of 64.
 - `Hours` has the same open minutes and collection times as the openings that it's given.
 - `minute_of` rounds up, and `moment_of` is exact.
 
 The proofs stop here:
-- They go by the definitions in core/rules.stet, core/basket_rules.stet and
-  core/reservation_rules.stet, and at the top of core/hours.stet, so read those to see that they're
-  the rules that you mean. proved.stet states each rule of NOTES.md as a law.
 - They're about the data and the time that you pass. They can't tell that your stock counts are
-  right, that you stop showing a promise when it expires, or that your chain has every earlier
-  payment's changes.
+  right, or that you take down a promise when it expires, or when its product or branch is dropped.
+- They take each order by itself. Several customers can be promised or quoted the same last unit,
+  and can all reserve it unless each payment's changes are in your chain before the next payment.
+- A reservation doesn't prove that the delivery can still be made, or that cold items still go
+  cooled. Nor does it prove that the quote is unaltered, is for this branch, or is paid for once.
+- They go by the definitions in core/rules.stet, core/basket_rules.stet and
+  core/reservation_rules.stet, and by those of open time in core/hours.stet, a record in
+  core/chain.stet and a label in core/board.stet. Read those to see that they're the rules that you
+  mean. proved.stet states each numbered rule of NOTES.md as a law.
 - They trust the compiler and its standard library, and assume that memory doesn't run out, that
   nothing stops a call partway, and that work on several cores has a plain loop's result.
-- Reading a promise or the next label always returns. A refresh or an update always finishes.
-  It's proved not to panic outside `Network.new`. That keeps an overflow guard on the number of
-  warehouse records, which would only fail for more of them than any memory holds. `count()` keeps
-  such guards on the number of labels.
+- Refreshing, updating, and reading a promise or the next label are proved to finish and not to
+  panic. The proof against panics leaves out `count()`, and `Network.new`, which is one step of each
+  refresh and update. Those panic if a count of labels or warehouse records overflows, which takes
+  more of them than any memory holds.
 
 These are checked at run time, and panic:
 - `board.promise` needs a branch and a product that the board `covers`, and `promise_for` needs a
