@@ -41,3 +41,49 @@ with the chain of the ticket "Reserve the units of an accepted quote", quoted at
    inhalers, reports no label, so a website keeps those promises until they expire.
 7. **A quote slows with the square of the timetable.** One unit takes 1 ms with two weeks of hourly
    runs on both routes, 0.4 s with a year of them, and 3.3 s with a year of one every 15 minutes.
+
+## 2027-01-08, at 5146ecc: no bug found
+This looked where the review above didn't, again from a separate program that added the package:
+- 91,500 baskets against a new model that tries every pair of runs. Each quote's arrival, number of
+  parcels, first arrival and expiry agreed, as did each "no delivery". The model left out how the
+  units are divided and the later ties.
+- 36 million promises and their changed labels against a new model, over 150 steps a board, with up
+  to 1,500 runs a route, 600 branches or 9,000 products, and boards that were copied on the way.
+  That ran with AVX-512, on one core without it, and in part as a development build.
+- Eight customers at a time on four cores, who paid under one lock. They bought exactly the 5,010
+  free units, and the board matched the chain. Eight boards that ran at once agreed with one alone.
+- `stet release` of a program made of README.md's four examples, `stet prove deps`, a quote saved
+  and read as JSON, and the benchmark, whose labels and memory were as README.md says. Its day took
+  3.8 s by `refresh` and 1.0 s by `update` here, against README.md's 2.5 s and 0.8 s.
+- Worst cases for time: every record starting to wait, every product changing its refrigeration, the
+  first product removed, 2 million changes to one record, and a year of runs at 2,000 branches. At
+  2,000 branches no call took a second. A basket of a million lines took 3.6 s. The slowest was
+  9.4 s, when 10 million products all began to wait at eight warehouses.
+
+### More gaps for the owner to decide
+None of these breaks the spec, and the seven above still stand. They're worst first, and each was
+seen with the same chain, quoted at branch 0 at 540.
+
+8. **Lists that are out of step can send insulin uncooled.** If `must_stay_cold` lacks insulin's
+   entry, so that it's `[false, false]`, a refresh refuses the chain. But `promise_for` promises
+   insulin on uncooled run A, `quote_for` quotes it there, and `reservation_for` reserves it.
+   NOTES.md allows this. Should those calls refuse a site whose list has another length?
+9. **Removing a product renumbers the rest, and open quotes then reserve the wrong one.** 2
+   paracetamol are quoted on A. If paracetamol is then removed from every list, paying at 550
+   succeeds, and reserves the branch's 2 insulin for that uncooled run. README.md never says that a
+   product has to keep its position.
+10. **README.md's payment example throws its changed labels away, and they aren't reported again.**
+    It only counts them. Pay for all 52 insulin in that way, and the label becomes unavailable, but
+    no refresh from 551 to 1300 reports it. So a website offers insulin until its old label expires.
+    A website that fails partway through storing labels loses them too, and needs a new board.
+11. **One branch's bad list stops every branch's labels.** If branch 1 lacks its last record, the
+    refresh fails as documented, and the board goes on promising insulin that branch 0 has since
+    lost. A caller that just logs the failure keeps showing it.
+12. **A payment that's handled late is judged as of when it was made.** 3 inhalers rest on the
+    restock that's due at 700. A payment made at 690 is accepted whenever it's handled, as the call
+    isn't told the present. At 710, with the restock late, a new quote offers at most 1.
+13. **A restock can count twice.** If the 4 inhalers come early and `on_hand` becomes 5, but
+    `incoming` isn't cleared, 9 are quoted. README.md doesn't say how to book a restock in.
+14. **Two likely inputs panic,** as documented. One is overnight hours given as 1320 to 360. The
+    other is `promise_for` with product 3. It's offered as a last check before payment, but the test
+    that it requires, `has_record`, isn't public.
