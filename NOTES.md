@@ -1,12 +1,7 @@
 # Notes
 
 ## Open questions about the spec
-- **Should a payment be refused if the quote's units are no longer free?** A quote holds nothing, so
-  two customers can be quoted the last unit. The ticket lists no failure for that, but reserving it
-  for both would count reserved stock as available, against rules 2 and 9. So it's refused for now,
-  with `:not_free`, and the checkout has to quote again or refund.
-- **Should a reserved count be able to pass 4,294,967,295?** A parcel can hold more than that, and a
-  record can't. For now the basket is refused, with `:too_many_reserved`.
+None.
 
 ## Rules that must always hold
 1. A refrigerated item is never promised by an uncooled courier.
@@ -52,6 +47,8 @@ The owner has decided these:
   given chain's record with more reserved, even where the parcel rests on a restock.
 - A refused reservation names the first of these: a missing branch or warehouse, a payment after the
   quote's expiry, and the first product that lacks a record. The minute of expiry is in time.
+- A payment is also refused if its quote is malformed, if its units are no longer free, or if a
+  reserved count would pass 4,294,967,295.
 
 These are the package's own:
 - Of two equal arrivals, the one that expires later is promised. If that ties too, it's the shelf's.
@@ -64,7 +61,7 @@ These are the package's own:
   still be quoted from.
 - A product lacks a record, for a reservation as for a quote, if the shelf, the warehouse or
   `must_stay_cold` doesn't have it, whichever site sends it.
-- A reservation's other refusals come after the owner's: a malformed quote, and then the first
-  product whose units aren't free or can't be counted. If both are so, it's named as not free.
+- After a missing record, a refusal names a malformed quote, and then the first product whose units
+  aren't free or can't be counted. If both are so, it's named as not free.
 - At payment, units are free as they are for a quote. A restock counts only if it isn't late, and
   leaves time to pack for the parcel's run.
