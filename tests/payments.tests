@@ -4,7 +4,7 @@
 import promises {
   Chain, Item, Line, Minute, Parcel, Quote, Refusal, Site, Stock, quote_for, reservation_for,
 }
-import ./reservations { changed }
+import ./pharmacy { changed }
 import ./worlds { World }
 
 const branches = 3

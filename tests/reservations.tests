@@ -1,90 +1,22 @@
 import promises {
-  Board, Branch, Chain, Hours, Item, Line, Minute, Opening, Quote, Run, Shortfall, Site, Stock,
-  StockChange, quote_for, reservation_for,
+  Board, Chain, Item, Minute, Quote, Run, Shortfall, Stock, StockChange, quote_for, reservation_for,
 }
-
-const paracetamol = 0
-const insulin = 1
-const inhaler = 2
-
-const run_a = Run { cutoff: 600, arrival: 660, is_cooled: false }
-const run_b = Run { cutoff: 630, arrival: 700, is_cooled: true }
-const run_c = Run { cutoff: 780, arrival: 840, is_cooled: false }
-const run_w = Run { cutoff: 720, arrival: 1020, is_cooled: true }
-
-// The two branches are alike, and both use warehouse 1.
-fn pharmacy() -> Chain {
-  hours = Hours([Opening { opens: 480, closes: 1260 }])
-  shelf = Site {
-    hours,
-    packing_minutes: 15,
-    stock: [
-      Stock { on_hand: 9, reserved: 4 },
-      Stock { on_hand: 2 },
-      Stock { on_hand: 1, incoming: 4, restock_at: 700 },
-    ],
-  }
-
-  branch = Branch {
-    shelf,
-    shelf_runs: [run_a, run_b, run_c],
-    warehouse: 1,
-    warehouse_runs: [run_w],
-  }
-
-  empty = Site { hours, packing_minutes: 60, stock: List.filled(3, Stock {}) }
-  stocked = Site { ..empty, stock: [Stock { on_hand: 20 }, Stock { on_hand: 50 }, Stock {}] }
-  Chain {
-    must_stay_cold: [false, true, false],
-    warehouses: [empty, stocked],
-    branches: [branch, branch],
-  }
-}
-
-// Here and below, each pair is a quantity and then its product.
-fn lines_of(pairs: [(u32, Int)]) -> List<Line> {
-  pairs.map(((quantity, product)) => Line { product, quantity })
+import ./pharmacy {
+  at_branch, at_warehouse, changed, inhaler, insulin, labels_of, lines_of, paracetamol, pharmacy,
+  quote_of, run_a, run_c, run_w,
 }
 
 const mixed_basket: List<(u32, Int)> = [(7, paracetamol), (1, insulin), (3, inhaler)]
-
-fn quote_of(pairs: [(u32, Int)], branch: Int = 0, chain: Chain = pharmacy()) -> Quote {
-  :quote(quote) = quote_for(chain, branch, 540, lines_of(pairs), true) else panic("no delivery")
-  quote
-}
 
 fn terms_of(quote: Quote) -> (List<Run>, Minute) {
   (quote.parcels.map(parcel => parcel.run), quote.order_by)
 }
 
-fn at_branch(branch: Size, product: Size, stock: Stock) -> StockChange {
-  StockChange { place: :branch(branch), product, stock }
-}
-
-fn at_warehouse(product: Size, stock: Stock) -> StockChange {
-  StockChange { place: :warehouse(1), product, stock }
-}
-
-pub fn changed(take chain: Chain, changes: [StockChange]) -> Chain {
-  for change in changes {
-    match change.place {
-      :branch(at) => chain.branches[at].shelf.stock[change.product] = change.stock
-      :warehouse(at) => chain.warehouses[at].stock[change.product] = change.stock
-    }
-  }
-
-  chain
-}
-
 fn new_labels(changes: [StockChange]) -> List<Text> {
-  var board = Board(), labels = List<Text>()
+  var board = Board()
   _ = board.refresh(pharmacy(), 540)
-  for (branch, product) in board.update(changes, 540) {
-    label = board.promise(branch, product).map(made => "{made.arrival}, order by {made.order_by}")
-    labels.push("{product} at {branch}: {label else "unavailable"}")
-  }
-
-  labels
+  reported = board.update(changes, 540)
+  labels_of(reported, board)
 }
 
 test "a quote is reserved through the minute of its expiry" {
