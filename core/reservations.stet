@@ -3,7 +3,7 @@
 
 import ./basket { Item, Quote }
 import ./basket_rules { are_listed }
-import ./chain { Chain, Place, Run, Site, Stock, StockChange, has_record }
+import ./chain { Chain, Place, Run, Site, Source, Stock, StockChange, has_record }
 import ./minutes { Minute }
 import ./reservation_rules { Payment, is_a_quote }
 
@@ -16,6 +16,7 @@ pub type Refusal =
   | malformed_quote
   | not_free(Size)
   | too_many_reserved(Size)
+  | cannot_send(Source)
 
 Refusal is Shown {
   fn text(self) -> Text {
@@ -28,6 +29,7 @@ Refusal is Shown {
       :not_free(product) => "the quote's units of product {product} are no longer free"
       :too_many_reserved(product) =>
         "product {product} would have more reserved than its record can count"
+      :cannot_send(source) => "the {source}'s parcel can no longer be sent as it was quoted"
     }
   }
 }
