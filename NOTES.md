@@ -24,6 +24,8 @@ None.
 12. A reservation's changes reserve exactly the quote's units, at the sites that send them, and
     alter nothing else.
 13. A basket is reserved whole or not at all.
+14. A payment is accepted only if the given chain can still send every parcel as quoted, with
+    nothing cold going uncooled.
 
 ## Other rules
 The owner has decided these:

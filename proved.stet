@@ -388,3 +388,18 @@ pub proof fn a_quote_can_be_paid_for(quote: Quote, order: Order, paid_at: Minute
     can_send(parcel, order.chain, order.branch, quote.order_by)
   }
 }
+
+// Rule 14, from the side of a customer who has paid. A courier will come for each parcel while its
+// site is open, no sooner than it can be packed, and with cooling for whatever needs it.
+pub proof fn a_paid_parcel_has_a_courier_and_spoils_nothing(payment: Payment, parcel: Parcel) {
+  require payment.is_good(), payment.quote.parcels.has(parcel)
+
+  spec site = route_of(payment.chain, payment.branch, parcel.source).0
+
+  claim route_of(payment.chain, payment.branch, parcel.source).1.has(parcel.run)
+  claim site.hours.openings.any(each => each.opens <= parcel.run.cutoff <= each.closes)
+  claim payment.paid_at + site.packing_minutes <= parcel.run.cutoff
+  claim every item in parcel.items {
+    parcel.run.is_cooled or not payment.chain.must_stay_cold[item.product]
+  }
+}

@@ -2,7 +2,7 @@
 // code that works reservations out.
 
 import ./basket { Item, Parcel, Quote }
-import ./basket_rules { are_listed, has_sites, is_known }
+import ./basket_rules { are_listed, can_send, has_sites, is_known }
 import ./chain { Chain, Place, Source, Stock, StockChange }
 import ./minutes { Minute }
 import ./reservations { Refusal }
@@ -41,7 +41,12 @@ pub spec fn Payment.can_reserve(self, parcel: Parcel, items: [Item]) -> Bool {
   every item in items { @has_free(parcel, item) and @can_count(parcel, item) }
 }
 
-// Whether nothing is wrong, unless it's in the counts of stock.
+// Whether each parcel could go as it's quoted, if it were ordered at the minute of payment.
+pub spec fn Payment.can_still_send(self, parcels: [Parcel]) -> Bool {
+  every parcel in parcels { can_send(parcel, @chain, @branch, @paid_at) }
+}
+
+// Whether nothing is wrong, unless it's in the counts of stock or in sending a parcel.
 pub spec fn Payment.is_valid(self) -> Bool {
   has_sites(@chain, @branch)
     and @paid_at <= @quote.order_by
@@ -50,7 +55,9 @@ pub spec fn Payment.is_valid(self) -> Bool {
 }
 
 pub spec fn Payment.is_good(self) -> Bool {
-  @is_valid() and every parcel in @quote.parcels { @can_reserve(parcel, parcel.items) }
+  @is_valid()
+    and (every parcel in @quote.parcels { @can_reserve(parcel, parcel.items) })
+    and @can_still_send(@quote.parcels)
 }
 
 pub spec fn Payment.has_first_fault(self, refusal: Refusal) -> Bool {
@@ -70,11 +77,19 @@ pub spec fn Payment.has_first_fault(self, refusal: Refusal) -> Bool {
   }
 
   if not is_a_quote(@quote) { return refusal is :malformed_quote }
+  if not (every parcel in parcels { @can_reserve(parcel, parcel.items) }) {
+    return any at, parcel in parcels {
+      (every earlier in parcels[..at] { @can_reserve(earlier, earlier.items) })
+        and any i, item in parcel.items {
+          @can_reserve(parcel, parcel.items[..i]) and @refuses(parcel, item, refusal)
+        }
+    }
+  }
+
   any at, parcel in parcels {
-    (every earlier in parcels[..at] { @can_reserve(earlier, earlier.items) })
-      and any i, item in parcel.items {
-        @can_reserve(parcel, parcel.items[..i]) and @refuses(parcel, item, refusal)
-      }
+    @can_still_send(parcels[..at])
+      and not can_send(parcel, @chain, @branch, @paid_at)
+      and refusal == :cannot_send(parcel.source)
   }
 }
 

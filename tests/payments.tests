@@ -1,8 +1,8 @@
 // Several customers are quoted from the same chain, and then pay in turn. A model counts each
-// record's free units, and raises its reserved count, as the checkout used to by hand.
+// record's free units, raises its reserved count, and follows each parcel to its courier.
 
 import promises {
-  Chain, Item, Line, Minute, Parcel, Quote, Refusal, Site, Stock, quote_for, reservation_for,
+  Chain, Item, Line, Minute, Parcel, Quote, Refusal, Run, Site, Stock, quote_for, reservation_for,
 }
 import ./pharmacy { changed }
 import ./worlds { World }
@@ -43,10 +43,31 @@ fn is_free(site: Site, parcel: Parcel, item: Item, paid_at: Minute) -> Bool {
   item.quantity <= free
 }
 
+// Packing starts at the payment, or with the last restock that the parcel needs.
+fn can_go(chain: Chain, branch: Size, parcel: Parcel, paid_at: Minute) -> Bool {
+  here = chain.branches[branch]
+  site = if parcel.source == :shelf { here.shelf } else { chain.warehouses[here.warehouse] }
+  runs = if parcel.source == :shelf { here.shelf_runs } else { here.warehouse_runs }
+  var start = paid_at, packed = 0
+  for item in parcel.items {
+    if chain.must_stay_cold[item.product] and not parcel.run.is_cooled { return false }
+    stock = site.stock[item.product]
+    if item.quantity + stock.reserved > stock.on_hand { start = max(start, stock.restock_at) }
+  }
+
+  for minute in start..parcel.run.cutoff {
+    if site.hours.openings.any(each => each.opens <= minute < each.closes) { packed += 1 }
+  }
+
+  can_collect = site.hours.openings.any(each => each.opens <= parcel.run.cutoff <= each.closes)
+  runs.has(parcel.run) and can_collect and packed >= site.packing_minutes
+}
+
 type Outcome = reserved(Chain) | refused(Refusal)
 
-fn modeled(take chain: Chain, customer: Customer, paid_at: Minute) -> Outcome {
+fn modeled(given: Chain, customer: Customer, paid_at: Minute) -> Outcome {
   if paid_at > customer.quote.order_by { return :refused(:expired) }
+  var chain = copy given
   warehouse = chain.branches[customer.branch].warehouse
   for parcel in customer.quote.parcels {
     edit site = if parcel.source == :shelf {
@@ -60,6 +81,12 @@ fn modeled(take chain: Chain, customer: Customer, paid_at: Minute) -> Outcome {
       total = item.quantity + site.stock[item.product].reserved
       if total > 0xffff_ffff { return :refused(:too_many_reserved(item.product)) }
       site.stock[item.product].reserved = u32(total)
+    }
+  }
+
+  for parcel in customer.quote.parcels {
+    if not can_go(given, customer.branch, parcel, paid_at) {
+      return :refused(:cannot_send(parcel.source))
     }
   }
 
@@ -95,6 +122,63 @@ test "customers who were quoted together pay in turn, as the model says" {
   }
 
   // One parcel, two parcels, and each of the three refusals that a good chain can give.
+  expect seen.size == 5 and seen.all((_, count) => count >= 5)
+}
+
+// Changes one thing that a parcel from this branch or its warehouse may depend on.
+fn disturb(edit chain: Chain, edit world: World, branch: Size) {
+  is_shelf = world.below(2) == 0
+  match world.below(6) {
+    0 => chain.must_stay_cold[world.below(products)] = world.below(2) == 0
+    1 => chain.branches[branch].warehouse = world.below(chain.warehouses.size)
+    2 | 3 => {
+      edit here = chain.branches[branch]
+      edit runs = if is_shelf { here.shelf_runs } else { here.warehouse_runs }
+      for edit run in runs { disturb_run(edit run, edit world) }
+      runs.retain(_ => world.below(4) > 0)
+    }
+    else => {
+      at = chain.branches[branch].warehouse
+      edit site = if is_shelf { chain.branches[branch].shelf } else { chain.warehouses[at] }
+      match world.below(3) {
+        0 => site.hours = world.site(0).hours
+        1 => site.packing_minutes = u32(world.below(20))
+        else => site.stock[world.below(products)] = world.stock()
+      }
+    }
+  }
+}
+
+fn disturb_run(edit run: Run, edit world: World) {
+  match world.below(6) {
+    0 => run.is_cooled = not run.is_cooled
+    1 => run.cutoff = min(world.minute(), run.arrival)
+    2 => run.arrival = max(world.minute(), run.cutoff)
+    else => {}
+  }
+}
+
+test "whatever changes between a quote and its payment, it ends as the model says" {
+  var seen = Map<Text, Int>()
+  for seed in 0..1000 {
+    var world = World(u32(seed))
+    quoted = world.chain(branches, products)
+    for customer in customers_of(edit world, quoted) {
+      var chain = copy quoted
+      for _ in 0..1 + world.below(3) { disturb(edit chain, edit world, customer.branch) }
+      paid_at = min(world.minute(), customer.quote.order_by)
+      outcome = pay(chain, customer, paid_at)
+      expect outcome == modeled(chain, customer, paid_at)
+      match outcome {
+        :reserved(_) => seen.increment("reserved")
+        :refused(:cannot_send(source)) =>
+          seen.increment("{source} of {customer.quote.parcels.size}")
+        else => {}
+      }
+    }
+  }
+
+  // Some are reserved, and each site's parcel is refused, both alone and as one of two.
   expect seen.size == 5 and seen.all((_, count) => count >= 5)
 }
 
