@@ -51,6 +51,8 @@ The owner has decided these:
   quote's expiry, and the first product that lacks a record. The minute of expiry is in time.
 - A payment is also refused if its quote is malformed, if its units are no longer free, or if a
   reserved count would pass 4,294,967,295.
+- The last reason for a refusal is the first parcel that couldn't go on its very run if it were
+  ordered at the minute of payment. It doesn't matter that a better delivery has appeared.
 
 These are the package's own:
 - Of two equal arrivals, the one that expires later is promised. If that ties too, it's the shelf's.
@@ -66,4 +68,5 @@ These are the package's own:
 - After a missing record, a refusal names a malformed quote, and then the first product whose units
   aren't free or can't be counted. If both are so, it's named as not free.
 - At payment, units are free as they are for a quote. A restock counts only if it isn't late, and
-  leaves time to pack for the parcel's run.
+  leaves time to pack for the parcel's run. So if the site is now shut at the cutoff, units that
+  rest on a restock are refused as not free.

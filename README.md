@@ -144,8 +144,8 @@ warehouse(0): 1 of 1 reserved
   change replaces a whole record, so of two that came from the same chain, one would undo the other.
 - **A quote doesn't know its branch, or that it's been paid for.** Pass the branch that it was made
   for, and reserve it once.
-- **A `Refusal` names the first fault,** in this order. Its number is the first product at fault, in
-  the quote's order.
+- **A `Refusal` names the first fault,** in this order. It holds the first product at fault, in
+  the quote's order, or the source of the first such parcel.
 
   | Refusal | Why |
   |-|-|
@@ -154,8 +154,10 @@ warehouse(0): 1 of 1 reserved
   | `:unknown_product(product)` | The product lacks a record. |
   | `:malformed_quote` | The parcels or items are empty, repeated or out of order, or a quantity isn't positive. `quote_for` never makes such a quote. |
   | `:not_free(product)`, `:too_many_reserved(product)` | The site no longer has the units free for that parcel, as when someone else paid first. Or its `reserved` would pass 4,294,967,295. |
-- **Only the stock is checked again.** If runs, hours, packing times, the branch's warehouse or
-  `must_stay_cold` have changed since the quote, quote again before you take the payment.
+  | `:cannot_send(source)` | The parcel couldn't go as quoted if it were ordered at the minute of payment. |
+- **Each parcel is checked against the given chain.** Its route has to have that very run, with the
+  same cutoff, arrival and cooling. The run has to be cooled if anything in the parcel must stay
+  cold, and the site open at the cutoff, with time to pack. A better delivery doesn't matter.
 
 ### The demo
 It follows a branch in Mexico City through a day, with real dates. At its checkout, a basket is
@@ -199,7 +201,7 @@ doesn't matter, and nor do the quantities. Its work grows with the basket's prod
 and with the shelf's runs times the warehouse's. A clinic's 500 lines of billions of units, with two
 weeks of hourly runs on both routes, take 4 to 7 ms (`sh test/clinic.sh`).
 
-A reservation reads only those same records and the two sites' hours. The clinic's 1,000 changes
+A reservation reads only those same records, hours and runs. The clinic's 1,000 changes
 take about 0.005 ms, in a small chain or a whole one.
 
 ## What's proved, and what's tested
@@ -237,6 +239,9 @@ These are proved of `reservation_for`, for every chain, quote and minute:
 - **A basket is reserved whole or not at all.** It returns all of those changes, or fails.
 - **It never reserves more than the given chain has free.** A changed record's reserved units are
   all on hand, or in a restock that's due between the payment and the run's cutoff.
+- **It's accepted only if the given chain can still send every parcel as quoted.** Each one's run is
+  on its route, is cooled if anything in it must stay cold, and collects while the site is open. An
+  order at the minute of payment has the unreserved units, and the open minutes to pack them.
 - **A quote is accepted through `order_by` if the chain hasn't changed,** unless a reserved count
   would overflow.
 - **It always finishes, and never panics.** It fails just for the faults in the table of refusals,
@@ -263,8 +268,8 @@ The proofs stop here:
   right, or that you take down a promise when it expires, or when its product or branch is dropped.
 - They take each order by itself. Several customers can be promised or quoted the same last unit,
   and can all reserve it unless each payment's changes are in your chain before the next payment.
-- A reservation doesn't prove that the delivery can still be made, or that cold items still go
-  cooled. Nor does it prove that the quote is unaltered, is for this branch, or is paid for once.
+- A reservation doesn't prove that the quote is unaltered, is for this branch, or is paid for once.
+  It goes by the minute of payment, however much later you call it.
 - They go by the definitions in core/rules.stet, core/basket_rules.stet and
   core/reservation_rules.stet, and by those of open time in core/hours.stet, a record in
   core/chain.stet and a label in core/board.stet. Read those to see that they're the rules that you
@@ -289,7 +294,8 @@ These are only tested:
 
 The tests also compare the promises with a model that follows an order minute by minute, which is a
 second opinion on the definitions. Quotes have such a model too, which tries every division of a
-small basket, and so do customers who are quoted together and pay in turn. Speed and memory are
-otherwise only measured, and the wording of a failure is only checked where the demo prints it.
+small basket, and so do payments, both when customers pay in turn and when the chain has changed
+since the quote. Speed and memory are otherwise only measured, and the wording of a failure is only
+checked where the demo prints it.
 
 NOTES.md has the questions that SPEC.md leaves open, and what was decided.

@@ -1,7 +1,7 @@
 // Works out the stock changes that reserve a paid quote's units. It reads only the branch, its
 // warehouse and the quote's own records.
 
-import ./basket { Item, Quote }
+import ./basket { Item, Parcel, Quote }
 import ./basket_rules { are_listed }
 import ./chain { Chain, Place, Run, Site, Source, Stock, StockChange, has_record }
 import ./minutes { Minute }
@@ -72,6 +72,13 @@ pub fn reservation_for(
     }
   }
 
+  // This refusal comes after those for any parcel's stock.
+  for at, parcel in quote.parcels {
+    invariant payment.can_still_send(quote.parcels[..at])
+
+    if not can_go(parcel, chain, branch, paid_at) { fail :cannot_send(parcel.source) }
+  }
+
   changes
 }
 
@@ -131,4 +138,17 @@ fn is_free(quantity: Int, stock: Stock, site: Site, run: Run, paid_at: Minute) -
   if quantity <= on_hand { return true }
   deadline = site.hours.deadline(run.cutoff, site.packing_minutes) else return false
   paid_at <= stock.restock_at <= deadline and quantity <= on_hand + stock.incoming
+}
+
+// Whether a parcel whose units are free can still go on its run. The runs, the hours, the packing
+// time and what must stay cold may all have changed since it was quoted.
+fn can_go(parcel: Parcel, chain: Chain, branch: Size, paid_at: Minute) -> Bool {
+  here = chain.branches[branch]
+  is_shelf = parcel.source == :shelf
+  site = if is_shelf { here.shelf } else { chain.warehouses[here.warehouse] }
+  runs = if is_shelf { here.shelf_runs } else { here.warehouse_runs }
+  is_cold = parcel.items.any(item => chain.must_stay_cold[item.product])
+  if not runs.has(parcel.run) or (is_cold and not parcel.run.is_cooled) { return false }
+  deadline = site.hours.deadline(parcel.run.cutoff, site.packing_minutes) else return false
+  paid_at <= deadline
 }

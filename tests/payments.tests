@@ -29,14 +29,20 @@ fn customers_of(edit world: World, chain: Chain) -> List<Customer> {
   customers
 }
 
-fn is_free(site: Site, parcel: Parcel, item: Item, paid_at: Minute) -> Bool {
-  stock = site.stock[item.product]
-  var free = Int(stock.on_hand) - stock.reserved, packed = 0
-  for minute in stock.restock_at..parcel.run.cutoff {
+fn is_packed_in_time(site: Site, start: Minute, run: Run) -> Bool {
+  var packed = 0
+  for minute in start..run.cutoff {
     if site.hours.openings.any(each => each.opens <= minute < each.closes) { packed += 1 }
   }
 
-  if paid_at <= stock.restock_at <= parcel.run.cutoff and packed >= site.packing_minutes {
+  can_collect = site.hours.openings.any(each => each.opens <= run.cutoff <= each.closes)
+  start <= run.cutoff and can_collect and packed >= site.packing_minutes
+}
+
+fn is_free(site: Site, parcel: Parcel, item: Item, paid_at: Minute) -> Bool {
+  stock = site.stock[item.product]
+  var free = Int(stock.on_hand) - stock.reserved
+  if paid_at <= stock.restock_at and is_packed_in_time(site, stock.restock_at, parcel.run) {
     free += stock.incoming
   }
 
@@ -48,19 +54,14 @@ fn can_go(chain: Chain, branch: Size, parcel: Parcel, paid_at: Minute) -> Bool {
   here = chain.branches[branch]
   site = if parcel.source == :shelf { here.shelf } else { chain.warehouses[here.warehouse] }
   runs = if parcel.source == :shelf { here.shelf_runs } else { here.warehouse_runs }
-  var start = paid_at, packed = 0
+  var start = paid_at
   for item in parcel.items {
     if chain.must_stay_cold[item.product] and not parcel.run.is_cooled { return false }
     stock = site.stock[item.product]
     if item.quantity + stock.reserved > stock.on_hand { start = max(start, stock.restock_at) }
   }
 
-  for minute in start..parcel.run.cutoff {
-    if site.hours.openings.any(each => each.opens <= minute < each.closes) { packed += 1 }
-  }
-
-  can_collect = site.hours.openings.any(each => each.opens <= parcel.run.cutoff <= each.closes)
-  runs.has(parcel.run) and can_collect and packed >= site.packing_minutes
+  runs.has(parcel.run) and is_packed_in_time(site, start, parcel.run)
 }
 
 type Outcome = reserved(Chain) | refused(Refusal)
