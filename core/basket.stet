@@ -27,6 +27,7 @@ pub type Answer = quote(Quote) | no_delivery(List<Shortfall>)
 pub type BadOrder =
   | unknown_branch
   | unknown_warehouse
+  | uneven_lists
   | empty_basket
   | zero_quantity(Size)
   | unknown_product(Size)
@@ -36,6 +37,7 @@ BadOrder is Shown {
     match self {
       :unknown_branch => "the chain doesn't have this branch"
       :unknown_warehouse => "the branch names a warehouse that the chain doesn't have"
+      :uneven_lists => "the cold list, the shelf and the warehouse differ in number of products"
       :empty_basket => "the basket is empty"
       :zero_quantity(at) => "line {at} has a quantity of zero"
       :unknown_product(at) => "line {at} names a product that lacks a record"

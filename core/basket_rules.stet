@@ -38,7 +38,7 @@ pub spec fn is_first_fault(fault: BadOrder, chain: Chain, branch: Int, lines: [L
     :unknown_product(at) => at < lines.size
       and are_good(lines[..at], chain, branch)
       and not is_known(chain, branch, lines[at].product)
-    :unknown_branch | :unknown_warehouse => false
+    :unknown_branch | :unknown_warehouse | :uneven_lists => false
   }
 }
 

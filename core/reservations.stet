@@ -11,6 +11,7 @@ import ./reservation_rules { Payment, is_a_quote }
 pub type Refusal =
   | unknown_branch
   | unknown_warehouse
+  | uneven_lists
   | expired
   | unknown_product(Size)
   | malformed_quote
@@ -23,6 +24,7 @@ Refusal is Shown {
     match self {
       :unknown_branch => "the chain doesn't have this branch"
       :unknown_warehouse => "the branch names a warehouse that the chain doesn't have"
+      :uneven_lists => "the cold list, the shelf and the warehouse differ in number of products"
       :expired => "the quote had expired when it was paid for"
       :unknown_product(product) => "product {product} lacks a record"
       :malformed_quote => "the quote's parcels or items are empty, repeated or out of order"
