@@ -26,6 +26,7 @@ None.
 13. A basket is reserved whole or not at all.
 14. A payment is accepted only if the given chain can still send every parcel as quoted, with
     nothing cold going uncooled.
+15. Nothing is promised, quoted or reserved from uneven lists.
 
 ## Other rules
 The owner has decided these:

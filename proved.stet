@@ -6,7 +6,7 @@ part core/proofs/laws
 
 import ./core/basket { Answer, Item, Line, Parcel, Quote }
 import ./core/basket_rules {
-  Order, are_listed, beats, can_be_sent, can_send, delivers, has_more_from_shelf,
+  Order, are_listed, beats, can_be_sent, can_send, delivers, has_more_from_shelf, has_sites,
   has_the_same_from_shelf, holds_at_least, is_best, parcel_from, timing, units_from, units_held,
   units_in, wanted,
 }
@@ -376,7 +376,7 @@ pub proof fn no_unit_is_reserved_twice(payment: Payment, changes: [StockChange])
 // Rule 9, at payment. The chain that gave a quote refuses it in time only if a count would
 // overflow.
 pub proof fn a_quote_can_be_paid_for(quote: Quote, order: Order, paid_at: Minute) {
-  require is_best(:quote(quote), order), paid_at <= quote.order_by
+  require order.is_good(), is_best(:quote(quote), order), paid_at <= quote.order_by
 
   spec payment = Payment { chain: order.chain, branch: order.branch, quote, paid_at }
 
@@ -402,4 +402,27 @@ pub proof fn a_paid_parcel_has_a_courier_and_spoils_nothing(payment: Payment, pa
   claim every item in parcel.items {
     parcel.run.is_cooled or not payment.chain.must_stay_cold[item.product]
   }
+}
+
+// Rule 15, in the lists' own sizes. `promise_for` claims `is_right`, and the other two calls
+// succeed only if their input is good. A board only ever holds a chain whose lists fit together.
+pub proof fn nothing_comes_from_uneven_lists(
+  order: Order,
+  product: Size,
+  promise: Promise,
+  quote: Quote,
+) {
+  require has_sites(order.chain, order.branch)
+  require any source: Source {
+    route_of(order.chain, order.branch, source).0.stock.size != order.chain.must_stay_cold.size
+  }
+
+  claim not is_right(promise, order.chain, order.branch, product, order.now)
+  claim not order.is_good()
+  claim not Payment {
+    chain: order.chain,
+    branch: order.branch,
+    quote,
+    paid_at: order.now,
+  }.is_good()
 }

@@ -2,7 +2,7 @@
 // for claims. It calls none of the code that works quotes out, and has no deadlines or plans.
 
 import ./basket { Answer, BadOrder, Item, Line, Parcel, Quote, Shortfall }
-import ./chain { Chain, Source, has_record }
+import ./chain { Chain, Source, has_even_lists, has_record }
 import ./minutes { Minute }
 import ./rules { free_units, route_of }
 
@@ -25,12 +25,16 @@ spec fn are_good(lines: [Line], chain: Chain, branch: Int) -> Bool {
 }
 
 pub spec fn is_good_input(chain: Chain, branch: Int, lines: [Line]) -> Bool {
-  has_sites(chain, branch) and lines.size > 0 and are_good(lines, chain, branch)
+  has_sites(chain, branch)
+    and has_even_lists(chain, branch)
+    and lines.size > 0
+    and are_good(lines, chain, branch)
 }
 
 pub spec fn is_first_fault(fault: BadOrder, chain: Chain, branch: Int, lines: [Line]) -> Bool {
   if not (0 <= branch < chain.branches.size) { return fault is :unknown_branch }
   if not has_sites(chain, branch) { return fault is :unknown_warehouse }
+  if not has_even_lists(chain, branch) { return fault is :uneven_lists }
   match fault {
     :empty_basket => lines.size == 0
     :zero_quantity(at) =>

@@ -28,6 +28,15 @@ pub fn has_record(chain: Chain, branch: Size, product: Size) -> Bool {
   product < min(chain.must_stay_cold.size, min(here.shelf.stock.size, warehouse.stock.size))
 }
 
+// Whether the cold list, the branch's shelf and its warehouse have the same number of products. If
+// they don't, a position may mean one product in one list and another in the next.
+pub fn has_even_lists(chain: Chain, branch: Size) -> Bool {
+  here = chain.branches.get(branch) else return false
+  warehouse = chain.warehouses.get(here.warehouse) else return false
+  products = chain.must_stay_cold.size
+  here.shelf.stock.size == products and warehouse.stock.size == products
+}
+
 pub type Place = branch(Size) | warehouse(Size)
 
 // A new record for one product, in place of the one that a branch's shelf or a warehouse had.

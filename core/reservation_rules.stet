@@ -3,7 +3,7 @@
 
 import ./basket { Item, Parcel, Quote }
 import ./basket_rules { are_listed, can_send, has_sites, is_known }
-import ./chain { Chain, Place, Source, Stock, StockChange }
+import ./chain { Chain, Place, Source, Stock, StockChange, has_even_lists }
 import ./minutes { Minute }
 import ./reservations { Refusal }
 import ./rules { free_units, route_of }
@@ -49,6 +49,7 @@ pub spec fn Payment.can_still_send(self, parcels: [Parcel]) -> Bool {
 // Whether nothing is wrong, unless it's in the counts of stock or in sending a parcel.
 pub spec fn Payment.is_valid(self) -> Bool {
   has_sites(@chain, @branch)
+    and has_even_lists(@chain, @branch)
     and @paid_at <= @quote.order_by
     and (every parcel in @quote.parcels { @has_records(parcel.items) })
     and is_a_quote(@quote)
@@ -64,6 +65,7 @@ pub spec fn Payment.has_first_fault(self, refusal: Refusal) -> Bool {
   parcels = @quote.parcels
   if not (0 <= @branch < @chain.branches.size) { return refusal is :unknown_branch }
   if not has_sites(@chain, @branch) { return refusal is :unknown_warehouse }
+  if not has_even_lists(@chain, @branch) { return refusal is :uneven_lists }
   if @paid_at > @quote.order_by { return refusal is :expired }
   if not (every parcel in parcels { @has_records(parcel.items) }) {
     return any at, parcel in parcels {

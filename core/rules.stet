@@ -2,7 +2,7 @@
 // chain. This is only for claims. It calls none of the code that works promises out, and has no
 // deadlines or timetables.
 
-import ./chain { Chain, Promise, Run, Site, Source, Stock, StockChange, has_record }
+import ./chain { Chain, Promise, Run, Site, Source, Stock, StockChange, has_even_lists, has_record }
 import ./minutes { Minute }
 
 // The unreserved units that can be packed at `start`. A restock that was already late when the
@@ -69,7 +69,8 @@ pub spec fn is_unbeaten(
   }
 }
 
-// Whether this is the best promise that can be kept, or none because no run can take the order.
+// Whether this is the best promise that can be kept, or none because no run can take the order or
+// the lists are uneven.
 pub spec fn is_right(
   promise: Promise?,
   chain: Chain,
@@ -78,8 +79,9 @@ pub spec fn is_right(
   now: Minute,
 ) -> Bool {
   opaque
-  has_record(chain, branch, product)
-    and (if promise is some(made) { can_be_kept(made, chain, branch, product, now) })
+  if not has_record(chain, branch, product) { return false }
+  if not has_even_lists(chain, branch) { return promise is none }
+  (if promise is some(made) { can_be_kept(made, chain, branch, product, now) })
     and is_unbeaten(promise, chain, branch, product, :shelf, now)
     and is_unbeaten(promise, chain, branch, product, :warehouse, now)
 }
