@@ -8,7 +8,7 @@ None.
 2. Reserved stock never counts as available, whether it's on hand or still to come.
 3. Ordering later never gives an earlier arrival from the same data.
 4. The promise is the earliest arrival that stock, opening hours and cutoffs really allow, and
-   matches the plain version to the minute.
+   matches the plain version to the minute. From uneven lists there's none, by rule 15.
 5. A promise holds until it expires, and no longer.
 6. Every label that's new or changed is reported, and no other. So a label whose arrival and expiry
    are both as before is never reported.
@@ -48,8 +48,11 @@ The owner has decided these:
   later cutoff and uncooled run.
 - A reservation has one change for each product of each parcel, in the quote's order. Each is the
   given chain's record with more reserved, even where the parcel rests on a restock.
-- A refused reservation names the first of these: a missing branch or warehouse, a payment after the
-  quote's expiry, and the first product that lacks a record. The minute of expiry is in time.
+- The lists are uneven if `must_stay_cold`, the branch's shelf and its warehouse don't all have the
+  same number of products. Other sites' lists don't matter to `promise_for`, a quote or a payment.
+- A refused reservation names the first of these: a missing branch or warehouse, uneven lists, a
+  payment after the quote's expiry, and the first product that lacks a record. The minute of expiry
+  is in time.
 - A payment is also refused if its quote is malformed, if its units are no longer free, or if a
   reserved count would pass 4,294,967,295.
 - The last reason for a refusal is the first parcel that couldn't go on its very run if it were
@@ -62,10 +65,6 @@ These are the package's own:
 - A product or a branch that's new to the end of its list has all its labels reported. One that's
   dropped from the end isn't reported.
 - A basket's line that has a zero quantity and also an unknown product fails for its quantity.
-- A quote only checks the records that its basket names, so a chain that a refresh would refuse can
-  still be quoted from.
-- A product lacks a record, for a reservation as for a quote, if the shelf, the warehouse or
-  `must_stay_cold` doesn't have it, whichever site sends it.
 - After a missing record, a refusal names a malformed quote, and then the first product whose units
   aren't free or can't be counted. If both are so, it's named as not free.
 - At payment, units are free as they are for a quote. A restock counts only if it isn't late, and

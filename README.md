@@ -46,7 +46,7 @@ fn main() {
 | `board.refresh(chain, now)` | Works out every promise, and returns the `(branch, product)` of each label whose arrival or `order_by` changed since the last successful refresh or update. The first refresh returns them all. It fails with a `Problem`, and changes nothing, if the chain's lists don't fit together. |
 | `board.update(changes, now)` | Does the same as making a list of `StockChange`s to the chain that the board last saw, and refreshing. It fails with an `UnknownRecord`, and changes nothing, if one names a record that the board doesn't have. |
 | `board.promise(branch, product)` | Returns the `arrival`, its `source`, and `order_by`, after which it has expired. It's none if nothing can deliver. Ask `board.covers` first about numbers from outside. |
-| `promise_for(chain, branch, product, now)` | Works out one promise by the plain version, with no board. |
+| `promise_for(chain, branch, product, now)` | Works out one promise by the plain version, with no board. It's none if nothing can deliver, or the lists are uneven. |
 | `quote_for(chain, branch, now, lines, accepts_two_parcels)` | Returns the best delivery of a whole basket, or says that there's none. It needs no board, and fails with a `BadOrder` for bad input. |
 | `reservation_for(chain, branch, quote, paid_at)` | Returns the `StockChange`s that reserve a quote's units, ready for `board.update`. It changes nothing itself, and fails with a `Refusal` if it can't reserve them all. |
 | `minute_of(moment)`, `moment_of(minute)` | Convert times. `minute_of` rounds up, so use it for `now`. |
@@ -58,6 +58,9 @@ fn main() {
   sold_out = promises.StockChange { place: :branch(0), product: 0, stock: Stock {} }
   for (at, product) in board.update([sold_out], 545) { … }
   ```
+- **Nothing is promised, quoted or reserved from uneven lists.** They're uneven if `must_stay_cold`,
+  the branch's shelf and its warehouse don't all have the same number of products. A refresh checks
+  every site's list, and `promise_for`, `quote_for` and `reservation_for` check just those three.
 - **Openings and runs are dated, not weekly.** Give as many days as you want to promise for, and
   nothing is promised beyond them. Time zones, summer time and holidays are just in those dates.
 - **A courier collects at its cutoff,** so the site must be open then, and must have had
@@ -107,8 +110,8 @@ warehouse by 1020: 1 of 1
   so quote again. A quote reserves nothing.
 - **With no delivery,** each shortfall is a product whose quantity couldn't be delivered even by
   itself, with the most that could. There are none if only the combination is impossible.
-- **A `BadOrder` names the first fault:** `:unknown_branch`, `:unknown_warehouse`, `:empty_basket`,
-  or else the first bad line's position, in `:zero_quantity` or `:unknown_product`.
+- **A `BadOrder` names the first fault:** `:unknown_branch`, `:unknown_warehouse`, `:uneven_lists`,
+  `:empty_basket`, or else the first bad line's position, in `:zero_quantity` or `:unknown_product`.
 
 ### Paying for it
 When the customer pays, reserve the quote's units. With the board, chain and lines above, and
@@ -150,6 +153,7 @@ warehouse(0): 1 of 1 reserved
   | Refusal | Why |
   |-|-|
   | `:unknown_branch`, `:unknown_warehouse` | The chain lacks the branch, or its warehouse. |
+  | `:uneven_lists` | `must_stay_cold`, the branch's shelf and its warehouse don't all have the same number of products. |
   | `:expired` | The payment came after `order_by`. That minute itself is in time. |
   | `:unknown_product(product)` | The product lacks a record. |
   | `:malformed_quote` | The parcels or items are empty, repeated or out of order, or a quantity isn't positive. `quote_for` never makes such a quote. |
@@ -211,7 +215,8 @@ refreshes and updates:
   stay cold, and which collects while the site is open. An order at any minute up to `order_by` has
   an unreserved unit, and enough open minutes to pack it. A restock that's late isn't counted.
 - **It's the best that can be kept:** the earliest arrival, then the latest expiry, and then the
-  shelf's. It's none only if no run can take the order.
+  shelf's. It's none only if no run can take the order, or the lists are uneven.
+- **Nothing is promised from uneven lists.**
 - **Ordering later never gives an earlier arrival** from the same data.
 - **A promise stays the same through `order_by`,** from the same data. After that the arrival is
   later, or there's none.
@@ -229,8 +234,8 @@ These are proved of `quote_for`, for every chain and basket:
 - **A basket of one unit gets that product's promise:** its arrival, expiry and source, or none.
 - **From the same data, a quote stays the same through `order_by`,** and ordering later or ordering
   more never gives an earlier arrival.
-- **It always finishes, and never panics.** It fails just when the input is bad, and names the first
-  fault.
+- **It always finishes, and never panics.** It fails just when the input is bad, as uneven lists
+  are, and names the first fault.
 
 These are proved of `reservation_for`, for every chain, quote and minute:
 - **It reserves exactly the quote's units.** There's one change for each product of each parcel, in
@@ -271,9 +276,9 @@ The proofs stop here:
 - A reservation doesn't prove that the quote is unaltered, is for this branch, or is paid for once.
   It goes by the minute of payment, however much later you call it.
 - They go by the definitions in core/rules.stet, core/basket_rules.stet and
-  core/reservation_rules.stet, and by those of open time in core/hours.stet, a record in
-  core/chain.stet and a label in core/board.stet. Read those to see that they're the rules that you
-  mean. proved.stet states each numbered rule of NOTES.md as a law.
+  core/reservation_rules.stet, and by those of open time in core/hours.stet, a record and even lists
+  in core/chain.stet, and a label in core/board.stet. Read those to see that they're the rules that
+  you mean. proved.stet states each numbered rule of NOTES.md as a law.
 - They trust the compiler and its standard library, and assume that memory doesn't run out, that
   nothing stops a call partway, and that work on several cores has a plain loop's result.
 - Refreshing, updating, and reading a promise or the next label are proved to finish and not to

@@ -2,7 +2,7 @@
 // chain knows of each product in it.
 
 import ./basket_rules { has_sites, is_first_fault, is_good_input, wanted }
-import ./chain { Chain, Run, Source, Stock, has_record }
+import ./chain { Chain, Run, Source, Stock, has_even_lists, has_record }
 import ./minutes { Minute }
 
 // The product may be any number, so that one from outside fails a quote and doesn't panic.
@@ -124,6 +124,7 @@ fn check(chain: Chain, branch: Int, lines: [Line]) fails BadOrder {
 
   here = chain.branches.get(branch) else fail :unknown_branch
   if here.warehouse >= chain.warehouses.size { fail :unknown_warehouse }
+  if not has_even_lists(chain, branch) { fail :uneven_lists }
   if lines.is_empty() { fail :empty_basket }
   for at, line in lines {
     if line.quantity == 0 { fail :zero_quantity(at) }

@@ -33,7 +33,7 @@ test "the first bad line is named, whatever is wrong with it" {
   expect needs_of(chain, 0, [line(unknown, 0)]) fails :zero_quantity(0)
 }
 
-test "a product needs all three of its records, and other products' don't matter" {
+test "a short list fails the basket, whether or not it has the basket's products" {
   var chain = two_products()
   match each(0..3) {
     0 => chain.must_stay_cold.truncate(1)
@@ -41,6 +41,6 @@ test "a product needs all three of its records, and other products' don't matter
     else => chain.warehouses[0].stock.truncate(1)
   }
 
-  expect needs_of(chain, 0, [line(0, 1), line(1, 1)]) fails :unknown_product(1)
-  expect needs_of(chain, 0, [line(0, 1)]).size == 1
+  expect needs_of(chain, 0, [line(0, 1), line(1, 1)]) fails :uneven_lists
+  expect needs_of(chain, 0, [line(0, 1)]) fails :uneven_lists
 }

@@ -1,7 +1,7 @@
 // The promise that the tuned code aims for, from two routes and the readiness of their stock. This
 // is only for claims, and `is_the_plain_promise` ties it to the plain version.
 
-import ./chain { Chain, Promise, Run, Site, Source, Stock, has_record }
+import ./chain { Chain, Promise, Run, Site, Source, Stock, has_even_lists, has_record }
 import ./kinds { Kind, Prospects, kind_with }
 import ./minutes { Minute, no_time }
 import ./plain
@@ -93,7 +93,7 @@ pub spec fn promise_in(chain: Chain, branch: Size, product: Size, now: Minute) -
 }
 
 pub proof fn is_the_plain_promise(chain: Chain, branch: Size, product: Size, now: Minute) {
-  require has_record(chain, branch, product)
+  require has_record(chain, branch, product), has_even_lists(chain, branch)
   claim promise_in(chain, branch, product, now) == plain.promise_for(chain, branch, product, now)
 
   here = chain.branches[branch]

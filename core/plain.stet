@@ -1,7 +1,7 @@
 // The plain version of the rules. It works out one promise at a time, by trying every courier. The
 // vector code is checked against it, so the two mustn't be merged.
 
-import ./chain { Chain, Promise, Run, Site, Source, Stock, has_record }
+import ./chain { Chain, Promise, Run, Site, Source, Stock, has_even_lists, has_record }
 import ./minutes { Minute }
 import ./rules { can_take, is_right, route_of }
 
@@ -75,7 +75,8 @@ pub fn best_offer(
   best
 }
 
-// Returns the promise for one product at one branch, or none if no courier can deliver it.
+// Returns the promise for one product at one branch, or none if no courier can deliver it or the
+// lists are uneven.
 pub fn promise_for(chain: Chain, branch: Size, product: Size, now: Minute) -> Promise? {
   require has_record(chain, branch, product)
   claim never panics
@@ -85,8 +86,11 @@ pub fn promise_for(chain: Chain, branch: Size, product: Size, now: Minute) -> Pr
     now <= promise.order_by and is_backed_by_chain(promise, chain, branch, product)
   }
 
-  claim every source: Source { misses_no_run(result, chain, branch, product, source, now) }
+  claim if has_even_lists(chain, branch) {
+    every source: Source { misses_no_run(result, chain, branch, product, source, now) }
+  }
 
+  if not has_even_lists(chain, branch) { return none }
   is_cold = chain.must_stay_cold[product]
   here = chain.branches[branch]
   warehouse = chain.warehouses[here.warehouse]

@@ -3,7 +3,7 @@
 
 import ./basket { Item, Parcel, Quote }
 import ./basket_rules { are_listed }
-import ./chain { Chain, Place, Run, Site, Source, Stock, StockChange, has_record }
+import ./chain { Chain, Place, Run, Site, Source, Stock, StockChange, has_even_lists, has_record }
 import ./minutes { Minute }
 import ./reservation_rules { Payment, is_a_quote }
 
@@ -92,6 +92,7 @@ fn check(chain: Chain, branch: Int, quote: Quote, paid_at: Minute) fails Refusal
 
   here = chain.branches.get(branch) else fail :unknown_branch
   if here.warehouse >= chain.warehouses.size { fail :unknown_warehouse }
+  if not has_even_lists(chain, branch) { fail :uneven_lists }
   if paid_at > quote.order_by { fail :expired }
   for parcel in quote.parcels {
     for item in parcel.items {

@@ -33,8 +33,15 @@ fn earliest(chain: Chain, branch: Size, product: Size, ordered: Int) -> (Minute,
   arrivals.min_by(each => each.0)
 }
 
+pub fn is_uneven(chain: Chain, branch: Size) -> Bool {
+  here = chain.branches[branch]
+  sizes = [here.shelf.stock.size, chain.warehouses[here.warehouse].stock.size]
+  sizes.any(size => size != chain.must_stay_cold.size)
+}
+
 // A promise expires after the last minute at which an order would get the same arrival.
 pub fn modeled(chain: Chain, branch: Size, product: Size, now: Minute) -> Promise? {
+  if is_uneven(chain, branch) { return none }
   (arrival, source) = try earliest(chain, branch, product, now)
   var promise = Promise { arrival, order_by: now, source }
   for later in Int(now) + 1..=Int(arrival) {
@@ -58,6 +65,17 @@ test "the plain version agrees with the model" (seed: u32) {
     now = world.minute()
     expect promise_for(chain, 0, product, now) == modeled(chain, 0, product, now)
   }
+}
+
+test "the plain version agrees with the model, whichever lists have grown" (seed: u32) {
+  var world = World(seed)
+  var chain = world.chain(2, 1)
+  chain.must_stay_cold.grow_by(world.below(2), false)
+  for edit site in chain.warehouses { site.stock.grow_by(world.below(2), world.stock()) }
+  for edit branch in chain.branches { branch.shelf.stock.grow_by(world.below(2), world.stock()) }
+
+  now = Minute(world.start)
+  expect promise_for(chain, 0, 0, now) == modeled(chain, 0, 0, now)
 }
 
 test "the generated worlds have every kind of answer" {

@@ -4,6 +4,7 @@
 import promises {
   Chain, Item, Line, Minute, Parcel, Quote, Refusal, Run, Site, Stock, quote_for, reservation_for,
 }
+import ./model { is_uneven }
 import ./pharmacy { changed }
 import ./worlds { World }
 
@@ -67,6 +68,7 @@ fn can_go(chain: Chain, branch: Size, parcel: Parcel, paid_at: Minute) -> Bool {
 type Outcome = reserved(Chain) | refused(Refusal)
 
 fn modeled(given: Chain, customer: Customer, paid_at: Minute) -> Outcome {
+  if is_uneven(given, customer.branch) { return :refused(:uneven_lists) }
   if paid_at > customer.quote.order_by { return :refused(:expired) }
   var chain = copy given
   warehouse = chain.branches[customer.branch].warehouse
@@ -141,9 +143,10 @@ fn disturb(edit chain: Chain, edit world: World, branch: Size) {
     else => {
       at = chain.branches[branch].warehouse
       edit site = if is_shelf { chain.branches[branch].shelf } else { chain.warehouses[at] }
-      match world.below(3) {
+      match world.below(4) {
         0 => site.hours = world.site(0).hours
         1 => site.packing_minutes = u32(world.below(20))
+        2 => site.stock.push(world.stock())
         else => site.stock[world.below(products)] = world.stock()
       }
     }
@@ -172,6 +175,7 @@ test "whatever changes between a quote and its payment, it ends as the model say
       expect outcome == modeled(chain, customer, paid_at)
       match outcome {
         :reserved(_) => seen.increment("reserved")
+        :refused(:uneven_lists) => seen.increment("uneven")
         :refused(:cannot_send(source)) =>
           seen.increment("{source} of {customer.quote.parcels.size}")
         else => {}
@@ -179,8 +183,8 @@ test "whatever changes between a quote and its payment, it ends as the model say
     }
   }
 
-  // Some are reserved, and each site's parcel is refused, both alone and as one of two.
-  expect seen.size == 5 and seen.all((_, count) => count >= 5)
+  // Some are reserved, some are uneven, and each site's parcel is refused, alone and as one of two.
+  expect seen.size == 6 and seen.all((_, count) => count >= 5)
 }
 
 test "nobody is told that units aren't free in the chain that quoted them" (seed: u32) {

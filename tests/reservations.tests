@@ -100,7 +100,7 @@ test "the expiry is named before the first product in the quote's order that lac
   expect reservation_for(chain, 0, quote, 660) fails :unknown_product(2)
 }
 
-test "a product needs all three of its records, and other products' don't matter" {
+test "a short list refuses the payment, whether or not it has the quote's products" {
   var chain = pharmacy()
   match each(0..3) {
     0 => chain.must_stay_cold.truncate(2)
@@ -108,8 +108,8 @@ test "a product needs all three of its records, and other products' don't matter
     else => chain.warehouses[1].stock.truncate(2)
   }
 
-  expect reservation_for(chain, 0, quote_of([(1, inhaler)]), 540) fails :unknown_product(2)
-  expect reservation_for(chain, 0, quote_of([(1, insulin)]), 540).size == 1
+  expect reservation_for(chain, 0, quote_of([(1, inhaler)]), 540) fails :uneven_lists
+  expect reservation_for(chain, 0, quote_of([(1, insulin)]), 540) fails :uneven_lists
 }
 
 test "a real quote is refused if a reserved count couldn't hold its units" {
