@@ -12,7 +12,8 @@ None.
 5. A promise holds until it expires, and no longer.
 6. Every label that's new or changed is reported, and no other. So a label whose arrival and expiry
    are both as before is never reported.
-7. An update gives the same answers as making its changes to the chain and refreshing.
+7. An update gives the same answers as making its changes to the chain and refreshing, at the later
+   of its given minute and the board's own.
 8. A website that stores the arrival and expiry of just the reported labels has the board's own
    arrival and expiry for every product at every branch, after every refresh and update.
 9. A basket's quote can be kept. Its parcels hold exactly the basket, no reserved unit is counted,
@@ -27,6 +28,7 @@ None.
 14. A payment is accepted only if the given chain can still send every parcel as quoted, with
     nothing cold going uncooled.
 15. Nothing is promised, quoted or reserved from uneven lists.
+16. An update never moves a board back in time.
 
 ## Other rules
 The owner has decided these:

@@ -128,8 +128,9 @@ pub fn update_one_and_refresh_another(
   changes: [StockChange],
   changed: Chain,
   now: Minute,
+  later: Minute,
 ) -> (Board, Changes, Board, Changes) {
-  proved require changed == changed_by(board.chain, changes)
+  proved require changed == changed_by(board.chain, changes), later == max(now, board.now())
   claim succeeds == every change in changes { names_a_record(change, board.chain) }
   claim if succeeds {
     (updated, by_update, refreshed, by_refresh) = result
@@ -146,7 +147,7 @@ pub fn update_one_and_refresh_another(
 
   var updated = copy board, refreshed = copy board
   by_update = updated.update(changes, now)
-  by_refresh = refreshed.refresh(changed, now)
+  by_refresh = refreshed.refresh(changed, later)
   (updated, by_update, refreshed, by_refresh)
 }
 
@@ -425,4 +426,21 @@ pub proof fn nothing_comes_from_uneven_lists(
     quote,
     paid_at: order.now,
   }.is_good()
+}
+
+// Rule 16, from the side of the website. Whatever minute an update is given, it leaves no promise
+// that had expired by then, or by the board's own minute.
+pub fn update_at_any_minute(edit board: Board, changes: [StockChange], now: Minute) {
+  claim board.now() >= (old board).now()
+  claim every branch: Size {
+    every product: Size {
+      if succeeds
+          and board.covers(branch, product)
+          and board.promise(branch, product) is some(promise) {
+        promise.order_by >= now and promise.order_by >= (old board).now()
+      }
+    }
+  }
+
+  _ = board.update(changes, now)
 }

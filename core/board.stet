@@ -58,7 +58,10 @@ pub type Board {
 }
   claim are_made_from(@network, @rows, @chain)
 
-// The time of the last refresh or update.
+  // Going back in time revives expired promises. Only a refresh may, to put a wrong clock right.
+  claim every pub method except [refresh] { @now() >= (old self).now() }
+
+// The minute that the last refresh or update worked as of.
 pub spec fn Board.now(self) -> Minute { @network.now }
 
 pub fn Board.new() -> Board {
@@ -172,7 +175,8 @@ pub fn Board.update(edit self, changes: [StockChange], now: Minute) -> Changes f
       and identical(self, old self)
   }
 
-  claim if succeeds { @chain == changed_by(old @chain, changes) and @now() == now }
+  claim if succeeds { @chain == changed_by(old @chain, changes) }
+  claim if succeeds { @now() == max(now, (old self).now()) }
   claim if succeeds { @differs_by(old self, result) }
 
   if changes.find_where(change => not @has_record(change)) is some(position) {

@@ -193,9 +193,12 @@ test "an update is the same as editing the chain and refreshing" (seed: u32, ste
     expect_exact(board, refreshed, chain, now, edit shown)
 
     for _ in 0..world.below(3) {
+      // A jump may go back, and then the board stays at its own minute.
+      var given: Minute = now
       tick = [Step.wait, :jump][world.below(2)]
-      take_step(edit chain, edit now, edit world, tick)
-      updated = board.update(change_stock(edit chain, edit world), now)
+      take_step(edit chain, edit given, edit world, tick)
+      updated = board.update(change_stock(edit chain, edit world), given)
+      now = max(now, given)
       expect_exact(board, updated, chain, now, edit shown)
     }
   }
