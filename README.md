@@ -44,7 +44,7 @@ fn main() {
 | Call | What it does |
 |-|-|
 | `board.refresh(chain, now)` | Works out every promise, and returns the `(branch, product)` of each label whose arrival or `order_by` changed since the last successful refresh or update. The first refresh returns them all. It fails with a `Problem`, and changes nothing, if the chain's lists don't fit together. |
-| `board.update(changes, now)` | Does the same as making a list of `StockChange`s to the chain that the board last saw, and refreshing. It fails with an `UnknownRecord`, and changes nothing, if one names a record that the board doesn't have. |
+| `board.update(changes, now)` | Does the same as making a list of `StockChange`s to the chain that the board last saw, and refreshing at the later of `now` and the board's own minute. It fails with an `UnknownRecord`, and changes nothing, if one names a record that the board doesn't have. |
 | `board.promise(branch, product)` | Returns the `arrival`, its `source`, and `order_by`, after which it has expired. It's none if nothing can deliver. Ask `board.covers` first about numbers from outside. |
 | `promise_for(chain, branch, product, now)` | Works out one promise by the plain version, with no board. It's none if nothing can deliver, or the lists are uneven. |
 | `quote_for(chain, branch, now, lines, accepts_two_parcels)` | Returns the best delivery of a whole basket, or says that there's none. It needs no board, and fails with a `BadOrder` for bad input. |
@@ -66,6 +66,9 @@ fn main() {
 - **A courier collects at its cutoff,** so the site must be open then, and must have had
   `packing_minutes` of open time since the order came and a unit was free.
 - **A board doesn't watch the clock.** Don't show a promise after its `order_by`. Refresh instead.
+- **An update never moves a board back in time.** The board's own minute is the one that its last
+  successful refresh or update worked as of. A refresh takes any minute, so use one to put a wrong
+  clock right.
 - **A label is the arrival with its `order_by`, or "unavailable".** It's reported when either minute
   moves, earlier or later, so a website can keep its own copy of both.
 - **Don't store `source` with a label.** It can change with no report, so read it from the board
@@ -260,7 +263,9 @@ These are proved of the other calls:
   product at every branch that the board covers, after every refresh and update. It has to start
   with the board's first refresh, and store all of a call's labels before the next call.
 - **An update gives the same promises and labels** as making its changes to the chain and
-  refreshing.
+  refreshing, at the later of its given minute and the board's own.
+- **An update never moves a board back in time,** and leaves no promise that had expired by either
+  of those minutes.
 - A refresh succeeds just when the chain's lists fit together, and an update just when the board has
   all its records. A failure names a real fault, and leaves the board as it was.
 - Old restock times don't pile up in a board. For each site, it keeps at most twice as many as there

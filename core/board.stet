@@ -163,8 +163,8 @@ fn new_rows(chain: Chain, first: Size, network: Network) -> List<Row> {
 }
 
 // Gives the same promises and labels as making these changes, in order, to the chain that the board
-// last saw, and refreshing with that. It's much quicker for a few changes, since it doesn't read
-// the other records. A failure changes nothing.
+// last saw, and refreshing with that at the later of `now` and the board's own minute. It's much
+// quicker for a few changes, since it doesn't read the other records. A failure changes nothing.
 pub fn Board.update(edit self, changes: [StockChange], now: Minute) -> Changes fails UnknownRecord {
   claim never panics except [Network.new]
   claim terminates
@@ -185,7 +185,7 @@ pub fn Board.update(edit self, changes: [StockChange], now: Minute) -> Changes f
 
   edits = Edits(changes, @rows.size, @network.depots.size)
   proof edits_follow_the_chain(@chain, changes)
-  after = @network.updated(edits, now)
+  after = @network.updated(edits, max(now, @network.now))
   parts = step_rows(edit @rows, @network, after, :edits(edits))
   proof an_update_follows_the_chain(@network, old @rows, @chain, edits, after, @rows)
   (@network, @chain) = (after, proof_only(changed_by(@chain, changes)))
