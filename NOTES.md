@@ -41,6 +41,9 @@ The owner has decided these:
   don't. Each branch has one warehouse.
 - The last run is the same board's last refresh or update. Nothing is saved, so after a restart
   every label is reported once.
+- Products, branches and warehouses keep their positions, and new ones go at the end. That's the
+  caller's job, since the data can't show a move. README.md says how to withdraw a product or a
+  branch.
 - A basket goes in one parcel from the shelf or the warehouse, or in one from each if the customer
   accepts. A product's units may be divided between them. No parcel is empty.
 - A parcel goes whole on one run. It's packed once, starting when the order is placed and all its

@@ -77,6 +77,18 @@ fn main() {
 - **Building an opening that doesn't close after it opens, or a run that arrives before its cutoff,
   panics,** so check times that come from outside.
 
+### Adding and withdrawing
+**Products, branches and warehouses keep their positions, and new ones go at the end.** A position
+is all that names them, so the package can't tell if you remove one or reorder a list. An open quote
+would then reserve whichever product had taken its product's place. Withdraw them like this instead:
+
+- **A product:** clear its record to `Stock {}` at every branch and warehouse, and leave its entry
+  in `must_stay_cold`.
+- **A branch:** remove all its `shelf_runs` and `warehouse_runs`, and leave its stock list in place.
+
+The next refresh reports each of their labels that wasn't already unavailable, so that it comes
+down. A payment for one of their open quotes is refused.
+
 ### A basket
 The latest of a basket's labels can be too early, so ask for a quote. With the chain above:
 
@@ -275,7 +287,8 @@ These are proved of the other calls:
 
 The proofs stop here:
 - They're about the data and the time that you pass. They can't tell that your stock counts are
-  right, or that you take down a promise when it expires, or when its product or branch is dropped.
+  right, that products, branches and warehouses keep their positions, or that you take down a
+  promise when it expires.
 - They take each order by itself. Several customers can be promised or quoted the same last unit,
   and can all reserve it unless each payment's changes are in your chain before the next payment.
 - A reservation doesn't prove that the quote is unaltered, is for this branch, or is paid for once.

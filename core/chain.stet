@@ -1,5 +1,5 @@
 // The data that promises are worked out from. Products, branches and warehouses are known by their
-// positions in these lists.
+// positions in these lists, so each has to keep its position, and new ones go at the end.
 
 import ./hours { Hours }
 import ./minutes { Minute }
