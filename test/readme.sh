@@ -12,8 +12,10 @@ trap 'rm -r tmp/readme' EXIT
 } > tmp/readme/payment.stet
 
 cat > tmp/readme/payment.tests <<'END'
+import promises { Minute, promise_for }
+import random
 import system { FakeStdout }
-import ../../tests/pharmacy { insulin, lines_of, pharmacy }
+import ../../tests/pharmacy { insulin, label_text, lines_of, pharmacy }
 
 // Pays for a basket, and returns the labels that the example prints, which stands for storing them.
 fn passed_on(edit board: Board, edit chain: Chain, lines: [Line]) -> List<Text> {
@@ -27,6 +29,35 @@ test "paying for the last insulin passes on its label" {
   var board = Board(), chain = pharmacy()
   _ = board.refresh(chain, 540)
   expect passed_on(edit board, edit chain, lines_of([(52, insulin)])) == ["1 at 0: unavailable"]
+}
+
+// Every label, worked out with no board.
+fn labels_at(chain: Chain, now: Minute) -> List<Text> {
+  var labels = List<Text>()
+  for branch in 0..chain.branches.size {
+    for product in 0..chain.must_stay_cold.size {
+      labels.push(label_text(branch, product, promise_for(chain, branch, product, now)))
+    }
+  }
+
+  labels
+}
+
+test "whatever is paid for, just the labels that have changed are passed on" (seed: u32) {
+  var rng = random.new(seed), board = Board(), chain = pharmacy()
+  _ = board.refresh(chain, 540)
+  var shown = labels_at(chain, 540)
+  for _ in 0..20 {
+    lines = List.filled_by(1 + rng.below(2), _ => Line {
+      product: rng.below(3),
+      quantity: u32([1, 2, 5, 20, 50][rng.below(5)]),
+    })
+
+    passed = passed_on(edit board, edit chain, lines)
+    current = labels_at(chain, 550)
+    expect passed == current.filter(label => not shown.has(label))
+    shown = current
+  }
 }
 END
 
