@@ -93,7 +93,7 @@ down. A payment for one of their open quotes is refused.
 The latest of a basket's labels can be too early, so ask for a quote. With the chain above:
 
 ```stet
-lines = [promises.Line { product: 0, quantity: 2 }, promises.Line { product: 1, quantity: 1 }]
+lines = [promises.Line { product: 0, quantity: 9 }, promises.Line { product: 1, quantity: 1 }]
 match promises.quote_for(chain, 0, 540, lines, accepts_two_parcels: true) {
   :quote(quote) => {
     Console.print("{quote.arrival}, order by {quote.order_by}")
@@ -111,7 +111,7 @@ match promises.quote_for(chain, 0, 540, lines, accepts_two_parcels: true) {
 ```
 ```text
 1020, order by 585
-shelf by 660: 2 of 0
+shelf by 660: 9 of 0
 warehouse by 1020: 1 of 1
 ```
 
@@ -148,14 +148,23 @@ for change in changes {
   Console.print("{change.place}: {change.stock.reserved} of {change.product} reserved")
 }
 
-Console.print("{board.update(changes, 550).count()} labels changed")
+// Each change is reported only once, so pass every label on to the website.
+for (at, product) in board.update(changes, 550) {
+  label = board.promise(at, product).map(made => "{made.arrival}, order by {made.order_by}")
+  Console.print("{product} at {at}: {label else "unavailable"}")
+}
 ```
 ```text
-branch(0): 2 of 0 reserved
+branch(0): 9 of 0 reserved
 warehouse(0): 1 of 1 reserved
-0 labels changed
+0 at 0: unavailable
 ```
 
+- **A changed label is reported only once,** by the refresh or update that changes it. No later call
+  repeats it, so store every label, from every call.
+- **If the website fails partway through storing them,** replace the board with a new `Board()`, and
+  refresh it with your chain at the present minute. That reports every label, so store them all.
+  The chain already has the payment's changes, so don't reserve the quote again.
 - **There's one change for each product of each parcel,** in the quote's order. It's the given
   chain's record at the site that sends the parcel, with only `reserved` raised.
 - **Take payments one at a time, and make each one's changes to your chain before the next.** A
@@ -314,6 +323,9 @@ These are only tested:
   and labels on all 20 million records of the benchmark, at the end of a morning's changes.
 - A clinic's 500 lines are quoted within a quarter of a second, and reserved within 5 ms, in a small
   chain and a whole one.
+- The payment example above passes on just the labels that have changed (`sh test/readme.sh`).
+- Withdrawing a product or a branch in the way above takes down its labels, and refuses its open
+  quotes.
 
 The tests also compare the promises with a model that follows an order minute by minute, which is a
 second opinion on the definitions. Quotes have such a model too, which tries every division of a
