@@ -230,7 +230,8 @@ and with the shelf's runs times the warehouse's. A clinic's 500 lines of billion
 weeks of hourly runs on both routes, take 4 to 7 ms (`sh test/clinic.sh`).
 
 A reservation reads only those same records, hours and runs. The clinic's 1,000 changes
-take about 0.005 ms, in a small chain or a whole one.
+take about 0.005 ms, in a small chain or a whole one. Finding a parcel's run adds about 0.01 ms if
+its route has a year of runs, one every 15 minutes.
 
 ## What's proved, and what's tested
 These are proved of `board.promise` and `promise_for`, for every chain, and after any series of

@@ -122,7 +122,8 @@ pub proof fn an_unchanged_label_is_never_reported(
   }
 }
 
-// Rule 7. The two boards end with the same promises, and report the same labels.
+// Rule 7. The two boards end with the same promises, and report the same labels. The refresh is
+// given its minute as `later`, since only a claim can read a board's own.
 pub fn update_one_and_refresh_another(
   board: Board,
   changes: [StockChange],
