@@ -1,6 +1,9 @@
-// The rules of NOTES.md, as they hold of a board that any refreshes and updates have led to, and of
-// a basket's quote and reservation. This file is only here for its proofs, and the package's users
-// can't import it.
+// The rules of NOTES.md as laws, in their order there, and then the helpers that the laws use. This
+// file is only here for its proofs, and the package's users can't import it.
+//
+// A law about a board holds whatever refreshes and updates have led to it. A law about a quote
+// requires `is_best`, which `quote_for` claims of each answer. One about a payment requires what
+// `reservation_for` claims when it succeeds.
 
 part core/proofs/laws
 
@@ -21,7 +24,8 @@ import ./core/rules {
   can_be_kept, can_take, changed_by, is_as_good, is_right, names_a_record, route_of,
 }
 
-// Rule 1.
+// ---- Rule 1: nothing cold goes uncooled.
+
 pub proof fn a_cold_product_has_a_cooled_courier(board: Board, branch: Size, product: Size) {
   require board.covers(branch, product), board.chain.must_stay_cold[product]
   claim if board.promise(branch, product) is some(promise) {
@@ -32,7 +36,23 @@ pub proof fn a_cold_product_has_a_cooled_courier(board: Board, branch: Size, pro
   }
 }
 
-// Rule 2. A promise that needs the restock also expires by the time that it's due.
+pub proof fn a_quote_spoils_nothing(quote: Quote, order: Order, parcel: Parcel, item: Item) {
+  require is_best(:quote(quote), order), quote.parcels.has(parcel), parcel.items.has(item)
+  claim parcel.run.is_cooled or not order.chain.must_stay_cold[item.product]
+
+  prove can_send(parcel, order.chain, order.branch, quote.order_by)
+}
+
+pub proof fn a_paid_parcel_spoils_nothing(payment: Payment, parcel: Parcel) {
+  require payment.is_good(), payment.quote.parcels.has(parcel)
+  claim every item in parcel.items {
+    parcel.run.is_cooled or not payment.chain.must_stay_cold[item.product]
+  }
+}
+
+// ---- Rule 2: reserved stock never counts as available.
+
+// A promise that needs the restock also expires by the time that it's due.
 pub proof fn reserved_stock_is_never_promised(board: Board, branch: Size, product: Size) {
   require board.covers(branch, product)
   claim if board.promise(branch, product) is some(promise) {
@@ -43,34 +63,37 @@ pub proof fn reserved_stock_is_never_promised(board: Board, branch: Size, produc
   }
 }
 
-// Rule 3.
-pub proof fn ordering_later_is_never_sooner(
-  first: Board,
-  later: Board,
-  branch: Size,
-  product: Size,
+pub proof fn a_quote_takes_nothing_reserved(
+  quote: Quote,
+  order: Order,
+  parcel: Parcel,
+  item: Item,
 ) {
-  require first.chain == later.chain, first.now() <= later.now(), first.covers(branch, product)
-  claim if later.promise(branch, product) is some(second) {
-    first.promise(branch, product) is some(promise) and promise.arrival <= second.arrival
+  require is_best(:quote(quote), order), quote.parcels.has(parcel), parcel.items.has(item)
+  claim route_of(order.chain, order.branch, parcel.source).0.stock.get(item.product) is some(stock)
+    and (item.quantity + stock.reserved <= stock.on_hand
+      or (item.quantity + stock.reserved <= stock.on_hand + stock.incoming
+        and order.now <= quote.order_by <= stock.restock_at <= parcel.run.cutoff))
+
+  prove can_send(parcel, order.chain, order.branch, quote.order_by)
+}
+
+// This is from the side of whoever paid first. No unit is promised to two customers, and a restock
+// that has to make up the count is still to come, before the parcel leaves.
+pub proof fn no_unit_is_reserved_twice(payment: Payment, changes: [StockChange]) {
+  require payment.is_good(), payment.reserves(changes, payment.quote.parcels)
+  claim every change in changes {
+    stock = change.stock
+    stock.reserved <= stock.on_hand
+      or (stock.reserved <= stock.on_hand + stock.incoming and any parcel in payment.quote.parcels {
+        payment.sends_from(change.place, parcel.source)
+          and payment.paid_at <= stock.restock_at <= parcel.run.cutoff
+      })
   }
-
-  plain.ordering_later_is_never_sooner(first.chain, branch, product, first.now(), later.now())
 }
 
-// Rule 4. No promise but the board's is right, so `is_right` leaves nothing open.
-pub proof fn the_promise_is_the_best_that_can_be_kept(
-  board: Board,
-  branch: Size,
-  product: Size,
-  other: Promise?,
-) {
-  require board.covers(branch, product)
-  claim is_right(other, board.chain, branch, product, board.now())
-    == (other == board.promise(branch, product))
-}
+// ---- Rule 3: an answer holds through its expiry, and ordering later or more is never sooner.
 
-// Rule 5.
 pub proof fn a_promise_holds_until_it_expires(
   first: Board,
   later: Board,
@@ -89,8 +112,118 @@ pub proof fn a_promise_holds_until_it_expires(
   plain.a_promise_holds_until_it_expires(first.chain, branch, product, first.now(), later.now())
 }
 
-// Rule 6, as a caller's loop sees it. Each label that's new or has another arrival or expiry comes
-// once, in order, and no other does.
+pub proof fn ordering_later_is_never_sooner(
+  first: Board,
+  later: Board,
+  branch: Size,
+  product: Size,
+) {
+  require first.chain == later.chain, first.now() <= later.now(), first.covers(branch, product)
+  claim if later.promise(branch, product) is some(second) {
+    first.promise(branch, product) is some(promise) and promise.arrival <= second.arrival
+  }
+
+  plain.ordering_later_is_never_sooner(first.chain, branch, product, first.now(), later.now())
+}
+
+// With `later` the same as now, this also says that `is_best` leaves no quote open.
+pub proof fn a_quote_holds_until_it_expires(
+  quote: Quote,
+  second: Answer,
+  order: Order,
+  later: Minute,
+) {
+  require is_best(:quote(quote), order), is_best(second, Order { ..order, now: later })
+  require order.now <= later <= quote.order_by
+  claim second == :quote(quote)
+
+  if second is :quote(other) {
+    a_quote_can_be_ordered_sooner(other, Order { ..order, now: later }, order)
+    only_one_quote_is_best(quote, other, order)
+  }
+}
+
+pub proof fn ordering_later_or_more_is_never_sooner(
+  first: Answer,
+  second: Answer,
+  order: Order,
+  later: Minute,
+  more: List<Line>,
+) {
+  require is_best(first, order), is_best(second, Order { ..order, now: later, lines: more })
+  require order.now <= later,
+    every product: Size { wanted(order.lines, product) <= wanted(more, product) }
+  claim if second is :quote(b) { first is :quote(a) and a.arrival <= b.arrival }
+
+  if second is :quote(b) {
+    a_quote_can_be_ordered_sooner(b, Order { ..order, now: later, lines: more }, order)
+  }
+}
+
+// ---- Rule 4: the promise is the earliest that can be kept.
+
+// No promise but the board's is right, so `is_right` leaves nothing open. `Board.promise` itself
+// claims to match the plain version.
+pub proof fn the_promise_is_the_best_that_can_be_kept(
+  board: Board,
+  branch: Size,
+  product: Size,
+  other: Promise?,
+) {
+  require board.covers(branch, product)
+  claim is_right(other, board.chain, branch, product, board.now())
+    == (other == board.promise(branch, product))
+}
+
+// ---- Rule 5: the quote is the best delivery that can be kept.
+
+// `is_best` itself says that the parcels hold exactly the basket and can be sent, that no allowed
+// delivery beats them, and that "no delivery" means that there's none.
+pub proof fn each_parcel_comes_as_quoted(quote: Quote, order: Order, parcel: Parcel) {
+  require is_best(:quote(quote), order), quote.parcels.has(parcel)
+  claim parcel.run.arrival <= quote.arrival
+}
+
+// The chain that gave a quote refuses it in time only if a count would overflow.
+pub proof fn a_quote_can_be_paid_for(quote: Quote, order: Order, paid_at: Minute) {
+  require order.is_good(), is_best(:quote(quote), order), paid_at <= quote.order_by
+
+  spec payment = Payment { chain: order.chain, branch: order.branch, quote, paid_at }
+
+  claim payment.is_good() == every parcel in quote.parcels {
+    every item in parcel.items { payment.can_count(parcel, item) }
+  }
+
+  prove every parcel in quote.parcels {
+    can_send(parcel, order.chain, order.branch, quote.order_by)
+  }
+}
+
+pub proof fn one_unit_gets_its_promise(answer: Answer, order: Order, product: Size) {
+  require order.is_good(), order.lines == [Line { product, quantity: 1 }], is_best(answer, order)
+
+  spec promise = plain.promise_for(order.chain, order.branch, product, order.now)
+
+  claim match answer {
+    :quote(Quote { arrival, order_by, parcels }) => parcels is [only]
+      and promise == Promise { arrival, order_by, source: only.source }
+    :no_delivery(_) => promise is none
+  }
+
+  if answer is :quote(quote) {
+    a_delivery_of_one_unit_can_be_promised(quote, order, product)
+  }
+
+  if promise is some(made) { no_promise_beats_the_answer(made, answer, order, product) }
+  if answer is :quote(quote) and promise is some(made) {
+    prove is_as_good(made, quote.arrival, quote.order_by, quote.parcels[0].source)
+  }
+}
+
+// ---- Rule 6: just the new and changed labels are reported, which keeps a website up to date.
+
+// In a caller's loop, each label that's new or has another arrival or expiry comes once, in order,
+// and no other does.
 pub fn labels_of_refresh(edit board: Board, chain: Chain, now: Minute) -> List<(Size, Size)> {
   claim if succeeds { is_in_order(result) }
   claim if succeeds {
@@ -104,7 +237,7 @@ pub fn labels_of_refresh(edit board: Board, chain: Chain, now: Minute) -> List<(
   labels_in(board.refresh(chain, now))
 }
 
-// Rule 6, in the promises' own terms. `refresh` and `update` both claim `differs_by`.
+// This is in the promises' own terms. `refresh` and `update` both claim `differs_by`.
 pub proof fn an_unchanged_label_is_never_reported(
   before: Board,
   board: Board,
@@ -122,8 +255,39 @@ pub proof fn an_unchanged_label_is_never_reported(
   }
 }
 
-// Rule 7. The two boards end with the same promises, and report the same labels. The refresh is
-// given its minute as `later`, since only a claim can read a board's own.
+// An empty website is up to date with a new board, and the next two laws keep it so, even when a
+// call fails.
+pub fn start_a_website() -> (Website, Board) {
+  claim is_up_to_date(result.0, result.1)
+
+  (Website(), Board())
+}
+
+pub fn refresh_a_website(edit website: Website, edit board: Board, chain: Chain, now: Minute) {
+  proved require is_up_to_date(website, board)
+  claim is_up_to_date(website, board)
+
+  labels = labels_in(board.refresh(chain, now))
+  store(edit website, board, labels)
+}
+
+pub fn update_a_website(
+  edit website: Website,
+  edit board: Board,
+  changes: [StockChange],
+  now: Minute,
+) {
+  proved require is_up_to_date(website, board)
+  claim is_up_to_date(website, board)
+
+  labels = labels_in(board.update(changes, now))
+  store(edit website, board, labels)
+}
+
+// ---- Rule 7: an update is as good as a refresh, and never goes back in time.
+
+// The two boards end with the same promises, and report the same labels. The refresh is given its
+// minute as `later`, since only a claim can read a board's own.
 pub fn update_one_and_refresh_another(
   board: Board,
   changes: [StockChange],
@@ -152,6 +316,87 @@ pub fn update_one_and_refresh_another(
   (updated, by_update, refreshed, by_refresh)
 }
 
+// Whatever minute an update is given, it leaves no promise that had expired by then, or by the
+// board's own minute.
+pub fn update_at_any_minute(edit board: Board, changes: [StockChange], now: Minute) {
+  claim board.now() >= (old board).now()
+  claim every branch: Size {
+    every product: Size {
+      if succeeds
+          and board.covers(branch, product)
+          and board.promise(branch, product) is some(promise) {
+        promise.order_by >= now and promise.order_by >= (old board).now()
+      }
+    }
+  }
+
+  _ = board.update(changes, now)
+}
+
+// ---- Rule 8: a reservation takes all of the quote's units, and nothing else.
+
+// This is about any record of the chain, once the changes are made. A refusal has no changes.
+pub proof fn just_the_quotes_units_are_reserved(
+  payment: Payment,
+  changes: [StockChange],
+  place: Place,
+  product: Size,
+) {
+  require payment.is_good(), payment.reserves(changes, payment.quote.parcels)
+
+  spec after = changed_by(payment.chain, changes)
+
+  claim every change in changes { names_a_record(change, payment.chain) }
+  claim differs_only_in_stock(after, payment.chain)
+  claim if record_at(payment.chain, place, product) is some(was) {
+    record_at(after, place, product) is some(stock)
+      and is_raised(stock, was, units_sent(payment, place, product))
+  }
+
+  each_change_is_an_items(payment, changes, payment.quote.parcels)
+  a_record_has_one_of_its_changes(payment.chain, changes, place, product)
+}
+
+// ---- Rule 9: a payment is accepted only if every parcel can still be sent.
+
+// A courier will come for each parcel while its site is open, no sooner than it can be packed.
+pub proof fn a_paid_parcel_has_a_courier(payment: Payment, parcel: Parcel) {
+  require payment.is_good(), payment.quote.parcels.has(parcel)
+
+  spec site = route_of(payment.chain, payment.branch, parcel.source).0
+
+  claim route_of(payment.chain, payment.branch, parcel.source).1.has(parcel.run)
+  claim site.hours.openings.any(each => each.opens <= parcel.run.cutoff <= each.closes)
+  claim payment.paid_at + site.packing_minutes <= parcel.run.cutoff
+}
+
+// ---- Rule 10: nothing comes from uneven lists.
+
+// This is in the lists' own sizes. `promise_for` claims `is_right`, and the other two calls succeed
+// only if their input is good. A board only ever holds a chain whose lists fit together.
+pub proof fn nothing_comes_from_uneven_lists(
+  order: Order,
+  product: Size,
+  promise: Promise,
+  quote: Quote,
+) {
+  require has_sites(order.chain, order.branch)
+  require any source: Source {
+    route_of(order.chain, order.branch, source).0.stock.size != order.chain.must_stay_cold.size
+  }
+
+  claim not is_right(promise, order.chain, order.branch, product, order.now)
+  claim not order.is_good()
+  claim not Payment {
+    chain: order.chain,
+    branch: order.branch,
+    quote,
+    paid_at: order.now,
+  }.is_good()
+}
+
+// ---- The website and the loop that rule 6 is stated with.
+
 // A website's own copy of each label's arrival and expiry.
 pub type Website = Map<(Size, Size), (Minute?, Minute?)>
 
@@ -168,35 +413,6 @@ spec fn has_the_promise(website: Website, board: Board, branch: Size, product: S
 
   promise = board.promise(branch, product)
   website.get((branch, product)) == (promise?.arrival, promise?.order_by)
-}
-
-// Rule 8. An empty website is up to date with a new board, and the next two laws keep it so, even
-// when a call fails.
-pub fn start_a_website() -> (Website, Board) {
-  claim is_up_to_date(result.0, result.1)
-
-  (Website(), Board())
-}
-
-pub fn refresh_a_website(edit website: Website, edit board: Board, chain: Chain, now: Minute) {
-  proved require is_up_to_date(website, board)
-  claim is_up_to_date(website, board)
-
-  labels = labels_in(board.refresh(chain, now))
-  store(edit website, board, labels)
-}
-
-pub fn update_a_website(
-  edit website: Website,
-  edit board: Board,
-  changes: [StockChange],
-  now: Minute,
-) {
-  proved require is_up_to_date(website, board)
-  claim is_up_to_date(website, board)
-
-  labels = labels_in(board.update(changes, now))
-  store(edit website, board, labels)
 }
 
 fn store(edit website: Website, board: Board, labels: [(Size, Size)]) {
@@ -248,82 +464,7 @@ fn labels_in(take changes: Changes) -> List<(Size, Size)> {
   labels
 }
 
-// Rule 9, from the side of the customer and of whoever holds a reservation. Here and below,
-// `is_best` is what `quote_for` claims of each answer. It already says that the parcels hold
-// exactly the basket, and the first half of rule 10.
-pub proof fn a_quote_takes_nothing_reserved_and_spoils_nothing(
-  quote: Quote,
-  order: Order,
-  parcel: Parcel,
-  item: Item,
-) {
-  require is_best(:quote(quote), order), quote.parcels.has(parcel), parcel.items.has(item)
-  claim parcel.run.is_cooled or not order.chain.must_stay_cold[item.product]
-  claim parcel.run.arrival <= quote.arrival
-  claim route_of(order.chain, order.branch, parcel.source).0.stock.get(item.product) is some(stock)
-    and (item.quantity + stock.reserved <= stock.on_hand
-      or (item.quantity + stock.reserved <= stock.on_hand + stock.incoming
-        and order.now <= quote.order_by <= stock.restock_at <= parcel.run.cutoff))
-
-  prove can_send(parcel, order.chain, order.branch, quote.order_by)
-}
-
-// Rule 10.
-pub proof fn one_unit_gets_its_promise(answer: Answer, order: Order, product: Size) {
-  require order.is_good(), order.lines == [Line { product, quantity: 1 }], is_best(answer, order)
-
-  spec promise = plain.promise_for(order.chain, order.branch, product, order.now)
-
-  claim match answer {
-    :quote(Quote { arrival, order_by, parcels }) => parcels is [only]
-      and promise == Promise { arrival, order_by, source: only.source }
-    :no_delivery(_) => promise is none
-  }
-
-  if answer is :quote(quote) {
-    a_delivery_of_one_unit_can_be_promised(quote, order, product)
-  }
-
-  if promise is some(made) { no_promise_beats_the_answer(made, answer, order, product) }
-  if answer is :quote(quote) and promise is some(made) {
-    prove is_as_good(made, quote.arrival, quote.order_by, quote.parcels[0].source)
-  }
-}
-
-// Rule 11. With `later` the same as now, this also says that `is_best` leaves no quote open.
-pub proof fn a_quote_holds_until_it_expires(
-  quote: Quote,
-  second: Answer,
-  order: Order,
-  later: Minute,
-) {
-  require is_best(:quote(quote), order), is_best(second, Order { ..order, now: later })
-  require order.now <= later <= quote.order_by
-  claim second == :quote(quote)
-
-  if second is :quote(other) {
-    a_quote_can_be_ordered_sooner(other, Order { ..order, now: later }, order)
-    only_one_quote_is_best(quote, other, order)
-  }
-}
-
-// Rule 11.
-pub proof fn ordering_later_or_more_is_never_sooner(
-  first: Answer,
-  second: Answer,
-  order: Order,
-  later: Minute,
-  more: List<Line>,
-) {
-  require is_best(first, order), is_best(second, Order { ..order, now: later, lines: more })
-  require order.now <= later,
-    every product: Size { wanted(order.lines, product) <= wanted(more, product) }
-  claim if second is :quote(b) { first is :quote(a) and a.arrival <= b.arrival }
-
-  if second is :quote(b) {
-    a_quote_can_be_ordered_sooner(b, Order { ..order, now: later, lines: more }, order)
-  }
-}
+// ---- The terms that rule 8 is stated in.
 
 spec fn record_at(chain: Chain, place: Place, product: Size) -> Stock? {
   match place {
@@ -336,112 +477,4 @@ spec fn units_sent(payment: Payment, place: Place, product: Size) -> Int {
   if payment.sends_from(place, :shelf) { return units_from(payment.quote, :shelf, product) }
   if payment.sends_from(place, :warehouse) { return units_from(payment.quote, :warehouse, product) }
   0
-}
-
-// Rules 12 and 13, for any record of the chain once the changes are made. Here and below, the
-// `require` is what `reservation_for` claims when it succeeds. When it fails, there are no changes.
-pub proof fn just_the_quotes_units_are_reserved(
-  payment: Payment,
-  changes: [StockChange],
-  place: Place,
-  product: Size,
-) {
-  require payment.is_good(), payment.reserves(changes, payment.quote.parcels)
-
-  spec after = changed_by(payment.chain, changes)
-
-  claim every change in changes { names_a_record(change, payment.chain) }
-  claim differs_only_in_stock(after, payment.chain)
-  claim if record_at(payment.chain, place, product) is some(was) {
-    record_at(after, place, product) is some(stock)
-      and is_raised(stock, was, units_sent(payment, place, product))
-  }
-
-  each_change_is_an_items(payment, changes, payment.quote.parcels)
-  a_record_has_one_of_its_changes(payment.chain, changes, place, product)
-}
-
-// Rule 2, from the side of whoever paid first. No unit is promised to two customers, and a restock
-// that has to make up the count is still to come, before the parcel leaves.
-pub proof fn no_unit_is_reserved_twice(payment: Payment, changes: [StockChange]) {
-  require payment.is_good(), payment.reserves(changes, payment.quote.parcels)
-  claim every change in changes {
-    stock = change.stock
-    stock.reserved <= stock.on_hand
-      or (stock.reserved <= stock.on_hand + stock.incoming and any parcel in payment.quote.parcels {
-        payment.sends_from(change.place, parcel.source)
-          and payment.paid_at <= stock.restock_at <= parcel.run.cutoff
-      })
-  }
-}
-
-// Rule 9, at payment. The chain that gave a quote refuses it in time only if a count would
-// overflow.
-pub proof fn a_quote_can_be_paid_for(quote: Quote, order: Order, paid_at: Minute) {
-  require order.is_good(), is_best(:quote(quote), order), paid_at <= quote.order_by
-
-  spec payment = Payment { chain: order.chain, branch: order.branch, quote, paid_at }
-
-  claim payment.is_good() == every parcel in quote.parcels {
-    every item in parcel.items { payment.can_count(parcel, item) }
-  }
-
-  prove every parcel in quote.parcels {
-    can_send(parcel, order.chain, order.branch, quote.order_by)
-  }
-}
-
-// Rule 14, from the side of a customer who has paid. A courier will come for each parcel while its
-// site is open, no sooner than it can be packed, and with cooling for whatever needs it.
-pub proof fn a_paid_parcel_has_a_courier_and_spoils_nothing(payment: Payment, parcel: Parcel) {
-  require payment.is_good(), payment.quote.parcels.has(parcel)
-
-  spec site = route_of(payment.chain, payment.branch, parcel.source).0
-
-  claim route_of(payment.chain, payment.branch, parcel.source).1.has(parcel.run)
-  claim site.hours.openings.any(each => each.opens <= parcel.run.cutoff <= each.closes)
-  claim payment.paid_at + site.packing_minutes <= parcel.run.cutoff
-  claim every item in parcel.items {
-    parcel.run.is_cooled or not payment.chain.must_stay_cold[item.product]
-  }
-}
-
-// Rule 15, in the lists' own sizes. `promise_for` claims `is_right`, and the other two calls
-// succeed only if their input is good. A board only ever holds a chain whose lists fit together.
-pub proof fn nothing_comes_from_uneven_lists(
-  order: Order,
-  product: Size,
-  promise: Promise,
-  quote: Quote,
-) {
-  require has_sites(order.chain, order.branch)
-  require any source: Source {
-    route_of(order.chain, order.branch, source).0.stock.size != order.chain.must_stay_cold.size
-  }
-
-  claim not is_right(promise, order.chain, order.branch, product, order.now)
-  claim not order.is_good()
-  claim not Payment {
-    chain: order.chain,
-    branch: order.branch,
-    quote,
-    paid_at: order.now,
-  }.is_good()
-}
-
-// Rule 16, from the side of the website. Whatever minute an update is given, it leaves no promise
-// that had expired by then, or by the board's own minute.
-pub fn update_at_any_minute(edit board: Board, changes: [StockChange], now: Minute) {
-  claim board.now() >= (old board).now()
-  claim every branch: Size {
-    every product: Size {
-      if succeeds
-          and board.covers(branch, product)
-          and board.promise(branch, product) is some(promise) {
-        promise.order_by >= now and promise.order_by >= (old board).now()
-      }
-    }
-  }
-
-  _ = board.update(changes, now)
 }
