@@ -15,7 +15,7 @@ cat > tmp/readme/payment.tests <<'END'
 import promises { Minute, promise_for }
 import random
 import system { FakeStdout }
-import ../../tests/pharmacy { insulin, label_text, lines_of, pharmacy }
+import ../../tests/pharmacy { insulin, lines_of, pharmacy }
 
 // Pays for a basket, and returns the labels that the example prints, which stands for storing them.
 fn passed_on(edit board: Board, edit chain: Chain, lines: [Line]) -> List<Text> {
@@ -36,7 +36,9 @@ fn labels_at(chain: Chain, now: Minute) -> List<Text> {
   var labels = List<Text>()
   for branch in 0..chain.branches.size {
     for product in 0..chain.must_stay_cold.size {
-      labels.push(label_text(branch, product, promise_for(chain, branch, product, now)))
+      promise = promise_for(chain, branch, product, now)
+      label = promise.map(made => "{made.arrival}, order by {made.order_by}")
+      labels.push("{product} at {branch}: {label else "unavailable"}")
     }
   }
 

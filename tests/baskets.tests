@@ -1,45 +1,9 @@
-import promises {
-  Answer, Branch, Chain, Hours, Item, Line, Minute, Opening, Parcel, Quote, Run, Shortfall, Site,
-  Stock, quote_for,
-}
+import promises { Answer, Chain, Item, Minute, Parcel, Quote, Run, Shortfall, Stock, quote_for }
+import ./pharmacy { inhaler, insulin, lines_of, paracetamol, pharmacy, run_a, run_b, run_c, run_w }
 
-const paracetamol = 0
-const insulin = 1
-const inhaler = 2
-
-const run_a = Run { cutoff: 600, arrival: 660, is_cooled: false }
-const run_b = Run { cutoff: 630, arrival: 700, is_cooled: true }
-const run_c = Run { cutoff: 780, arrival: 840, is_cooled: false }
 const run_d = Run { cutoff: 1200, arrival: 1260, is_cooled: true }
-const run_w = Run { cutoff: 720, arrival: 1020, is_cooled: true }
-
-fn pharmacy() -> Chain {
-  hours = Hours([Opening { opens: 480, closes: 1260 }])
-  shelf = Site {
-    hours,
-    packing_minutes: 15,
-    stock: [
-      Stock { on_hand: 9, reserved: 4 },
-      Stock { on_hand: 2 },
-      Stock { on_hand: 1, incoming: 4, restock_at: 700 },
-    ],
-  }
-
-  stock: List<Stock> = [Stock { on_hand: 20 }, Stock { on_hand: 50 }, Stock {}]
-  Chain {
-    must_stay_cold: [false, true, false],
-    warehouses: [Site { hours, packing_minutes: 60, stock }],
-    branches: [
-      Branch { shelf, shelf_runs: [run_a, run_b, run_c], warehouse: 0, warehouse_runs: [run_w] },
-    ],
-  }
-}
 
 // Here and below, each pair is a quantity and then its product.
-fn lines_of(pairs: [(u32, Int)]) -> List<Line> {
-  pairs.map(((quantity, product)) => Line { product, quantity })
-}
-
 fn ask(chain: Chain, pairs: [(u32, Int)], now: Minute = 540, accepts_two: Bool = true) -> Answer {
   quote_for(chain, 0, now, lines_of(pairs), accepts_two)
 }
@@ -132,7 +96,7 @@ test "the most that could be delivered goes by the choice about parcels" {
 
 test "a basket is divided once the warehouse's restock is late" {
   var chain = pharmacy()
-  chain.warehouses[0].stock[inhaler] = Stock { reserved: 2, incoming: 5, restock_at: 600 }
+  chain.warehouses[1].stock[inhaler] = Stock { reserved: 2, incoming: 5, restock_at: 600 }
   expect ask(chain, [(3, insulin), (1, inhaler)])
     == quoted(1020, 600, [from_warehouse(run_w, [(3, insulin), (1, inhaler)])])
   expect ask(chain, [(3, insulin), (1, inhaler)], 601) == quoted(1020, 615, [
@@ -152,7 +116,7 @@ test "two parcels beat one that arrives later, if the customer accepts them" {
 }
 
 test "bad input fails, and names its first fault" {
-  expect quote_for(pharmacy(), 1, 540, [], true) fails :unknown_branch
+  expect quote_for(pharmacy(), 2, 540, [], true) fails :unknown_branch
   expect ask(pharmacy(), []) fails :empty_basket
   expect ask(pharmacy(), [(1, paracetamol), (0, insulin), (1, 3)]) fails :zero_quantity(1)
   expect ask(pharmacy(), [(1, paracetamol), (1, insulin), (1, 3)]) fails :unknown_product(2)

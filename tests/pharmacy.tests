@@ -1,8 +1,7 @@
-// The chain that the checkout's cases start from, with helpers to quote from it and change it.
+// The chain that most examples start from, with helpers to quote from it and change it.
 
 import promises {
-  Board, Branch, Chain, Changes, Hours, Line, Opening, Promise, Quote, Run, Site, Stock,
-  StockChange, quote_for,
+  Branch, Chain, Hours, Line, Opening, Quote, Run, Site, Stock, StockChange, quote_for,
 }
 
 pub const paracetamol = 0
@@ -70,14 +69,4 @@ pub fn changed(take chain: Chain, changes: [StockChange]) -> Chain {
   }
 
   chain
-}
-
-pub fn label_text(branch: Size, product: Size, promise: Promise?) -> Text {
-  label = promise.map(made => "{made.arrival}, order by {made.order_by}")
-  "{product} at {branch}: {label else "unavailable"}"
-}
-
-// What a website is told of these labels.
-pub fn labels_of(take changes: Changes, board: Board) -> List<Text> {
-  (take changes).map(((at, product)) => label_text(at, product, board.promise(at, product)))
 }

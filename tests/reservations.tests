@@ -1,22 +1,14 @@
-import promises {
-  Board, Chain, Item, Minute, Quote, Run, Shortfall, Stock, StockChange, quote_for, reservation_for,
-}
+import promises { Chain, Item, Minute, Quote, Run, Shortfall, Stock, quote_for, reservation_for }
 import ./pharmacy {
-  at_branch, at_warehouse, changed, inhaler, insulin, labels_of, lines_of, paracetamol, pharmacy,
-  quote_of, run_a, run_c, run_w,
+  at_branch, at_warehouse, changed, inhaler, insulin, lines_of, paracetamol, pharmacy, quote_of,
+  run_a, run_c, run_w,
 }
+import ./shop { Shop }
 
 const mixed_basket: List<(u32, Int)> = [(7, paracetamol), (1, insulin), (3, inhaler)]
 
 fn terms_of(quote: Quote) -> (List<Run>, Minute) {
   (quote.parcels.map(parcel => parcel.run), quote.order_by)
-}
-
-fn new_labels(changes: [StockChange]) -> List<Text> {
-  var board = Board()
-  _ = board.refresh(pharmacy(), 540)
-  reported = board.update(changes, 540)
-  labels_of(reported, board)
 }
 
 test "a quote is reserved through the minute of its expiry" {
@@ -25,14 +17,16 @@ test "a quote is reserved through the minute of its expiry" {
 
   changes = reservation_for(pharmacy(), 0, quote, each(540, 585))
   expect changes == [at_branch(0, paracetamol, Stock { on_hand: 9, reserved: 7 })]
-  expect new_labels(changes) == []
+  var shop = Shop(pharmacy())
+  expect shop.report(:update, 540, changes) == []
   expect reservation_for(pharmacy(), 0, quote, 586) fails :expired
 }
 
 test "a shelf parcel's changes name its own branch" {
   changes = reservation_for(pharmacy(), 1, quote_of([(5, paracetamol)], 1), 540)
   expect changes == [at_branch(1, paracetamol, Stock { on_hand: 9, reserved: 9 })]
-  expect new_labels(changes) == ["0 at 1: 1020, order by 660"]
+  var shop = Shop(pharmacy())
+  expect shop.report(:update, 540, changes) == [(1, paracetamol, (1020, 660))]
 }
 
 test "two parcels are reserved in the quote's order, and a restock stays as it is" {
@@ -47,7 +41,9 @@ test "two parcels are reserved in the quote's order, and a restock stays as it i
     at_warehouse(insulin, Stock { on_hand: 50, reserved: 1 }),
   ]
 
-  expect new_labels(changes) == ["0 at 0: 1020, order by 660", "2 at 0: 840, order by 700"]
+  var shop = Shop(pharmacy())
+  expect shop.report(:update, 540, changes)
+    == [(0, paracetamol, (1020, 660)), (0, inhaler, (840, 700))]
   expect quote_for(changed(pharmacy(), changes), 0, 540, lines_of(mixed_basket), true)
     == :no_delivery([Shortfall { product: inhaler, most: 2 }])
 }
@@ -59,7 +55,8 @@ test "the last units at both sites can be reserved" {
     at_warehouse(insulin, Stock { on_hand: 50, reserved: 50 }),
   ]
 
-  expect new_labels(changes) == ["1 at 0: unavailable"]
+  var shop = Shop(pharmacy())
+  expect shop.report(:update, 540, changes) == [(0, insulin, none)]
 }
 
 test "the changes follow the given chain's records and the quote's own parcels" {
