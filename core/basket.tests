@@ -32,15 +32,3 @@ test "the first bad line is named, whatever is wrong with it" {
   expect needs_of(chain, 0, [line(1, 1), line(0, 0), line(unknown, 1)]) fails :zero_quantity(1)
   expect needs_of(chain, 0, [line(unknown, 0)]) fails :zero_quantity(0)
 }
-
-test "a short list fails the basket, whether or not it has the basket's products" {
-  var chain = two_products()
-  match each(0..3) {
-    0 => chain.must_stay_cold.truncate(1)
-    1 => chain.branches[0].shelf.stock.truncate(1)
-    else => chain.warehouses[0].stock.truncate(1)
-  }
-
-  expect needs_of(chain, 0, [line(0, 1), line(1, 1)]) fails :uneven_lists
-  expect needs_of(chain, 0, [line(0, 1)]) fails :uneven_lists
-}

@@ -1,5 +1,9 @@
-import promises { Board, Minute, Problem, Stock, StockChange, UnknownRecord, promise_for }
+import promises {
+  Board, Minute, Problem, Stock, StockChange, UnknownRecord, promise_for, reservation_for,
+}
 import ./model { label_of, modeled }
+import ./pharmacy { inhaler, paracetamol, pharmacy, quote_of }
+import ./shop { Shop }
 import ./town { aspirin, at, town }
 import ./worlds { World }
 
@@ -75,6 +79,22 @@ test "an update that names an unknown record is refused whole" {
 test "a board that was never refreshed has nothing to update" {
   var board = Board()
   expect board.update([], at(9)).list() == []
+}
+
+// An update may be given a minute that the board has already passed, such as a payment's.
+test "an update with a payment's minute brings back no expired label, though a refresh can" {
+  changes = reservation_for(pharmacy(), 0, quote_of([(3, paracetamol)]), 585)
+  var shop = Shop(pharmacy())
+  _ = shop.report(:refresh, 590, [])
+
+  expect shop.report(:update, 585, changes) == []
+  expect label_of(shop.board.promise(0, paracetamol)) == (700, 615)
+  expect shop.report(:refresh, 585, []) == [
+    (0, paracetamol, (660, 585)),
+    (0, inhaler, (660, 585)),
+    (1, paracetamol, (660, 585)),
+    (1, inhaler, (660, 585)),
+  ]
 }
 
 test "a chain with more branches than parts is reported in order" {

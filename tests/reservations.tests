@@ -97,18 +97,6 @@ test "the expiry is named before the first product in the quote's order that lac
   expect reservation_for(chain, 0, quote, 660) fails :unknown_product(2)
 }
 
-test "a short list refuses the payment, whether or not it has the quote's products" {
-  var chain = pharmacy()
-  match each(0..3) {
-    0 => chain.must_stay_cold.truncate(2)
-    1 => chain.branches[0].shelf.stock.truncate(2)
-    else => chain.warehouses[1].stock.truncate(2)
-  }
-
-  expect reservation_for(chain, 0, quote_of([(1, inhaler)]), 540) fails :uneven_lists
-  expect reservation_for(chain, 0, quote_of([(1, insulin)]), 540) fails :uneven_lists
-}
-
 test "a real quote is refused if a reserved count couldn't hold its units" {
   most: u32 = 4_294_967_295
   stock = Stock { on_hand: most, reserved: 1, incoming: most, restock_at: 560 }

@@ -1,14 +1,23 @@
 // A feed that drops or adds an entry in one list leaves the products after it out of step.
 
 import promises { Chain, Promise, Stock, promise_for, quote_for, reservation_for }
-import ./pharmacy { at_branch, insulin, lines_of, paracetamol, pharmacy, quote_of }
+import ./pharmacy { at_branch, inhaler, insulin, lines_of, paracetamol, pharmacy, quote_of }
 
-type Slip = no_cold_entry | extra_on_shelf | extra_at_warehouse
+type Slip =
+  | no_cold_entry
+  | short_cold_list
+  | short_shelf
+  | short_warehouse
+  | extra_on_shelf
+  | extra_at_warehouse
 
 fn uneven(slip: Slip) -> Chain {
   var chain = pharmacy()
   match slip {
     :no_cold_entry => _ = chain.must_stay_cold.remove(insulin)
+    :short_cold_list => chain.must_stay_cold.truncate(inhaler)
+    :short_shelf => chain.branches[0].shelf.stock.truncate(inhaler)
+    :short_warehouse => chain.warehouses[1].stock.truncate(inhaler)
     :extra_on_shelf => chain.branches[0].shelf.stock.push(Stock {})
     :extra_at_warehouse => chain.warehouses[1].stock.push(Stock {})
   }
@@ -20,14 +29,20 @@ test "nothing is promised from uneven lists" {
   expect promise_for(uneven(each(Slip.all)), 0, insulin, 540) is none
 }
 
-test "nothing is quoted from uneven lists" {
+test "nothing is quoted from uneven lists, whether or not they have the basket's products" {
   chain = uneven(each(Slip.all))
   expect quote_for(chain, 0, 540, lines_of([(1, insulin)]), true) fails :uneven_lists
+  expect quote_for(chain, 0, 540, lines_of([(1, insulin), (1, inhaler)]), true) fails :uneven_lists
 }
 
 test "nothing is reserved from uneven lists, which are named before the expiry" {
   (chain, quote) = (uneven(each(Slip.all)), quote_of([(3, paracetamol)]))
   expect reservation_for(chain, 0, quote, each(550, 586)) fails :uneven_lists
+}
+
+test "nothing is reserved from uneven lists, whether or not they have the quote's products" {
+  (chain, quote) = (uneven(each(Slip.all)), quote_of([(1, each(insulin, inhaler))]))
+  expect reservation_for(chain, 0, quote, 540) fails :uneven_lists
 }
 
 test "uneven lists are named after a missing warehouse, and before a bad basket" {
