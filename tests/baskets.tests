@@ -1,5 +1,7 @@
 import promises { Answer, Chain, Item, Minute, Parcel, Quote, Run, Shortfall, Stock, quote_for }
-import ./pharmacy { inhaler, insulin, lines_of, paracetamol, pharmacy, run_a, run_b, run_c, run_w }
+import ./pharmacy {
+  inhaler, insulin, lines_of, mixed_basket, paracetamol, pharmacy, run_a, run_b, run_c, run_w,
+}
 
 const run_d = Run { cutoff: 1200, arrival: 1260, is_cooled: true }
 
@@ -69,14 +71,13 @@ test "a restock has to leave time for packing" {
 }
 
 test "a basket that neither site has all of needs two parcels" {
-  basket: List<(u32, Int)> = [(7, paracetamol), (1, insulin), (3, inhaler)]
-  expect ask(pharmacy(), basket, each(540, 660)) == quoted(1020, 660, [
+  expect ask(pharmacy(), mixed_basket, each(540, 660)) == quoted(1020, 660, [
     from_shelf(run_c, [(5, paracetamol), (3, inhaler)]),
     from_warehouse(run_w, [(2, paracetamol), (1, insulin)]),
   ])
 
-  expect ask(pharmacy(), basket, accepts_two: false) == at_most([])
-  expect ask(pharmacy(), basket, 661, each(true, false))
+  expect ask(pharmacy(), mixed_basket, accepts_two: false) == at_most([])
+  expect ask(pharmacy(), mixed_basket, 661, each(true, false))
     == at_most([(5, paracetamol), (0, insulin)])
 }
 

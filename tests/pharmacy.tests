@@ -52,6 +52,9 @@ pub fn quote_of(pairs: [(u32, Int)], branch: Int = 0, chain: Chain = pharmacy())
   quote
 }
 
+// Neither site has all of this, and the inhalers rest on the shelf's restock.
+pub const mixed_basket: List<(u32, Int)> = [(7, paracetamol), (1, insulin), (3, inhaler)]
+
 pub fn at_branch(branch: Size, product: Size, stock: Stock) -> StockChange {
   StockChange { place: :branch(branch), product, stock }
 }
