@@ -1,7 +1,7 @@
 import promises {
   Board, Minute, Problem, Stock, StockChange, UnknownRecord, promise_for, reservation_for,
 }
-import ./model { label_of, modeled }
+import ./promise_model { label_of, modeled }
 import ./pharmacy { inhaler, paracetamol, pharmacy, quote_of }
 import ./shop { Shop }
 import ./town { aspirin, at, town }

@@ -1,7 +1,7 @@
 // A chain together with its board, for the examples that look at which labels are reported.
 
 import promises { Board, Chain, Minute, StockChange }
-import ./model { Label, label_of }
+import ./promise_model { Label, label_of }
 import ./pharmacy { changed }
 
 pub data Shop { chain: Chain, board: Board }

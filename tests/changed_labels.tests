@@ -1,5 +1,5 @@
 import promises { Board, Chain, Changes, Minute, Run, Site, Stock, StockChange, promise_for }
-import ./model { Label, label_of }
+import ./promise_model { Label, label_of }
 import ./town { aspirin, at, insulin, town }
 import ./worlds { World, span }
 

@@ -4,7 +4,7 @@
 import promises {
   Chain, Item, Line, Minute, Parcel, Quote, Refusal, Run, Site, Stock, quote_for, reservation_for,
 }
-import ./model { is_uneven }
+import ./promise_model { is_uneven }
 import ./pharmacy { changed }
 import ./worlds { World }
 

@@ -1,7 +1,7 @@
 // When a new expiry is reported, with the chain of README.md's example.
 
 import promises { Board, Branch, Chain, Hours, Minute, Opening, Run, Site, Stock, StockChange }
-import ./model { label_of }
+import ./promise_model { label_of }
 import ./pharmacy { at_branch, insulin, paracetamol }
 import ./shop { Call, Shop }
 
