@@ -1,7 +1,7 @@
 import promises {
   Board, Minute, Problem, Stock, StockChange, UnknownRecord, promise_for, reservation_for,
 }
-import ./promise_model { label_of, modeled }
+import ./promise_model { Label, label_of, modeled }
 import ./pharmacy { inhaler, paracetamol, pharmacy, quote_of }
 import ./shop { Shop }
 import ./town { aspirin, at, town }
@@ -95,6 +95,23 @@ test "an update with a payment's minute brings back no expired label, though a r
     (1, paracetamol, (660, 585)),
     (1, inhaler, (660, 585)),
   ]
+}
+
+test "an update with no stock changes moves a board forward, and only a refresh moves it back" {
+  var shop = Shop(pharmacy())
+  expect shop.report(:update, 620, []) == at_both_branches([(840, 765), (1020, 660), (840, 765)])
+  expect shop.report(:update, 550, []) == []
+  expect shop.report(:refresh, 550, []) == at_both_branches([(660, 585), (700, 615), (660, 585)])
+}
+
+// Takes each product's label in turn.
+fn at_both_branches(labels: [Label]) -> List<(Size, Size, Label)> {
+  var all = List<(Size, Size, Label)>()
+  for branch in 0..2 {
+    for product, label in labels { all.push((branch, product, label)) }
+  }
+
+  all
 }
 
 test "a chain with more branches than parts is reported in order" {

@@ -1,6 +1,6 @@
 // The stock changes that an accepted payment gives, and the labels that they move.
 
-import promises { Minute, Quote, Run, Shortfall, Stock, quote_for, reservation_for }
+import promises { Minute, Quote, Run, Shortfall, Stock, StockChange, quote_for, reservation_for }
 import ./pharmacy {
   at_branch, at_warehouse, changed, inhaler, insulin, lines_of, mixed_basket, paracetamol, pharmacy,
   quote_of, run_a, run_c, run_w,
@@ -71,4 +71,18 @@ test "the changes follow the given chain's records and the quote's own parcels" 
   expect reservation_for(chain, 0, quote, 600) == [
     at_warehouse(paracetamol, Stock { on_hand: 18, reserved: 9, incoming: 10, restock_at: 900 }),
   ]
+}
+
+test "a warehouse parcel is reserved at the warehouse that the branch has at the payment" {
+  quote = quote_of([(6, paracetamol)])
+  expect terms_of(quote) == ([run_w], 660)
+
+  var chain = pharmacy()
+  chain.branches[0].warehouse = 0
+  expect reservation_for(chain, 0, quote, 550) fails :not_free(0)
+
+  chain.warehouses[0].stock[paracetamol].on_hand = 6
+  stock = Stock { on_hand: 6, reserved: 6 }
+  expect reservation_for(chain, 0, quote, 550)
+    == [StockChange { place: :warehouse(0), product: paracetamol, stock }]
 }

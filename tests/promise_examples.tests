@@ -1,4 +1,5 @@
-import promises { Promise, Run, Stock, promise_for }
+import promises { Hours, Opening, Promise, Run, Stock, promise_for }
+import ./pharmacy { paracetamol, pharmacy }
 import ./town { aspirin, at, insulin, town }
 
 const plenty = Stock { on_hand: 9 }
@@ -28,6 +29,19 @@ test "a closed branch hands nothing over, and packs for the morning before it cl
   expect promise_for(chain, 0, aspirin, at(15))
     == Promise { arrival: at(34), order_by: at(19, 45), source: :shelf }
   expect promise_for(chain, 0, aspirin, at(19, 46)) is none
+}
+
+test "overnight hours run on past midnight, as one opening or as two" {
+  var chain = pharmacy()
+  chain.branches[0].shelf_runs = [Run { cutoff: 1450, arrival: 1500, is_cooled: false }]
+  chain.branches[0].shelf.hours = each(
+    Hours([Opening { opens: 1320, closes: 1800 }]),
+    Hours([Opening { opens: 1320, closes: 1440 }, Opening { opens: 1440, closes: 1800 }]),
+  )
+
+  expect promise_for(chain, 0, paracetamol, each(1300, 1435))
+    == Promise { arrival: 1500, order_by: 1435, source: :shelf }
+  expect promise_for(chain, 0, paracetamol, 1436) is none
 }
 
 test "reserved stock isn't promised" {

@@ -70,6 +70,16 @@ test "a restock has to leave time for packing" {
   expect ask(chain, [(3, inhaler)]) == at_most([(1, inhaler)])
 }
 
+test "a restock that's booked in counts once, but twice if it's left as incoming" {
+  var chain = pharmacy()
+  chain.branches[0].shelf.stock[inhaler] = Stock { on_hand: 5 }
+  expect ask(chain, [(5, inhaler)]) == quoted(660, 585, [from_shelf(run_a, [(5, inhaler)])])
+  expect ask(chain, [(9, inhaler)]) == at_most([(5, inhaler)])
+
+  chain.branches[0].shelf.stock[inhaler] = Stock { on_hand: 5, incoming: 4, restock_at: 700 }
+  expect ask(chain, [(9, inhaler)]) == quoted(840, 700, [from_shelf(run_c, [(9, inhaler)])])
+}
+
 test "a basket that neither site has all of needs two parcels" {
   expect ask(pharmacy(), mixed_basket, each(540, 660)) == quoted(1020, 660, [
     from_shelf(run_c, [(5, paracetamol), (3, inhaler)]),
