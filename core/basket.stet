@@ -2,7 +2,8 @@
 // chain knows of each product in it.
 
 import ./basket_rules { has_sites, is_first_fault, is_good_input, wanted }
-import ./chain { Chain, Run, Source, Stock, has_even_lists, has_record }
+import ./branch_faults { BranchFault, fault_in }
+import ./chain { Chain, Run, Source, Stock, has_record }
 import ./minutes { Minute }
 
 // The product may be any number, so that one from outside fails a quote and doesn't panic.
@@ -35,9 +36,9 @@ pub type BadOrder =
 BadOrder is Shown {
   fn text(self) -> Text {
     match self {
-      :unknown_branch => "the chain doesn't have this branch"
-      :unknown_warehouse => "the branch names a warehouse that the chain doesn't have"
-      :uneven_lists => "the cold list, the shelf and the warehouse differ in number of products"
+      :unknown_branch => BranchFault.unknown_branch.text()
+      :unknown_warehouse => BranchFault.unknown_warehouse.text()
+      :uneven_lists => BranchFault.uneven_lists.text()
       :empty_basket => "the basket is empty"
       :zero_quantity(at) => "line {at} has a quantity of zero"
       :unknown_product(at) => "line {at} names a product that lacks a record"
@@ -122,9 +123,7 @@ fn check(chain: Chain, branch: Int, lines: [Line]) fails BadOrder {
   claim succeeds == is_good_input(chain, branch, lines)
   claim if fails fault { is_first_fault(fault, chain, branch, lines) }
 
-  here = chain.branches.get(branch) else fail :unknown_branch
-  if here.warehouse >= chain.warehouses.size { fail :unknown_warehouse }
-  if not has_even_lists(chain, branch) { fail :uneven_lists }
+  if fault_in(chain, branch) is some(fault) { fail fault.bad_order }
   if lines.is_empty() { fail :empty_basket }
   for at, line in lines {
     if line.quantity == 0 { fail :zero_quantity(at) }

@@ -3,7 +3,8 @@
 
 import ./basket { Item, Parcel, Quote }
 import ./basket_rules { are_listed }
-import ./chain { Chain, Place, Run, Site, Source, Stock, StockChange, has_even_lists, has_record }
+import ./branch_faults { BranchFault, fault_in }
+import ./chain { Chain, Place, Run, Site, Source, Stock, StockChange, has_record }
 import ./minutes { Minute }
 import ./reservation_rules { Payment, is_a_quote }
 
@@ -22,9 +23,9 @@ pub type Refusal =
 Refusal is Shown {
   fn text(self) -> Text {
     match self {
-      :unknown_branch => "the chain doesn't have this branch"
-      :unknown_warehouse => "the branch names a warehouse that the chain doesn't have"
-      :uneven_lists => "the cold list, the shelf and the warehouse differ in number of products"
+      :unknown_branch => BranchFault.unknown_branch.text()
+      :unknown_warehouse => BranchFault.unknown_warehouse.text()
+      :uneven_lists => BranchFault.uneven_lists.text()
       :expired => "the quote had expired when it was paid for"
       :unknown_product(product) => "product {product} lacks a record"
       :malformed_quote => "the quote's parcels or items are empty, repeated or out of order"
@@ -90,9 +91,7 @@ fn check(chain: Chain, branch: Int, quote: Quote, paid_at: Minute) fails Refusal
   claim succeeds == payment.is_valid()
   claim if fails refusal { payment.has_first_fault(refusal) }
 
-  here = chain.branches.get(branch) else fail :unknown_branch
-  if here.warehouse >= chain.warehouses.size { fail :unknown_warehouse }
-  if not has_even_lists(chain, branch) { fail :uneven_lists }
+  if fault_in(chain, branch) is some(fault) { fail fault.refusal }
   if paid_at > quote.order_by { fail :expired }
   for parcel in quote.parcels {
     for item in parcel.items {
