@@ -8,6 +8,12 @@ import ./minutes { Minute, last_minute }
 // A run, with the last minute at which its parcel's packing can start.
 pub data Pickup { run: Run, deadline: Minute }
 
+// Returns none if the site is shut at the run's cutoff, or it's too late to pack for it.
+pub inline fn pickup_for(site: Site, run: Run, now: Minute) -> Pickup? {
+  deadline = try site.hours.deadline(run.cutoff, site.packing_minutes)
+  if now <= deadline { Pickup { run, deadline } } else { none }
+}
+
 pub spec fn are_pickups_at(pickups: [Pickup], site: Site, runs: [Run], now: Minute) -> Bool {
   (every each in pickups {
     runs.has(each.run)
@@ -36,8 +42,8 @@ pub fn pickups_at(site: Site, runs: [Run], now: Minute) -> List<Pickup> {
 
   var pickups = List<Pickup>()
   for run in runs {
-    deadline = site.hours.deadline(run.cutoff, site.packing_minutes) else continue
-    if now <= deadline { pickups.push(Pickup { run, deadline }) }
+    pickup = pickup_for(site, run, now) else continue
+    pickups.push(pickup)
   }
 
   prove every a in pickups {
@@ -56,10 +62,12 @@ pub fn pickups_at(site: Site, runs: [Run], now: Minute) -> List<Pickup> {
 // The most units of a product that this pickup can carry, for an order that's placed at `ordered`.
 pub fn capacity(pickup: Pickup?, stock: Stock, is_cold: Bool, ordered: Minute) -> Int {
   Pickup { run, deadline } = pickup else return 0
-  if is_cold and not run.is_cooled { return 0 }
+  if would_spoil(run, is_cold) { return 0 }
   restocked = if ordered <= stock.restock_at <= deadline { stock.incoming } else { 0 }
   max(Int(stock.on_hand) + restocked - stock.reserved, 0)
 }
+
+pub inline fn would_spoil(run: Run, is_cold: Bool) -> Bool { is_cold and not run.is_cooled }
 
 // The pickup at each site, or none where it sends no parcel.
 pub data Pairing { shelf: Pickup?, warehouse: Pickup? }

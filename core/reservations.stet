@@ -6,6 +6,7 @@ import ./basket_rules { are_listed }
 import ./branch_faults { BranchFault, fault_in }
 import ./chain { Chain, Place, Run, Site, Source, Stock, StockChange, has_record }
 import ./minutes { Minute }
+import ./pickups { Pickup, capacity, pickup_for, would_spoil }
 import ./reservation_rules { Payment, is_a_quote }
 
 // Why nothing was reserved. Each number is a product, and not a position in the quote.
@@ -53,16 +54,20 @@ pub fn reservation_for(
 
   check(chain, branch, quote, paid_at)
 
-  here = chain.branches[branch]
   var changes = List<StockChange>()
+  var pickups: [Pickup?; 2] = [none; 2]  // A quote that's well formed has two parcels at most.
   for at, parcel in quote.parcels {
     invariant payment.reserves(changes, quote.parcels[..at])
     invariant every earlier in quote.parcels[..at] { payment.can_reserve(earlier, earlier.items) }
+    invariant every i in 0..at {
+      earlier = quote.parcels[i]
+      pickups[i] == pickup_for(sender_of(chain, branch, earlier.source).site, earlier.run, paid_at)
+    }
 
     spec before = changes
-    is_shelf = parcel.source == :shelf
-    place: Place = if is_shelf { :branch(branch) } else { :warehouse(here.warehouse) }
-    site = if is_shelf { here.shelf } else { chain.warehouses[here.warehouse] }
+    Sender { place, site, .. } = sender_of(chain, branch, parcel.source)
+    pickup = pickup_for(site, parcel.run, paid_at)
+    pickups[at] = pickup
     for i, item in parcel.items {
       invariant changes.size == before.size + i and changes[..before.size] == before
       invariant payment.can_reserve(parcel, parcel.items[..i])
@@ -70,7 +75,7 @@ pub fn reservation_for(
         payment.reserves_item(changes[before.size + j], parcel.source, parcel.items[j])
       }
 
-      stock = with_reserved(site, parcel.run, item, paid_at)
+      stock = with_reserved(site.stock[item.product], item, pickup, paid_at)
       changes.push(StockChange { place, product: item.product, stock })
     }
   }
@@ -79,7 +84,7 @@ pub fn reservation_for(
   for at, parcel in quote.parcels {
     invariant payment.can_still_send(quote.parcels[..at])
 
-    if not can_go(parcel, chain, branch, paid_at) { fail :cannot_send(parcel.source) }
+    if not can_go(parcel, pickups[at], chain, branch) { fail :cannot_send(parcel.source) }
   }
 
   changes
@@ -125,32 +130,40 @@ fn is_listing(items: [Item]) -> Bool {
   items.size > 0
 }
 
-// Returns the site's record of the item's product, with the item's units reserved too.
-fn with_reserved(site: Site, run: Run, item: Item, paid_at: Minute) -> Stock fails Refusal {
-  stock = site.stock[item.product]
-  if not is_free(item.quantity, stock, site, run, paid_at) { fail :not_free(item.product) }
+// The site that a parcel goes from, and the runs that take it to the branch's customers.
+data Sender { place: Place, site: read Site, runs: [Run] }
+
+inline fn sender_of(chain: Chain, branch: Size, source: Source) -> Sender {
+  here = chain.branches[branch]
+  match source {
+    :shelf => Sender { place: :branch(branch), site: here.shelf, runs: here.shelf_runs }
+    :warehouse => Sender {
+      place: :warehouse(here.warehouse),
+      site: chain.warehouses[here.warehouse],
+      runs: here.warehouse_runs,
+    }
+  }
+}
+
+// Returns the record with the item's units reserved too.
+fn with_reserved(stock: Stock, item: Item, pickup: Pickup?, paid_at: Minute) -> Stock
+    fails Refusal {
+  if not is_free(item.quantity, stock, pickup, paid_at) { fail :not_free(item.product) }
   reserved = u32.of(item.quantity + stock.reserved) else fail :too_many_reserved(item.product)
   Stock { ..stock, reserved }
 }
 
-// A quote holds nothing, so another customer may have paid for its units since. A restock that
-// comes too late for the run is no help, since the parcel would be packed from their units.
-fn is_free(quantity: Int, stock: Stock, site: Site, run: Run, paid_at: Minute) -> Bool {
-  on_hand = Int(stock.on_hand) - stock.reserved
-  if quantity <= on_hand { return true }
-  deadline = site.hours.deadline(run.cutoff, site.packing_minutes) else return false
-  paid_at <= stock.restock_at <= deadline and quantity <= on_hand + stock.incoming
+// A quote holds nothing, so another customer may have paid for its units since. A missed pickup and
+// a lack of cooling are left to `can_go`, so units on hand are free whatever the run.
+fn is_free(quantity: Int, stock: Stock, pickup: Pickup?, paid_at: Minute) -> Bool {
+  quantity <= Int(stock.on_hand) - stock.reserved
+    or quantity <= capacity(pickup, stock, is_cold: false, ordered: paid_at)
 }
 
 // Whether a parcel whose units are free can still go on its run. The runs, the hours, the packing
 // time and what must stay cold may all have changed since it was quoted.
-fn can_go(parcel: Parcel, chain: Chain, branch: Size, paid_at: Minute) -> Bool {
-  here = chain.branches[branch]
-  is_shelf = parcel.source == :shelf
-  site = if is_shelf { here.shelf } else { chain.warehouses[here.warehouse] }
-  runs = if is_shelf { here.shelf_runs } else { here.warehouse_runs }
+fn can_go(parcel: Parcel, pickup: Pickup?, chain: Chain, branch: Size) -> Bool {
   is_cold = parcel.items.any(item => chain.must_stay_cold[item.product])
-  if not runs.has(parcel.run) or (is_cold and not parcel.run.is_cooled) { return false }
-  deadline = site.hours.deadline(parcel.run.cutoff, site.packing_minutes) else return false
-  paid_at <= deadline
+  if pickup is none or would_spoil(parcel.run, is_cold) { return false }
+  sender_of(chain, branch, parcel.source).runs.has(parcel.run)
 }
