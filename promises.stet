@@ -110,7 +110,7 @@ pub fn reservation_for(
 
   claim never panics
   claim terminates
-  claim succeeds == payment.is_good()
+  claim succeeds == payment.can_be_accepted()
   claim if fails refusal { payment.has_first_fault(refusal) }
   claim if succeeds { payment.reserves(result, quote.parcels) }
 

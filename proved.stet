@@ -44,7 +44,7 @@ pub proof fn a_quote_spoils_nothing(quote: Quote, order: Order, parcel: Parcel, 
 }
 
 pub proof fn a_paid_parcel_spoils_nothing(payment: Payment, parcel: Parcel) {
-  require payment.is_good(), payment.quote.parcels.has(parcel)
+  require payment.can_be_accepted(), payment.quote.parcels.has(parcel)
   claim every item in parcel.items {
     parcel.run.is_cooled or not payment.chain.must_stay_cold[item.product]
   }
@@ -81,7 +81,7 @@ pub proof fn a_quote_takes_nothing_reserved(
 // This is from the side of whoever paid first. No unit is promised to two customers, and a restock
 // that has to make up the count is still to come, before the parcel leaves.
 pub proof fn no_unit_is_reserved_twice(payment: Payment, changes: [StockChange]) {
-  require payment.is_good(), payment.reserves(changes, payment.quote.parcels)
+  require payment.can_be_accepted(), payment.reserves(changes, payment.quote.parcels)
   claim every change in changes {
     stock = change.stock
     stock.reserved <= stock.on_hand
@@ -190,7 +190,7 @@ pub proof fn a_quote_can_be_paid_for(quote: Quote, order: Order, paid_at: Minute
 
   spec payment = Payment { chain: order.chain, branch: order.branch, quote, paid_at }
 
-  claim payment.is_good() == every parcel in quote.parcels {
+  claim payment.can_be_accepted() == every parcel in quote.parcels {
     every item in parcel.items { payment.can_count(parcel, item) }
   }
 
@@ -342,7 +342,7 @@ pub proof fn just_the_quotes_units_are_reserved(
   place: Place,
   product: Size,
 ) {
-  require payment.is_good(), payment.reserves(changes, payment.quote.parcels)
+  require payment.can_be_accepted(), payment.reserves(changes, payment.quote.parcels)
 
   spec after = changed_by(payment.chain, changes)
 
@@ -361,7 +361,7 @@ pub proof fn just_the_quotes_units_are_reserved(
 
 // A courier will come for each parcel while its site is open, no sooner than it can be packed.
 pub proof fn a_paid_parcel_has_a_courier(payment: Payment, parcel: Parcel) {
-  require payment.is_good(), payment.quote.parcels.has(parcel)
+  require payment.can_be_accepted(), payment.quote.parcels.has(parcel)
 
   spec site = route_of(payment.chain, payment.branch, parcel.source).0
 
@@ -392,7 +392,7 @@ pub proof fn nothing_comes_from_uneven_lists(
     branch: order.branch,
     quote,
     paid_at: order.now,
-  }.is_good()
+  }.can_be_accepted()
 }
 
 // ---- The website and the loop that rule 6 is stated with.

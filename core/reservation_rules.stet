@@ -46,8 +46,9 @@ pub spec fn Payment.can_still_send(self, parcels: [Parcel]) -> Bool {
   every parcel in parcels { can_send(parcel, @chain, @branch, @paid_at) }
 }
 
-// Whether nothing is wrong, unless it's in the counts of stock or in sending a parcel.
-pub spec fn Payment.is_valid(self) -> Bool {
+// Whether it's in time, for a well-formed quote whose records the chain has in even lists. It may
+// still be refused for the counts of stock, or for a parcel that can't be sent.
+pub spec fn Payment.is_timely_and_well_formed(self) -> Bool {
   has_sites(@chain, @branch)
     and has_even_lists(@chain, @branch)
     and @paid_at <= @quote.order_by
@@ -55,8 +56,8 @@ pub spec fn Payment.is_valid(self) -> Bool {
     and is_a_quote(@quote)
 }
 
-pub spec fn Payment.is_good(self) -> Bool {
-  @is_valid()
+pub spec fn Payment.can_be_accepted(self) -> Bool {
+  @is_timely_and_well_formed()
     and (every parcel in @quote.parcels { @can_reserve(parcel, parcel.items) })
     and @can_still_send(@quote.parcels)
 }

@@ -48,7 +48,7 @@ pub fn reservation_for(
 
   claim never panics
   claim terminates
-  claim succeeds == payment.is_good()
+  claim succeeds == payment.can_be_accepted()
   claim if fails refusal { payment.has_first_fault(refusal) }
   claim if succeeds { payment.reserves(result, quote.parcels) }
 
@@ -93,7 +93,7 @@ pub fn reservation_for(
 fn check(chain: Chain, branch: Int, quote: Quote, paid_at: Minute) fails Refusal {
   spec payment = Payment { chain, branch, quote, paid_at }
 
-  claim succeeds == payment.is_valid()
+  claim succeeds == payment.is_timely_and_well_formed()
   claim if fails refusal { payment.has_first_fault(refusal) }
 
   if fault_in(chain, branch) is some(fault) { fail fault.refusal }
