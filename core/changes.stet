@@ -2,7 +2,7 @@
 // millions at once.
 
 import masks
-import ./supply { each_lane, has_product, lanes, lanes_below }
+import ./bit_sets { each_lane, has_product, lanes, lanes_below }
 
 // A product at the start of a block. The whole block's products are Sizes.
 type BlockStart = Int where 0 <= it <= (1 << 56) - lanes

@@ -2,15 +2,13 @@
 
 import masks
 import parallel
+import ./bit_sets { differences, has_product, lanes, set_of }
 import ./chain { Chain, Stock }
 import ./edits { Edits, edits_at }
 import ./kinds
 import ./minutes { Minute }
 import ./rules { fits_together }
-import ./supply {
-  Edit, Supply, add_lanes, bits_show_readiness, free_now, has_product, is_restock, lanes,
-  lanes_below, lapses,
-}
+import ./supply { Edit, Supply, bits_show_readiness, free_now, is_restock, lapses }
 
 pub type Depot {
   pub readonly supply: Supply,
@@ -117,7 +115,7 @@ pub fn Network.refreshed(self, chain: Chain, now: Minute) -> Network {
   claim result.now == now and result.matches(chain) and result.follows(self)
 
   products = chain.must_stay_cold.size
-  cold = masks_of(chain.must_stay_cold)
+  cold = set_of(chain.must_stay_cold)
   reclassed = differences(cold, @cold, min(products, @products))
   Network(now, products, cold, @refreshed_depots(chain, reclassed, now))
 }
@@ -139,28 +137,6 @@ fn Network.refreshed_depots(self, chain: Chain, reclassed: [Size], now: Minute) 
     before = @depots.get(at) else return Depot { supply: Supply.of(stock), touched: [] }
     before.refreshed(stock, reclassed, @now, now)
   })
-}
-
-// Returns the products below `shared` that only one of the sets has.
-fn differences(one: [u64], other: [u64], shared: Size) -> List<Size> {
-  proved require shared <= min(one.size, other.size) * lanes
-  claim every product: Size {
-    result.has(product)
-      == (product < shared and has_product(one, product) != has_product(other, product))
-  }
-
-  var products = List<Size>()
-  for at in 0..min(one.size, other.size) {
-    invariant every product: Size {
-      products.has(product)
-        == (product < min(shared, at * lanes)
-          and has_product(one, product) != has_product(other, product))
-    }
-
-    add_lanes(edit products, at * lanes, (one[at] ^ other[at]) & lanes_below(shared, at * lanes))
-  }
-
-  products
 }
 
 fn Depot.refreshed(self, stock: [Stock], reclassed: [Size], then: Minute, now: Minute) -> Depot {
@@ -214,26 +190,6 @@ simd fn Depot.edited(self, edits: [Edit], then: Minute, now: Minute) -> Depot {
   }
 
   Depot(supply, touched)
-}
-
-fn masks_of(flags: [Bool]) -> List<u64> {
-  claim result.size == flags.size.ceil_div(lanes)
-  claim every product in 0..flags.size { has_product(result, product) == flags[product] }
-
-  List.filled_by(
-    flags.size.ceil_div(lanes),
-    at => mask_of(flags[at * lanes..min((at + 1) * lanes, flags.size)]),
-  )
-}
-
-inline fn mask_of(flags: [Bool]) -> u64 {
-  proved require flags.size <= lanes
-  claim every k in 0..flags.size { has_bit(result, k) == flags[k] }
-
-  var mask: u64 = 0
-  for k, flag in flags { mask |= u64(flag) << k }
-
-  mask
 }
 
 simd fn Network.new(

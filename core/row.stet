@@ -3,6 +3,7 @@
 
 part proofs/row
 
+import ./bit_sets { add_lanes, has_product, lanes, lanes_below, set_product }
 import ./chain { Branch, Promise, Site, Source }
 import ./changes { Group, add_groups, are_in_order, has_label }
 import ./expected {
@@ -14,10 +15,7 @@ import ./memory
 import ./minutes { Minute, no_time }
 import ./network { Network, kinds_repeat_the_fields }
 import ./route { Offer, Route, label_of, no_offer }
-import ./supply {
-  Edit, Readiness, Supply, add_lanes, bits_show_readiness, has_product, lanes, lanes_below, lapses,
-  ready_after, set_product,
-}
+import ./supply { Edit, Readiness, Supply, bits_show_readiness, lapses, ready_after }
 import ./timetable { Timetable }
 
 // A row is read together with the network that it was last refreshed with.

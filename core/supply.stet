@@ -5,11 +5,10 @@
 part proofs/supply
 
 import masks
+import ./bit_sets { each_lane, lanes, lanes_below }
 import ./chain { Stock }
 import ./memory { prefetch_start }
 import ./minutes { Minute, no_time }
-
-pub const lanes = 64
 
 // When a free unit can be packed: `free_now`, a restock's minute (even a late one), or `no_time`.
 pub type Readiness = i32 where it >= -1
@@ -124,60 +123,6 @@ inline fn masks_of(stock: [Stock]) -> (u64, u64) {
   for k in 0..lanes { ready[k] = readiness_of(stock[k]) }
   free = masks.bitmask_x64(k => ready[k] == free_now)
   (free, masks.bitmask_x64(k => ready[k] != no_time) & ~free)
-}
-
-pub inline fn each_lane(mask: u64, visit: fn(Int)) {
-  var rest = mask
-  spec var from = 0
-  while rest != 0 {
-    invariant every k in 0..lanes { has_bit(rest, k) == (has_bit(mask, k) and k >= from) }
-
-    visit(masks.first_set_bit(rest))
-    spec from = masks.first_set_bit(rest) + 1
-    rest = masks.clear_first_set_bit(rest)
-  }
-}
-
-// Whether a product's bit is set, in a list with a mask for each block.
-pub spec fn has_product(set: [u64], product: Int) -> Bool {
-  has_bit(set.get(product.floor_div(lanes)) else 0, product.floor_mod(lanes))
-}
-
-pub inline fn set_product(edit set: [u64], product: Size, is_set: Bool) {
-  claim every other: Size {
-    has_product(set, other) == if other == product { is_set } else { has_product(old set, other) }
-  }
-
-  (at, lane) = (product / lanes, product % lanes)
-  set[at] = (set[at] & ~(u64(1) << lane)) | (u64(is_set) << lane)
-}
-
-// Adds the product of each bit, for the block that starts at product `first`.
-pub inline fn add_lanes(edit products: List<Size>, first: Size, mask: u64) {
-  claim every product: Size {
-    products.has(product) == ((old products).has(product) or has_bit(mask, product - first))
-  }
-
-  each_lane(mask, k => {
-    invariant every product: Size {
-      products.has(product)
-        == ((old products).has(product) or (has_bit(mask, product - first) and product - first < k))
-    }
-
-    products.push(first + k)
-  })
-}
-
-// The lanes of the block that starts at product `first` whose products are below `end`.
-pub inline fn lanes_below(end: Int, first: Int) -> u64 {
-  claim every k in 0..lanes { has_bit(result, k) == (first + k < end) }
-  claim result.count_ones() == min(max(end - first, 0), lanes)
-
-  if end - first >= lanes { ~u64(0) } else { (u64(1) << max(end - first, 0)) - 1 }
-}
-
-pub fn Supply.empty() -> Supply {
-  Supply { products: 0, blocks: [], restocks: [], capacity: 0 }
 }
 
 pub simd fn Supply.of(stock: [Stock]) -> Supply {
