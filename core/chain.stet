@@ -8,8 +8,12 @@ import ./minutes { Minute }
 // restock. `restock_at` is when the incoming units will be ready to pack.
 pub data Stock { on_hand: u32 = 0, reserved: u32 = 0, incoming: u32 = 0, restock_at: Minute = 0 }
 
+pub const stock_bytes = 16
+
 // One trip by a courier, who collects at `cutoff` and reaches the customer by `arrival`.
 pub data Run { cutoff: Minute, arrival: Minute, is_cooled: Bool } where cutoff <= arrival
+
+pub const run_bytes = 12
 
 // A place that holds stock and packs orders. `stock` has a record for every product.
 pub data Site { hours: Hours, packing_minutes: u32, stock: List<Stock> }

@@ -5,6 +5,8 @@ import ./minutes { Minute }
 // One stretch of open time on a particular date. A holiday is a date that has none.
 pub data Opening { opens: Minute, closes: Minute } where opens < closes
 
+pub const opening_bytes = 8
+
 pub type Hours { pub readonly openings: List<Opening> }
   claim are_apart(@openings)
 

@@ -4,7 +4,7 @@
 part proofs/row
 
 import ./bit_sets { add_lanes, has_product, lanes, lanes_below, set_product }
-import ./chain { Branch, Promise, Site, Source }
+import ./chain { Branch, Promise, Site, Source, stock_bytes }
 import ./changes { Group, add_groups, are_in_order, has_label }
 import ./expected {
   Item, a_label_moves_with_its_kind, a_settled_kind_decides, kinds_have_their_flags,
@@ -275,7 +275,7 @@ pub simd fn Row.refresh(edit self, at: Size, branch: Branch, warehouse: Site, ed
   @shelf.prefetch()
   @routes.from_shelf.prefetch(branch.shelf, branch.shelf_runs)
   @routes.from_warehouse.prefetch(warehouse, branch.warehouse_runs)
-  memory.prefetch_start(stock, 16)
+  memory.prefetch_start(stock, stock_bytes)
   edits = @shelf.edits_to(stock)
   var routes: Routes? = none
   if not @routes.are_made_from(branch, warehouse) { routes = Routes(branch, warehouse) }

@@ -6,8 +6,8 @@ part proofs/supply
 
 import masks
 import ./bit_sets { each_lane, lanes, lanes_below }
-import ./chain { Stock }
-import ./memory { prefetch_start }
+import ./chain { Stock, stock_bytes }
+import ./memory { cache_line, prefetch_start }
 import ./minutes { Minute, no_time }
 
 // When a free unit can be packed: `free_now`, a restock's minute (even a late one), or `no_time`.
@@ -38,6 +38,9 @@ pub spec fn ready_after(edits: [Edit], product: Int, ready: Int) -> Int {
 
 // A bit for each of 64 products. The waiting ones' restocks are together, in order, from `start`.
 pub data Block { free: u64, waiting: u64, start: Size }
+
+const block_bytes = 24
+const restock_bytes = 4
 
 pub type Supply {
   pub readonly products: Size,
@@ -95,7 +98,7 @@ pub proof fn bits_show_readiness(supply: Supply, product: Int) {
 
 // The scan asks for the records that are this far ahead.
 const lookahead = 4 * lanes
-const records_per_cache_line = 4
+const records_per_cache_line = cache_line / stock_bytes
 
 pub inline fn readiness_of(record: Stock) -> Readiness {
   // This only wraps when a unit is free now, and then it isn't used.
@@ -163,8 +166,8 @@ pub simd fn Supply.of(stock: [Stock]) -> Supply {
 }
 
 pub inline fn Supply.prefetch(self) {
-  prefetch_start(@blocks, 24)
-  prefetch_start(@restocks, 4)
+  prefetch_start(@blocks, block_bytes)
+  prefetch_start(@restocks, restock_bytes)
 }
 
 // Returns the edits that would make it match `stock`, for the products that both have.

@@ -4,8 +4,8 @@
 part proofs/timetable
 
 import masks
-import ./chain { Run, Site }
-import ./hours { Opening }
+import ./chain { Run, Site, run_bytes }
+import ./hours { Opening, opening_bytes }
 import ./memory { prefetch_start }
 import ./minutes { no_time }
 import ./route { Offer, Route, no_offer }
@@ -16,6 +16,8 @@ const few_pages = 8
 
 // A deadline is the last minute to start packing for a run.
 type Page { deadlines: [i32; page_size], arrivals: [i32; page_size] }
+
+const page_bytes = 128
 
 pub type Timetable {
   // The runs that are worth catching, by any courier and then by a cooled one. Deadlines and
@@ -119,13 +121,15 @@ inline fn packed(run: Run) -> u64 {
   (u64(run.cutoff) << 32) | (u64(run.arrival) << 1) | u64(run.is_cooled)
 }
 
+const packed_run_bytes = 8
+
 // Asks for all that `is_made_from` and a search will read.
 pub inline fn Timetable.prefetch(self, site: Site, runs: [Run]) {
-  prefetch_start(runs, 12)
-  prefetch_start(@runs, 8)
-  prefetch_start(site.hours.openings, 8)
-  prefetch_start(@openings, 8)
-  prefetch_start(@pages[0], 128)
+  prefetch_start(runs, run_bytes)
+  prefetch_start(@runs, packed_run_bytes)
+  prefetch_start(site.hours.openings, opening_bytes)
+  prefetch_start(@openings, opening_bytes)
+  prefetch_start(@pages[0], page_bytes)
 }
 
 pub inline fn Timetable.is_made_from(self, site: Site, runs: [Run]) -> Bool {
