@@ -121,10 +121,12 @@ pub inline fn Row.promise(self, network: Network, product: Size) -> Promise? {
   })
 }
 
-// Returns the promise's arrival and expiry, or `no_offer`.
-inline fn Row.label(self, network: Network, product: Size) -> Offer {
+// Returns the promise's arrival and expiry, or `no_offer`. If that took a search, it also returns
+// what was found.
+inline fn Row.label(self, network: Network, product: Size) -> (Offer, Found?) {
   proved require @can_read(network, product)
-  claim result == label_of(@expected(network, product))
+  claim result.0 == label_of(@expected(network, product))
+  claim result.1 is none or result.1 == Found { product, promise: @expected(network, product) }
 
   proof a_settled_kind_decides(
     @item(network, product),
@@ -133,26 +135,9 @@ inline fn Row.label(self, network: Network, product: Size) -> Offer {
     network.now,
   )
   kind = @kind_of(network, product)
-  if @outlook.is_settled(kind) { return @outlook.label(kind) }
-  label_of(@promise_with_restocks(network, product, kind))
-}
-
-// Like `label`, and remembers a promise that took a search.
-inline fn Row.new_label(edit self, network: Network, product: Size) -> Offer {
-  proved require @can_read(network, product) and @remembers_rightly(network)
-  claim result == label_of(@expected(network, product)) and @remembers_rightly(network)
-
-  proof a_settled_kind_decides(
-    @item(network, product),
-    @routes.from_shelf.route,
-    @routes.from_warehouse.route,
-    network.now,
-  )
-  kind = @kind_of(network, product)
-  if @outlook.is_settled(kind) { return @outlook.label(kind) }
+  if @outlook.is_settled(kind) { return (@outlook.label(kind), none) }
   promise = @promise_with_restocks(network, product, kind)
-  @found[product % found_slots] = Found { product, promise }
-  label_of(promise)
+  (label_of(promise), Found { product, promise })
 }
 
 simd fn Row.promise_with_restocks(self, network: Network, product: Size, kind: Kind) -> Promise? {
@@ -384,7 +369,7 @@ inline fn Row.note_labels(self, edit step: Step) {
   }
 
   step.labels.clear()
-  for product in step.suspects { step.labels.push(@label(step.before, product)) }
+  for product in step.suspects { step.labels.push(@label(step.before, product).0) }
 }
 
 // Marks each suspect if its label differs from the one that was noted, and otherwise unmarks it.
@@ -401,8 +386,9 @@ inline fn Row.compare_labels(edit self, edit step: Step) {
     // A suspect that's listed twice has the same old label both times, so it gets the same mark.
     invariant @has_compared(step, old step.changed, i)
 
-    differs = @new_label(step.after, product) != step.labels[i]
-    set_product(edit step.changed, product, differs)
+    (label, searched) = @label(step.after, product)
+    if searched is some(found) { @found[product % found_slots] = found }
+    set_product(edit step.changed, product, label != step.labels[i])
   }
 }
 
