@@ -301,51 +301,14 @@ inline fn Row.advance(
   claim step.reports(old step.groups, branch, self, old self)
 
   (before, after) = (step.before, step.after)
-  step.changed.clear()
-  step.changed.grow_to(after.products.ceil_div(lanes).round_up(lanes), 0)
-  @list_touched(edits, new_routes?.warehouse else @routes.warehouse, edit step)
-
-  var outlook: Outlook? = none
-  if new_routes is some(routes) {
-    outlook = Outlook(routes.from_shelf, routes.from_warehouse, after.now)
-  } else if not (before.now <= after.now <= @outlook.lasts_until) {
-    outlook = Outlook(@routes.from_shelf, @routes.from_warehouse, after.now)
-  } else {
-    proof an_outlook_lasts(
-      @outlook, @routes.from_shelf.route, @routes.from_warehouse.route, before.now, after.now,
-    )
-  }
-
-  prove step.marks_only_below(0)
-  if outlook is some(next) { @follow_kinds(next, new_routes is not none, edit step) }
-
-  // Each product that isn't a suspect has its final mark already.
-  prove every product in 0..step.shared_products() {
-    step.suspects.has(product)
-      or has_product(step.changed, product)
-        == (old self).will_change(edits, routes_after, before, after, product)
-  } by {
-    kind_decides_change(
-      (old self).item(before, product),
-      old @routes,
-      routes_after,
-      new_routes is not none,
-      before.now,
-      after.now,
-    )
-  }
-
+  outlook = @next_outlook(new_routes, before.now, after.now)
+  @mark_or_suspect(edits, new_routes, outlook, edit step)
   @note_labels(edit step)
   prove every i, product in step.suspects {
     step.labels[i] == label_of((old self).expected(before, product))
   }
 
-  @shelf.apply_all(edits)
-  if take new_routes is some(routes) { @routes = routes }
-  if outlook is some(next) { @outlook = next }
-  @found = [nothing_found; found_slots]
-  @first_kind = @routes.warehouse * after.products
-
+  @apply(edits, new_routes, outlook, after)
   @compare_labels(edit step)
 
   // Now the suspects' marks are right too.
@@ -361,6 +324,81 @@ inline fn Row.advance(
   add_groups(edit step.groups, branch, step.changed)
 }
 
+// Returns the outlook for `now`, or none if the one that it had `then` still holds.
+inline fn Row.next_outlook(self, new_routes: Routes?, then: Minute, now: Minute) -> Outlook? {
+  proved require @outlook.prospects == @routes.prospects(then)
+  claim @leads_to(result, new_routes, now)
+
+  if new_routes is some(routes) {
+    return Outlook(routes.from_shelf, routes.from_warehouse, now)
+  }
+
+  if not (then <= now <= @outlook.lasts_until) {
+    return Outlook(@routes.from_shelf, @routes.from_warehouse, now)
+  }
+
+  proof an_outlook_lasts(
+    @outlook, @routes.from_shelf.route, @routes.from_warehouse.route, then, now,
+  )
+  none
+}
+
+// Lists the suspects, and gives every other product its final mark.
+inline fn Row.mark_or_suspect(
+  edit self,
+  edits: [Edit],
+  new_routes: Routes?,
+  outlook: Outlook?,
+  edit step: Step,
+) {
+  spec routes_after = new_routes else old @routes
+
+  proved require @fits(step.before) and step.after.follows(step.before)
+  proved require routes_after.warehouse < step.after.depots.size
+  proved require every change in edits { change.product < step.shared_products() }
+  proved require @leads_to(outlook, new_routes, step.after.now)
+  claim @fits(step.before) and @shelf.is_after(old @shelf, [])
+  claim step.are_suspects_shared() and step.marks_only_below(step.shared_products())
+  claim every product in 0..step.shared_products() {
+    step.suspects.has(product)
+      or has_product(step.changed, product)
+        == (old self).will_change(edits, routes_after, step.before, step.after, product)
+  } by {
+    kind_decides_change(
+      (old self).item(step.before, product),
+      old @routes,
+      routes_after,
+      new_routes is not none,
+      step.before.now,
+      step.after.now,
+    )
+  }
+
+  step.changed.clear()
+  step.changed.grow_to(step.after.products.ceil_div(lanes).round_up(lanes), 0)
+  @list_touched(edits, new_routes?.warehouse else @routes.warehouse, edit step)
+  prove step.marks_only_below(0)
+  if outlook is some(next) { @follow_kinds(next, new_routes is not none, edit step) }
+}
+
+// Makes a step's changes to the row itself, after which it's read with the network `after`.
+inline fn Row.apply(
+  edit self,
+  edits: [Edit],
+  take new_routes: Routes?,
+  outlook: Outlook?,
+  after: Network,
+) {
+  proved require every change in edits { change.product < @shelf.products }
+
+  @shelf.apply_all(edits)
+  if take new_routes is some(routes) { @routes = routes }
+  if outlook is some(next) { @outlook = next }
+  @found = [nothing_found; found_slots]
+  @first_kind = @routes.warehouse * after.products
+}
+
+// Notes each suspect's label, before the row changes.
 inline fn Row.note_labels(self, edit step: Step) {
   proved require @fits(step.before) and step.are_suspects_shared()
   claim step.labels.size == step.suspects.size

@@ -41,6 +41,12 @@ spec fn Row.can_read(self, network: Network, product: Int) -> Bool {
   @goes_with(network) and 0 <= product < min(@shelf.products, network.products)
 }
 
+// Whether the row will have the right outlook for `now`, once it has whichever of these are given.
+spec fn Row.leads_to(self, outlook: Outlook?, routes: Routes?, now: Minute) -> Bool {
+  next = outlook else return routes is none and @outlook.prospects == @routes.prospects(now)
+  next.prospects == (routes else @routes).prospects(now)
+}
+
 // Whether each promise that it remembers is still right.
 spec fn Row.remembers_rightly(self, network: Network) -> Bool {
   every found in @found {
