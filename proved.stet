@@ -21,7 +21,7 @@ import ./core/plain
 import ./core/quotes { a_parcel_can_be_ordered_sooner }
 import ./core/reservation_rules { Payment, is_raised }
 import ./core/rules {
-  can_be_kept, can_take, changed_by, is_as_good, is_right, names_a_record, route_of,
+  can_be_kept, can_take, changed_by, is_as_good, is_right, names_a_record, site_and_runs,
 }
 
 // ---- Rule 1: nothing cold goes uncooled.
@@ -29,7 +29,7 @@ import ./core/rules {
 pub proof fn a_cold_product_has_a_cooled_courier(board: Board, branch: Size, product: Size) {
   require board.covers(branch, product), board.chain.must_stay_cold[product]
   claim if board.promise(branch, product) is some(promise) {
-    (_, runs) = route_of(board.chain, branch, promise.source)
+    (_, runs) = site_and_runs(board.chain, branch, promise.source)
     any run in runs {
       run.is_cooled and run.arrival == promise.arrival and promise.order_by <= run.cutoff
     }
@@ -56,7 +56,7 @@ pub proof fn a_paid_parcel_spoils_nothing(payment: Payment, parcel: Parcel) {
 pub proof fn reserved_stock_is_never_promised(board: Board, branch: Size, product: Size) {
   require board.covers(branch, product)
   claim if board.promise(branch, product) is some(promise) {
-    stock = route_of(board.chain, branch, promise.source).0.stock[product]
+    stock = site_and_runs(board.chain, branch, promise.source).0.stock[product]
     stock.reserved < stock.on_hand
       or (stock.reserved < stock.on_hand + stock.incoming
         and board.now() <= promise.order_by <= stock.restock_at)
@@ -70,7 +70,8 @@ pub proof fn a_quote_takes_nothing_reserved(
   item: Item,
 ) {
   require is_best(:quote(quote), order), quote.parcels.has(parcel), parcel.items.has(item)
-  claim route_of(order.chain, order.branch, parcel.source).0.stock.get(item.product) is some(stock)
+  claim site_and_runs(order.chain, order.branch, parcel.source).0.stock.get(item.product)
+      is some(stock)
     and (item.quantity + stock.reserved <= stock.on_hand
       or (item.quantity + stock.reserved <= stock.on_hand + stock.incoming
         and order.now <= quote.order_by <= stock.restock_at <= parcel.run.cutoff))
@@ -363,9 +364,9 @@ pub proof fn just_the_quotes_units_are_reserved(
 pub proof fn a_paid_parcel_has_a_courier(payment: Payment, parcel: Parcel) {
   require payment.can_be_accepted(), payment.quote.parcels.has(parcel)
 
-  spec site = route_of(payment.chain, payment.branch, parcel.source).0
+  spec site = site_and_runs(payment.chain, payment.branch, parcel.source).0
 
-  claim route_of(payment.chain, payment.branch, parcel.source).1.has(parcel.run)
+  claim site_and_runs(payment.chain, payment.branch, parcel.source).1.has(parcel.run)
   claim site.hours.openings.any(each => each.opens <= parcel.run.cutoff <= each.closes)
   claim payment.paid_at + site.packing_minutes <= parcel.run.cutoff
 }
@@ -382,7 +383,7 @@ pub proof fn nothing_comes_from_uneven_lists(
 ) {
   require has_sites(order.chain, order.branch)
   require any source: Source {
-    route_of(order.chain, order.branch, source).0.stock.size != order.chain.must_stay_cold.size
+    site_and_runs(order.chain, order.branch, source).0.stock.size != order.chain.must_stay_cold.size
   }
 
   claim not is_right(promise, order.chain, order.branch, product, order.now)

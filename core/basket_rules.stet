@@ -4,7 +4,7 @@
 import ./basket { Answer, BadOrder, Item, Line, Parcel, Quote, Shortfall }
 import ./chain { Chain, Source, has_even_lists, has_record }
 import ./minutes { Minute }
-import ./rules { free_units, route_of }
+import ./rules { free_units, site_and_runs }
 
 pub spec fn wanted(lines: [Line], product: Int) -> Int {
   lines.sum(line => if line.product == product { Int(line.quantity) } else { 0 })
@@ -80,7 +80,7 @@ pub spec fn units_in(items: [Item], product: Int) -> Int {
 pub spec fn can_send(parcel: Parcel, chain: Chain, branch: Int, ordered: Int) -> Bool {
   opaque
   if not has_sites(chain, branch) or parcel.items.size == 0 { return false }
-  (site, runs) = route_of(chain, branch, parcel.source)
+  (site, runs) = site_and_runs(chain, branch, parcel.source)
   runs.has(parcel.run)
     and are_listed(parcel.items)
     and (every item in parcel.items {

@@ -9,9 +9,9 @@ import ./route { Offer, Route, choose, is_offer, label_of, no_offer, offer_after
 import ./supply { free_now, is_restock, lapses, readiness_of }
 
 // All that a promise needs to know of its product.
-pub spec data Item { on_shelf: Int, at_warehouse: Int, is_cold: Bool }
+pub spec data ProductState { on_shelf: Int, at_warehouse: Int, is_cold: Bool }
 
-pub spec fn Item.kind(self) -> Kind {
+pub spec fn ProductState.kind(self) -> Kind {
   is_waiting = is_restock(@on_shelf) or is_restock(@at_warehouse)
   kind_with(@is_cold, @at_warehouse == free_now, @on_shelf == free_now, is_waiting)
 }
@@ -32,7 +32,7 @@ pub spec fn offer_of(route: Route, ready: Int, is_cold: Bool, now: Minute) -> Of
   }
 }
 
-pub spec fn Item.promise(self, shelf: Route, warehouse: Route, now: Minute) -> Promise? {
+pub spec fn ProductState.promise(self, shelf: Route, warehouse: Route, now: Minute) -> Promise? {
   opaque
   choose(
     offer_of(shelf, @on_shelf, @is_cold, now),
@@ -40,42 +40,51 @@ pub spec fn Item.promise(self, shelf: Route, warehouse: Route, now: Minute) -> P
   )
 }
 
-pub proof fn a_settled_kind_decides(item: Item, shelf: Route, warehouse: Route, now: Minute) {
+pub proof fn a_settled_kind_decides(
+  state: ProductState,
+  shelf: Route,
+  warehouse: Route,
+  now: Minute,
+) {
   spec prospects = Prospects.of(shelf, warehouse, now)
 
-  claim if prospects.settles(item.kind()) {
-    item.promise(shelf, warehouse, now) == prospects.promise(item.kind())
-      and label_of(item.promise(shelf, warehouse, now)) == prospects.label(item.kind())
+  claim if prospects.settles(state.kind()) {
+    state.promise(shelf, warehouse, now) == prospects.promise(state.kind())
+      and label_of(state.promise(shelf, warehouse, now)) == prospects.label(state.kind())
   }
 
-  kinds_have_their_flags(item)
-  if now <= item.on_shelf { offer_after_waiting(shelf, now, item.on_shelf, item.is_cold) }
-  if now <= item.at_warehouse {
-    offer_after_waiting(warehouse, now, item.at_warehouse, item.is_cold)
+  kinds_have_their_flags(state)
+  if now <= state.on_shelf {
+    offer_after_waiting(shelf, now, state.on_shelf, state.is_cold)
+  }
+
+  if now <= state.at_warehouse {
+    offer_after_waiting(warehouse, now, state.at_warehouse, state.is_cold)
   }
 }
 
 // While the routes stay the same and no restock lapses, a label can only move with its kind's.
 pub proof fn a_label_moves_with_its_kind(
-  item: Item,
+  state: ProductState,
   shelf: Route,
   warehouse: Route,
   then: Minute,
   now: Minute,
 ) {
-  require not lapses(item.on_shelf, then, now), not lapses(item.at_warehouse, then, now)
-  claim if Prospects.of(shelf, warehouse, then).label(item.kind())
-      == Prospects.of(shelf, warehouse, now).label(item.kind()) {
-    label_of(item.promise(shelf, warehouse, then)) == label_of(item.promise(shelf, warehouse, now))
+  require not lapses(state.on_shelf, then, now), not lapses(state.at_warehouse, then, now)
+  claim if Prospects.of(shelf, warehouse, then).label(state.kind())
+      == Prospects.of(shelf, warehouse, now).label(state.kind()) {
+    label_of(state.promise(shelf, warehouse, then))
+      == label_of(state.promise(shelf, warehouse, now))
   }
 }
 
-pub proof fn kinds_have_their_flags(item: Item) {
-  claim kinds.has_flag(item.kind(), kinds.cold) == item.is_cold
-  claim kinds.has_flag(item.kind(), kinds.free_on_shelf) == (item.on_shelf == free_now)
-  claim kinds.has_flag(item.kind(), kinds.free_at_warehouse) == (item.at_warehouse == free_now)
-  claim kinds.has_flag(item.kind(), kinds.waiting)
-    == (is_restock(item.on_shelf) or is_restock(item.at_warehouse))
+pub proof fn kinds_have_their_flags(state: ProductState) {
+  claim kinds.has_flag(state.kind(), kinds.cold) == state.is_cold
+  claim kinds.has_flag(state.kind(), kinds.free_on_shelf) == (state.on_shelf == free_now)
+  claim kinds.has_flag(state.kind(), kinds.free_at_warehouse) == (state.at_warehouse == free_now)
+  claim kinds.has_flag(state.kind(), kinds.waiting)
+    == (is_restock(state.on_shelf) or is_restock(state.at_warehouse))
 }
 
 pub spec fn promise_in(chain: Chain, branch: Size, product: Size, now: Minute) -> Promise? {
@@ -83,13 +92,17 @@ pub spec fn promise_in(chain: Chain, branch: Size, product: Size, now: Minute) -
 
   here = chain.branches[branch]
   warehouse = chain.warehouses[here.warehouse]
-  item = Item {
+  state = ProductState {
     on_shelf: readiness_of(here.shelf.stock[product]),
     at_warehouse: readiness_of(warehouse.stock[product]),
     is_cold: chain.must_stay_cold[product],
   }
 
-  item.promise(Route.of(here.shelf, here.shelf_runs), Route.of(warehouse, here.warehouse_runs), now)
+  state.promise(
+    Route.of(here.shelf, here.shelf_runs),
+    Route.of(warehouse, here.warehouse_runs),
+    now,
+  )
 }
 
 pub proof fn is_the_plain_promise(chain: Chain, branch: Size, product: Size, now: Minute) {

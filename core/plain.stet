@@ -3,7 +3,7 @@
 
 import ./chain { Chain, Promise, Run, Site, Source, Stock, has_even_lists, has_record }
 import ./minutes { Minute }
-import ./rules { can_take, is_right, route_of }
+import ./rules { can_take, is_right, site_and_runs }
 
 // Returns what one run can promise for an order that's placed at `now`.
 fn offer(
@@ -114,7 +114,7 @@ spec fn is_backed(promise: Promise, site: Site, stock: Stock, is_cold: Bool, run
 
 spec fn is_backed_by_chain(promise: Promise, chain: Chain, branch: Size, product: Size) -> Bool {
   if not has_record(chain, branch, product) { return false }
-  (site, runs) = route_of(chain, branch, promise.source)
+  (site, runs) = site_and_runs(chain, branch, promise.source)
   is_backed(promise, site, site.stock[product], chain.must_stay_cold[product], runs)
 }
 
@@ -129,7 +129,7 @@ spec fn misses_no_run(
   now: Minute,
 ) -> Bool {
   if not has_record(chain, branch, product) { return false }
-  (site, runs) = route_of(chain, branch, source)
+  (site, runs) = site_and_runs(chain, branch, source)
   stock = site.stock[product]
   every run in runs {
     start = run.cutoff - site.packing_minutes

@@ -16,7 +16,7 @@ import ./chain { Chain, Source, Stock, has_record }
 import ./minutes { Minute }
 import ./pickups { Pairing, Pickup, are_pickups_at, capacity, pickups_at }
 import ./plans { Plan, best_plan, is_allowed }
-import ./rules { route_of }
+import ./rules { site_and_runs }
 
 pub fn quote_for(
   chain: Chain,

@@ -6,7 +6,7 @@ import ./basket_rules { are_listed, can_send, has_sites, is_known }
 import ./chain { Chain, Place, Source, Stock, StockChange, has_even_lists }
 import ./minutes { Minute }
 import ./reservations { Refusal }
-import ./rules { free_units, route_of }
+import ./rules { free_units, site_and_runs }
 
 pub data Payment { chain: Chain, branch: Int, quote: Quote, paid_at: Minute }
 
@@ -19,7 +19,7 @@ pub spec fn is_a_quote(quote: Quote) -> Bool {
 // Whether the units are on hand and unreserved, or will be in time to be packed for the run.
 pub spec fn Payment.has_free(self, parcel: Parcel, item: Item) -> Bool {
   if not is_known(@chain, @branch, item.product) { return false }
-  site = route_of(@chain, @branch, parcel.source).0
+  site = site_and_runs(@chain, @branch, parcel.source).0
   stock = site.stock[item.product]
   item.quantity + stock.reserved <= stock.on_hand or any start: Minute {
     site.hours.can_pack(start, parcel.run.cutoff, site.packing_minutes)
@@ -29,7 +29,7 @@ pub spec fn Payment.has_free(self, parcel: Parcel, item: Item) -> Bool {
 
 pub spec fn Payment.can_count(self, parcel: Parcel, item: Item) -> Bool {
   is_known(@chain, @branch, item.product)
-    and route_of(@chain, @branch, parcel.source).0.stock[item.product].reserved + item.quantity
+    and site_and_runs(@chain, @branch, parcel.source).0.stock[item.product].reserved + item.quantity
       <= 0xffff_ffff
 }
 
@@ -119,7 +119,7 @@ pub spec fn Payment.reserves_item(self, change: StockChange, source: Source, ite
     and change.product == item.product
     and is_raised(
       change.stock,
-      route_of(@chain, @branch, source).0.stock[item.product],
+      site_and_runs(@chain, @branch, source).0.stock[item.product],
       item.quantity,
     )
 }

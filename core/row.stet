@@ -7,7 +7,7 @@ import ./bit_sets { add_lanes, has_product, lanes, lanes_below, set_product }
 import ./chain { Branch, Promise, Site, Source, stock_bytes }
 import ./changes { Group, add_groups, are_in_order, has_label }
 import ./expected {
-  Item, a_label_moves_with_its_kind, a_settled_kind_decides, kinds_have_their_flags,
+  ProductState, a_label_moves_with_its_kind, a_settled_kind_decides, kinds_have_their_flags,
   offer_of_restock,
 }
 import ./kinds { Flags, Kind, Outlook, Prospects, an_outlook_lasts, beats }
@@ -44,7 +44,7 @@ pub spec fn Row.matches(self, branch: Branch, warehouse: Site) -> Bool {
 
 // The promise that its routes and stock should give.
 pub spec fn Row.expected(self, network: Network, product: Int) -> Promise? {
-  @routes.promise(@item(network, product), network.now)
+  @routes.promise(@state_of(network, product), network.now)
 }
 
 type Found { product: Int, promise: Promise? }
@@ -90,7 +90,7 @@ pub fn Row.new(branch: Branch, warehouse: Site, now: Minute) -> Row {
 
 inline fn Row.kind_of(self, network: Network, product: Size) -> Kind {
   proved require @can_read(network, product)
-  claim result == @item(network, product).kind()
+  claim result == @state_of(network, product).kind()
 
   proof bits_show_readiness(@shelf, product)
   proof kinds_repeat_the_fields(network, @routes.warehouse, product)
@@ -106,7 +106,7 @@ pub inline fn Row.promise(self, network: Network, product: Size) -> Promise? {
 
   kind = @kind_of(network, product)
   proof a_settled_kind_decides(
-    @item(network, product),
+    @state_of(network, product),
     @routes.from_shelf.route,
     @routes.from_warehouse.route,
     network.now,
@@ -129,7 +129,7 @@ inline fn Row.label(self, network: Network, product: Size) -> (Offer, Found?) {
   claim result.1 is none or result.1 == Found { product, promise: @expected(network, product) }
 
   proof a_settled_kind_decides(
-    @item(network, product),
+    @state_of(network, product),
     @routes.from_shelf.route,
     @routes.from_warehouse.route,
     network.now,
@@ -141,14 +141,14 @@ inline fn Row.label(self, network: Network, product: Size) -> (Offer, Found?) {
 }
 
 simd fn Row.promise_with_restocks(self, network: Network, product: Size, kind: Kind) -> Promise? {
-  spec item = @item(network, product)
+  spec state = @state_of(network, product)
 
-  proved require @can_read(network, product) and kind == item.kind()
+  proved require @can_read(network, product) and kind == state.kind()
   claim result == @expected(network, product)
 
-  proof kinds_have_their_flags(item)
+  proof kinds_have_their_flags(state)
   proof kinds_repeat_the_fields(network, @routes.warehouse, product)
-  proof unfold item.promise(@routes.from_shelf.route, @routes.from_warehouse.route, network.now)
+  proof unfold state.promise(@routes.from_shelf.route, @routes.from_warehouse.route, network.now)
   is_cold = kind & kinds.cold != 0
   var best = @outlook.promise_without_restocks(kind)
   var offer = label_of(best)
@@ -365,7 +365,7 @@ inline fn Row.mark_or_suspect(
         == (old self).will_change(edits, routes_after, step.before, step.after, product)
   } by {
     kind_decides_change(
-      (old self).item(step.before, product),
+      (old self).state_of(step.before, product),
       old @routes,
       routes_after,
       new_routes is not none,
@@ -479,7 +479,7 @@ inline fn Row.follow_kinds(self, next: Outlook, has_new_routes: Bool, edit step:
   claim step.are_suspects_shared() and step.marks_only_below(step.shared_products())
   claim every product in old step.suspects { step.suspects.has(product) }
   claim every product in 0..step.shared_products() {
-    kind = @item(step.before, product).kind()
+    kind = @state_of(step.before, product).kind()
     has_product(step.changed, product)
         == (next.prospects.label(kind) != @outlook.prospects.label(kind))
       and if is_doubtful(kind, @outlook.prospects, next.prospects, has_new_routes) {
@@ -501,7 +501,7 @@ inline fn Row.follow_kinds(self, next: Outlook, has_new_routes: Bool, edit step:
     invariant step.are_suspects_shared() and step.marks_only_below(min(products, at * lanes))
     invariant every product in old step.suspects { step.suspects.has(product) }
     invariant every product in 0..min(products, at * lanes) {
-      kind = @item(step.before, product).kind()
+      kind = @state_of(step.before, product).kind()
       has_product(step.changed, product) == has_bit(moved, kind)
         and if has_bit(doubtful, kind) { step.suspects.has(product) }
     }
@@ -518,7 +518,7 @@ pub inline fn Row.prefetch(self, product: Size) { @shelf.blocks.prefetch(product
 inline fn Row.flags_at(self, network: Network, at: Size) -> Flags {
   proved require @fits(network) and at * lanes < network.products
   claim every product in at * lanes..min((at + 1) * lanes, network.products) {
-    result.kind_at(product - at * lanes) == @item(network, product).kind()
+    result.kind_at(product - at * lanes) == @state_of(network, product).kind()
   } by {
     bits_show_readiness(@shelf, product)
     bits_show_readiness(network.depots[@routes.warehouse].supply, product)

@@ -39,7 +39,7 @@ pub spec fn can_be_kept(
 ) -> Bool {
   require has_record(chain, branch, product)
 
-  (site, runs) = route_of(chain, branch, promise.source)
+  (site, runs) = site_and_runs(chain, branch, promise.source)
   now <= promise.order_by and any run in runs {
     run.arrival == promise.arrival and every ordered in now..=promise.order_by {
       can_take(site, site.stock[product], chain.must_stay_cold[product], run, ordered)
@@ -58,7 +58,7 @@ pub spec fn is_unbeaten(
 ) -> Bool {
   require has_record(chain, branch, product)
 
-  (site, runs) = route_of(chain, branch, source)
+  (site, runs) = site_and_runs(chain, branch, source)
   every run in runs {
     every ordered: Minute {
       if now <= ordered
@@ -86,7 +86,7 @@ pub spec fn is_right(
     and is_unbeaten(promise, chain, branch, product, :warehouse, now)
 }
 
-pub spec fn route_of(chain: Chain, branch: Size, source: Source) -> (Site, [Run]) {
+pub spec fn site_and_runs(chain: Chain, branch: Size, source: Source) -> (Site, [Run]) {
   require branch < chain.branches.size, chain.branches[branch].warehouse < chain.warehouses.size
 
   here = chain.branches[branch]

@@ -148,17 +148,19 @@ pub spec fn differs_only_in_stock(next: Chain, chain: Chain) -> Bool {
   next.must_stay_cold == chain.must_stay_cold
     and next.warehouses.size == chain.warehouses.size
     and next.branches.size == chain.branches.size
-    and (every at, site in chain.warehouses { is_restocked(next.warehouses[at], site) })
+    and (every at, site in chain.warehouses {
+      site_differs_only_in_stock(next.warehouses[at], site)
+    })
     and every at, branch in chain.branches {
       other = next.branches[at]
-      is_restocked(other.shelf, branch.shelf)
+      site_differs_only_in_stock(other.shelf, branch.shelf)
         and other.shelf_runs == branch.shelf_runs
         and other.warehouse == branch.warehouse
         and other.warehouse_runs == branch.warehouse_runs
     }
 }
 
-spec fn is_restocked(next: Site, site: Site) -> Bool {
+spec fn site_differs_only_in_stock(next: Site, site: Site) -> Bool {
   next.hours == site.hours
     and next.packing_minutes == site.packing_minutes
     and next.stock.size == site.stock.size

@@ -45,7 +45,7 @@ proof fn no_promise_beats_the_answer(
       promise.source,
     )
 
-  (site, runs) = route_of(order.chain, order.branch, promise.source)
+  (site, runs) = site_and_runs(order.chain, order.branch, promise.source)
   is_cold = order.chain.must_stay_cold[product]
   if runs.first_where(
     each => each.arrival == promise.arrival

@@ -51,7 +51,7 @@ spec fn describe(order: Order, needs: [Need], shelf: [Pickup], warehouse: [Picku
 // `can_send`, in terms of a deadline and capacities.
 spec fn fits(parcel: Parcel, chain: Chain, branch: Int, ordered: Minute) -> Bool {
   if not has_sites(chain, branch) or parcel.items.size == 0 { return false }
-  (site, runs) = route_of(chain, branch, parcel.source)
+  (site, runs) = site_and_runs(chain, branch, parcel.source)
   deadline = site.hours.deadline(parcel.run.cutoff, site.packing_minutes) else return false
   runs.has(parcel.run)
     and ordered <= deadline
@@ -138,7 +138,7 @@ proof fn a_plan_can_be_kept(
 
 spec fn pickup_of(quote: Quote, source: Source, order: Order) -> Pickup? {
   if not has_sites(order.chain, order.branch) { return none }
-  (site, _) = route_of(order.chain, order.branch, source)
+  (site, _) = site_and_runs(order.chain, order.branch, source)
   run = (try parcel_from(quote, source)).run
   Pickup { run, deadline: try site.hours.deadline(run.cutoff, site.packing_minutes) }
 }

@@ -6,8 +6,8 @@ spec fn Routes.prospects(self, now: Minute) -> Prospects {
   Prospects.of(@from_shelf.route, @from_warehouse.route, now)
 }
 
-spec fn Routes.promise(self, item: Item, now: Minute) -> Promise? {
-  item.promise(@from_shelf.route, @from_warehouse.route, now)
+spec fn Routes.promise(self, state: ProductState, now: Minute) -> Promise? {
+  state.promise(@from_shelf.route, @from_warehouse.route, now)
 }
 
 spec fn Routes.matches(self, branch: Branch, warehouse: Site) -> Bool {
@@ -16,18 +16,18 @@ spec fn Routes.matches(self, branch: Branch, warehouse: Site) -> Bool {
     and @from_warehouse.route == Route.of(warehouse, branch.warehouse_runs)
 }
 
-spec fn item_in(network: Network, warehouse: Size, on_shelf: Int, product: Int) -> Item {
+spec fn state_in(network: Network, warehouse: Size, on_shelf: Int, product: Int) -> ProductState {
   at_warehouse = if network.depots.get(warehouse) is some(depot) {
     depot.supply.ready(product)
   } else {
     no_time
   }
 
-  Item { on_shelf, at_warehouse, is_cold: network.is_cold(product) }
+  ProductState { on_shelf, at_warehouse, is_cold: network.is_cold(product) }
 }
 
-spec fn Row.item(self, network: Network, product: Int) -> Item {
-  item_in(network, @routes.warehouse, @shelf.ready(product), product)
+spec fn Row.state_of(self, network: Network, product: Int) -> ProductState {
+  state_in(network, @routes.warehouse, @shelf.ready(product), product)
 }
 
 // Whether it can be read with this network, for the products that both have.
@@ -70,10 +70,10 @@ spec fn Row.is_untouched(
   after: Network,
   product: Size,
 ) -> Bool {
-  item = @item(before, product)
-  item == item_in(after, warehouse, ready_after(edits, product, item.on_shelf), product)
-    and not lapses(item.on_shelf, before.now, after.now)
-    and not lapses(item.at_warehouse, before.now, after.now)
+  state = @state_of(before, product)
+  state == state_in(after, warehouse, ready_after(edits, product, state.on_shelf), product)
+    and not lapses(state.on_shelf, before.now, after.now)
+    and not lapses(state.at_warehouse, before.now, after.now)
 }
 
 // Whether a product's label will be another, once the row has these edits and routes.
@@ -85,9 +85,9 @@ spec fn Row.will_change(
   after: Network,
   product: Size,
 ) -> Bool {
-  item =
-    item_in(after, routes.warehouse, ready_after(edits, product, @shelf.ready(product)), product)
-  label_of(routes.promise(item, after.now)) != label_of(@expected(before, product))
+  state =
+    state_in(after, routes.warehouse, ready_after(edits, product, @shelf.ready(product)), product)
+  label_of(routes.promise(state, after.now)) != label_of(@expected(before, product))
 }
 
 // Whether there's a mask for each block, as `add_groups` wants them, and only products below `end`
@@ -106,7 +106,7 @@ spec fn is_doubtful(kind: Kind, before: Prospects, after: Prospects, has_new_rou
 
 // An untouched product that isn't doubtful changes its label just when its kind does.
 proof fn kind_decides_change(
-  item: Item,
+  state: ProductState,
   routes: Routes,
   next: Routes,
   has_new_routes: Bool,
@@ -117,17 +117,17 @@ proof fn kind_decides_change(
 
   require has_new_routes or identical(routes, next)
 
-  claim lapses(item.on_shelf, then, now)
-    or lapses(item.at_warehouse, then, now)
-    or is_doubtful(item.kind(), before, after, has_new_routes)
-    or (label_of(routes.promise(item, then)) == label_of(next.promise(item, now)))
-      == (before.label(item.kind()) == after.label(item.kind()))
+  claim lapses(state.on_shelf, then, now)
+    or lapses(state.at_warehouse, then, now)
+    or is_doubtful(state.kind(), before, after, has_new_routes)
+    or (label_of(routes.promise(state, then)) == label_of(next.promise(state, now)))
+      == (before.label(state.kind()) == after.label(state.kind()))
 
-  a_settled_kind_decides(item, routes.from_shelf.route, routes.from_warehouse.route, then)
-  a_settled_kind_decides(item, next.from_shelf.route, next.from_warehouse.route, now)
-  if not lapses(item.on_shelf, then, now) and not lapses(item.at_warehouse, then, now) {
+  a_settled_kind_decides(state, routes.from_shelf.route, routes.from_warehouse.route, then)
+  a_settled_kind_decides(state, next.from_shelf.route, next.from_warehouse.route, now)
+  if not lapses(state.on_shelf, then, now) and not lapses(state.at_warehouse, then, now) {
     a_label_moves_with_its_kind(
-      item, routes.from_shelf.route, routes.from_warehouse.route, then, now,
+      state, routes.from_shelf.route, routes.from_warehouse.route, then, now,
     )
   }
 }
