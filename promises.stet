@@ -10,7 +10,7 @@ import ./core/basket
 import ./core/basket_rules
 import ./core/board
 import ./core/chain as records
-import ./core/changes
+import ./core/changed_labels
 import ./core/hours
 import ./core/minutes
 import ./core/plain
@@ -32,7 +32,7 @@ pub type StockChange = records.StockChange
 pub type Source = records.Source
 pub type Promise = records.Promise
 pub type Board = board.Board
-pub type Changes = changes.Changes
+pub type Changes = changed_labels.Changes
 pub type Problem = board.Problem
 pub type UnknownRecord = board.UnknownRecord
 pub type Line = basket.Line

@@ -15,7 +15,7 @@ import ./core/basket_rules {
 }
 import ./core/board { Board, differs_only_in_stock }
 import ./core/chain { Chain, Place, Promise, Run, Source, Stock, StockChange, has_record }
-import ./core/changes { Changes }
+import ./core/changed_labels { Changes }
 import ./core/minutes { Minute }
 import ./core/plain
 import ./core/quotes { a_parcel_can_be_ordered_sooner }
@@ -242,17 +242,17 @@ pub fn labels_of_refresh(edit board: Board, chain: Chain, now: Minute) -> List<(
 pub proof fn an_unchanged_label_is_never_reported(
   before: Board,
   board: Board,
-  changes: Changes,
+  reported: Changes,
   branch: Size,
   product: Size,
 ) {
-  require board.differs_by(before, changes)
+  require board.differs_by(before, reported)
   require before.covers(branch, product), board.covers(branch, product)
 
   spec (was, promise) = (before.promise(branch, product), board.promise(branch, product))
 
   claim if promise?.arrival == was?.arrival and promise?.order_by == was?.order_by {
-    not changes.has(branch, product)
+    not reported.has(branch, product)
   }
 }
 
@@ -435,21 +435,21 @@ spec fn is_in_order(labels: [(Size, Size)]) -> Bool {
   }
 }
 
-fn labels_in(take changes: Changes) -> List<(Size, Size)> {
+fn labels_in(take reported: Changes) -> List<(Size, Size)> {
   claim terminates
-  claim is_in_order(result) and result.size == changes.left()
+  claim is_in_order(result) and result.size == reported.left()
   claim every branch: Size {
     every product: Size {
-      result.has((branch, product)) == changes.has(branch, product)
+      result.has((branch, product)) == reported.has(branch, product)
     }
   }
 
   var labels = List<(Size, Size)>()
-  for label in take changes {
-    invariant labels.size + _rest.left() == (old changes).left()
+  for label in take reported {
+    invariant labels.size + _rest.left() == (old reported).left()
     invariant every branch: Size {
       every product: Size {
-        (old changes).has(branch, product)
+        (old reported).has(branch, product)
             == (labels.has((branch, product)) or _rest.has(branch, product))
           and if _rest.has(branch, product) {
             every given in labels { given < (branch, product) }

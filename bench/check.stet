@@ -12,13 +12,13 @@ import ./made_up {
 fn count_mistakes(
   before: Board,
   board: Board,
-  take changes: Changes,
+  take reported: Changes,
   chain: Chain,
   now: Minute,
 ) -> Int {
   products = chain.must_stay_cold.size
   var is_reported = List.filled(chain.branches.size * products, false)
-  for (branch, product) in take changes { is_reported[branch * products + product] = true }
+  for (branch, product) in take reported { is_reported[branch * products + product] = true }
 
   parallel
     .filled_by(chain.branches.size, branch => {
@@ -64,8 +64,8 @@ fn main() -> u8 {
   }
 
   (before, now) = (copy board, Minute(first_midnight + 11 * hour))
-  changes = move_on(edit board, edit chain, edit rng, shape, now)
-  mistakes = count_mistakes(before, board, changes, chain, now)
+  reported = move_on(edit board, edit chain, edit rng, shape, now)
+  mistakes = count_mistakes(before, board, reported, chain, now)
   Console.print("{mistakes} differences from the plain version")
   u8(mistakes > 0)
 }

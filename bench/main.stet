@@ -8,9 +8,9 @@ import ./made_up { apply, day, first_midnight, made_up_chain, made_up_changes, r
 // Stands in for the website. The sum lets two builds' answers be compared.
 type Website { labels: Int = 0, sum: Int = 0 }
 
-fn Website.publish(edit self, board: Board, take changes: Changes) {
+fn Website.publish(edit self, board: Board, take reported: Changes) {
   var labels = 0, sum = 0
-  for (branch, product) in take changes {
+  for (branch, product) in take reported {
     labels += 1
     sum +%= branch +% product
     if board.promise(branch, product) is some(promise) {
@@ -35,14 +35,14 @@ fn main() -> u8 {
     start = Clock.monotonic()
     apply(news, edit chain)
     edited = Clock.monotonic()
-    changes = if shape.call is :update and now > first_midnight {
+    reported = if shape.call is :update and now > first_midnight {
       board.update(news, Minute(now))
     } else {
       board.refresh(chain, Minute(now))
     }
 
     refreshed = Clock.monotonic()
-    website.publish(board, changes)
+    website.publish(board, reported)
 
     editing += edited - start
     refreshes.push(refreshed - edited)

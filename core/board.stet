@@ -4,7 +4,7 @@ part proofs/board
 
 import parallel
 import ./chain { Chain, Promise, Site, Stock, StockChange, has_record }
-import ./changes { Changes, Group, are_in_order, are_parts_in_order, changes_of, has_label }
+import ./changed_labels { Changes, Group, are_in_order, are_parts_in_order, has_label, report_of }
 import ./edits { Edits, edits_at }
 import ./expected { is_the_plain_promise }
 import ./minutes { Minute }
@@ -109,11 +109,11 @@ pub spec fn Board.has_new_label(self, before: Board, branch: Size, product: Size
   @label(branch, product) != before.label(branch, product)
 }
 
-// Whether the changes are just the labels that are new since `before`, or have changed.
-pub spec fn Board.differs_by(self, before: Board, changes: Changes) -> Bool {
+// Whether the reported labels are just those that are new since `before`, or have changed.
+pub spec fn Board.differs_by(self, before: Board, reported: Changes) -> Bool {
   every branch: Size {
     every product: Size {
-      changes.has(branch, product) == @has_new_label(before, branch, product)
+      reported.has(branch, product) == @has_new_label(before, branch, product)
     }
   }
 }
@@ -162,9 +162,10 @@ fn new_rows(chain: Chain, first: Size, network: Network) -> List<Row> {
   })
 }
 
-// Gives the same promises and labels as making these changes, in order, to the chain that the board
-// last saw, and refreshing with that at the later of `now` and the board's own minute. It's much
-// quicker for a few changes, since it doesn't read the other records. A failure changes nothing.
+// Takes changes to stock, and returns the labels that changed. It gives the same promises and
+// labels as making those changes, in order, to the chain that the board last saw, and refreshing
+// with that at the later of `now` and the board's own minute. It's much quicker for a few changes,
+// since it doesn't read the other records. A failure changes nothing.
 pub fn Board.update(edit self, changes: [StockChange], now: Minute) -> Changes fails UnknownRecord {
   claim never panics except [Network.new]
   claim terminates
@@ -209,7 +210,9 @@ fn Board.report(
 ) -> Changes {
   proved require known_branches == min(@rows.size, before.rows.size)
     and are_parts_in_order(parts, known_branches)
-  proved require have_changes(parts, @rows, before.rows, known_branches, before.network, @network)
+  proved require have_changed_labels(
+    parts, @rows, before.rows, known_branches, before.network, @network,
+  )
   claim @differs_by(before, result)
 
   // The caller will read these on this core, and would wait for each in turn.
@@ -217,7 +220,7 @@ fn Board.report(
     for group in groups { @rows[group.branch].prefetch(group.first) }
   }
 
-  changes_of(parts, known_branches, @rows.size, @network.products)
+  report_of(parts, known_branches, @rows.size, @network.products)
 }
 
 // There are enough parts to keep the cores evenly busy, and few enough to be cheap to set up.
@@ -232,7 +235,7 @@ fn step_rows(edit rows: [Row], before: Network, after: Network, news: News) -> L
   claim never panics
   claim every at, row in rows { has_stepped(row, (old rows)[at], at, news, after) }
   claim are_parts_in_order(result, rows.size)
-  claim have_changes(result, rows, old rows, rows.size, before, after)
+  claim have_changed_labels(result, rows, old rows, rows.size, before, after)
 
   part_size = max(rows.size.ceil_div(most_parts), 1)
   var parts = List.filled(rows.size.ceil_div(part_size), List<Group>())
@@ -246,7 +249,7 @@ fn step_rows(edit rows: [Row], before: Network, after: Network, news: News) -> L
     }
 
     invariant are_parts_in_order(parts[..part], min(part * part_size, rows.size))
-    invariant have_changes(
+    invariant have_changed_labels(
       parts[..part],
       rows,
       old rows,
@@ -274,12 +277,12 @@ inline fn step_part(
   claim never panics
   claim every i, row in rows { has_stepped(row, (old rows)[i], first + i, news, after) }
   claim are_in_order(result, first, first + rows.size)
-  claim has_changes(result, rows, old rows, first, rows.size, before, after)
+  claim has_changed_labels(result, rows, old rows, first, rows.size, before, after)
 
   var step = Step(before, after)
   for done, edit row in rows {
     invariant are_in_order(step.groups, first, first + done)
-    invariant has_changes(step.groups, rows, old rows, first, done, before, after)
+    invariant has_changed_labels(step.groups, rows, old rows, first, done, before, after)
 
     step_row(edit row, first + done, news, edit step)
   }

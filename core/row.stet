@@ -5,7 +5,7 @@ part proofs/row
 
 import ./bit_sets { add_lanes, has_product, lanes, lanes_below, set_product }
 import ./chain { Branch, Promise, Site, Source, stock_bytes }
-import ./changes { Group, add_groups, are_in_order, has_label }
+import ./changed_labels { Group, add_groups, are_in_order, has_label }
 import ./expected {
   ProductState, a_label_moves_with_its_kind, a_settled_kind_decides, kinds_have_their_flags,
   offer_of_restock,

@@ -130,6 +130,6 @@ test "a chain with more branches than parts is reported in order" {
   }
 
   expect expected.size > 100
-  changes = if each(false, true) { board.update([], now) } else { board.refresh(chain, now) }
-  expect changes.list() == expected
+  reported = if each(false, true) { board.update([], now) } else { board.refresh(chain, now) }
+  expect reported.list() == expected
 }

@@ -139,22 +139,22 @@ test "exactly the labels that differ are reported, as the chain changes" (seed: 
       take_step(edit chain, edit now, edit world, other)
     }
 
-    changes = board.refresh(chain, now)
-    expect_exact(board, changes, chain, now, edit shown)
+    reported = board.refresh(chain, now)
+    expect_exact(board, reported, chain, now, edit shown)
   }
 }
 
 fn expect_exact(
   board: Board,
-  take changes: Changes,
+  take reported: Changes,
   chain: Chain,
   now: Minute,
   edit shown: Map<(Size, Size), Label>,
 ) {
   current = labels(chain, now)
   expected = current.keys().filter(key => not shown.has(key) or shown[key] != current[key])
-  expect changes.count() == expected.size
-  expect (take changes).list() == expected
+  expect reported.count() == expected.size
+  expect (take reported).list() == expected
   for (branch, product), _ in current {
     expect board.promise(branch, product) == promise_for(chain, branch, product, now)
   }
@@ -206,23 +206,23 @@ test "an update is the same as editing the chain and refreshing" (seed: u32, ste
 
 test "the count is of the labels that haven't been given out yet" {
   var world = World(1), board = Board()
-  var changes = board.refresh(world.chain(2, 70), world.minute())
+  var reported = board.refresh(world.chain(2, 70), world.minute())
   for left in reverse 0..140 {
-    expect changes.next() is not none
-    expect changes.count() == left
+    expect reported.next() is not none
+    expect reported.count() == left
   }
 
-  expect changes.next() is none and changes.next() is none and changes.count() == 0
+  expect reported.next() is none and reported.next() is none and reported.count() == 0
 }
 
 test "the count falls with each label, through old branches and then new ones" (seed: u32) {
   var world = World(seed), board = Board()
   _ = board.refresh(world.chain(3, 70), world.minute())
-  var changes = board.refresh(world.chain(5, 130), world.minute())
-  var left = changes.count()
-  while changes.next() is not none {
+  var reported = board.refresh(world.chain(5, 130), world.minute())
+  var left = reported.count()
+  while reported.next() is not none {
     left -= 1
-    expect changes.count() == left
+    expect reported.count() == left
   }
 
   expect left == 0

@@ -53,7 +53,7 @@ spec fn has_stepped(row: Row, was: Row, at: Size, news: News, after: Network) ->
 
 // Whether the groups have just the changed labels of the first `count` rows, which are those of the
 // branches from `first` on.
-spec fn has_changes(
+spec fn has_changed_labels(
   groups: [Group],
   rows: [Row],
   were: [Row],
@@ -74,7 +74,7 @@ spec fn has_changes(
 }
 
 // The same of several lists of groups, from the first branch on.
-spec fn have_changes(
+spec fn have_changed_labels(
   parts: [List<Group>],
   rows: [Row],
   were: [Row],

@@ -92,7 +92,8 @@ pub inline fn add_groups(edit groups: List<Group>, branch: Size, changed: [u64])
   }
 }
 
-// A `for` loop gives each one's branch and product, in that order.
+// The labels that a refresh or an update reports, and not the changes to stock that caused them. A
+// `for` loop gives each one's branch and product, in that order.
 pub type Changes {
   // The groups of the branches that the board already had, in order.
   parts: List<List<Group>>,
@@ -142,7 +143,7 @@ spec fn Changes.has_later(self, branch: Size, product: Size) -> Bool {
     or any at in @part + 1..@parts.size { has_label(@parts[at], branch, product) }
 }
 
-pub fn changes_of(
+pub fn report_of(
   take parts: List<List<Group>>,
   known_branches: Size,
   branches: Size,
