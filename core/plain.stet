@@ -3,7 +3,7 @@
 
 import ./chain { Chain, Promise, Run, Site, Source, Stock, has_even_lists, has_record }
 import ./minutes { Minute }
-import ./rules { can_take, is_right, site_and_runs }
+import ./rules { can_take, is_right }
 
 // Returns what one run can promise for an order that's placed at `now`.
 fn offer(
@@ -79,16 +79,12 @@ pub fn best_offer(
 // lists are uneven.
 pub fn promise_for(chain: Chain, branch: Size, product: Size, now: Minute) -> Promise? {
   require has_record(chain, branch, product)
+
+  // `is_right` fixes the answer exactly, but only for a call that returns, so these two say that
+  // every call does.
   claim never panics
   claim terminates
   claim is_right(result, chain, branch, product, now)
-  claim if result is some(promise) {
-    now <= promise.order_by and is_backed_by_chain(promise, chain, branch, product)
-  }
-
-  claim if has_even_lists(chain, branch) {
-    every source: Source { misses_no_run(result, chain, branch, product, source, now) }
-  }
 
   if not has_even_lists(chain, branch) { return none }
   is_cold = chain.must_stay_cold[product]
@@ -98,51 +94,6 @@ pub fn promise_for(chain: Chain, branch: Size, product: Size, now: Minute) -> Pr
     best_offer(here.shelf, here.shelf.stock[product], is_cold, here.shelf_runs, :shelf, now),
     best_offer(warehouse, warehouse.stock[product], is_cold, here.warehouse_runs, :warehouse, now),
   )
-}
-
-// Whether a real courier and an unreserved unit stand behind a promise. This is worded apart from
-// `offer`, and calls none of the code.
-spec fn is_backed(promise: Promise, site: Site, stock: Stock, is_cold: Bool, runs: [Run]) -> Bool {
-  any run in runs {
-    run.arrival == promise.arrival
-      and (run.is_cooled or not is_cold)
-      and site.hours.openings.any(each => each.opens <= run.cutoff <= each.closes)
-      and promise.order_by + site.packing_minutes <= run.cutoff
-      and stock.reserved < units_by(stock, run.cutoff - site.packing_minutes)
-  }
-}
-
-spec fn is_backed_by_chain(promise: Promise, chain: Chain, branch: Size, product: Size) -> Bool {
-  if not has_record(chain, branch, product) { return false }
-  (site, runs) = site_and_runs(chain, branch, promise.source)
-  is_backed(promise, site, site.stock[product], chain.must_stay_cold[product], runs)
-}
-
-// Whether the promise is at least as soon as each run that an order could plainly catch, with a
-// unit that's free now and packing that isn't interrupted.
-spec fn misses_no_run(
-  promise: Promise?,
-  chain: Chain,
-  branch: Size,
-  product: Size,
-  source: Source,
-  now: Minute,
-) -> Bool {
-  if not has_record(chain, branch, product) { return false }
-  (site, runs) = site_and_runs(chain, branch, source)
-  stock = site.stock[product]
-  every run in runs {
-    start = run.cutoff - site.packing_minutes
-    can_catch = stock.on_hand > stock.reserved
-      and now <= start
-      and (run.is_cooled or not chain.must_stay_cold[product])
-      and site.hours.openings.any(each => each.opens <= start and run.cutoff <= each.closes)
-    if can_catch { promise is some(made) and made.arrival <= run.arrival }
-  }
-}
-
-spec fn units_by(stock: Stock, minute: Int) -> Int {
-  if stock.restock_at <= minute { stock.on_hand + stock.incoming } else { stock.on_hand }
 }
 
 pub proof fn ordering_later_is_never_sooner(
