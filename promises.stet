@@ -61,10 +61,10 @@ pub fn moment_of(minute: Minute) -> Moment {
   minutes.moment_of(minute)
 }
 
-// Works out one promise by the plain version, as for a last check before an order is paid for.
-// Returns none if no courier can deliver the product, or if the cold list, the branch's shelf and
-// its warehouse don't all have the same number of products. It panics if the chain lacks the
-// branch, its warehouse or their records of the product.
+// Works out one promise by the plain version, with no board. Returns none if no courier can deliver
+// the product, or if the cold list, the branch's shelf and its warehouse don't all have the same
+// number of products. It panics if the chain lacks the branch, its warehouse or their records of
+// the product. The last check of an order that's being paid for is `reservation_for`.
 pub fn promise_for(chain: Chain, branch: Size, product: Size, now: Minute) -> Promise? {
   require records.has_record(chain, branch, product)
   claim never panics

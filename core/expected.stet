@@ -4,8 +4,9 @@
 import ./chain { Chain, Promise, Run, Site, Source, Stock, has_even_lists, has_record }
 import ./kinds { Kind, Prospects, kind_with }
 import ./minutes { Minute, no_time }
+import ./offers { Offer, label_of, no_offer }
 import ./plain
-import ./route { Offer, Route, choose, is_offer, label_of, no_offer, offer_after_waiting }
+import ./route { Route, choose, is_offer, offer_after_waiting }
 import ./supply { free_now, is_restock, lapses, readiness_of }
 
 // All that a promise needs to know of its product.

@@ -4,7 +4,8 @@
 import masks
 import ./chain { Promise, Source }
 import ./minutes { Minute, no_time }
-import ./route { Offer, Route, choose, is_better, no_offer, offer_after_waiting }
+import ./offers { Offer, no_offer }
+import ./route { Route, choose, is_better, offer_after_waiting }
 import ./timetable { Timetable }
 
 const kinds = 16

@@ -3,12 +3,7 @@
 import ./chain { Promise, Run, Site, Source }
 import ./hours { Hours }
 import ./minutes { Minute, no_time }
-
-// What an order gets, as plain numbers that fit in lanes. The arrival is `no_time` if no run is
-// left.
-pub data Offer { arrival: i32, order_by: i32 }
-
-pub const no_offer = Offer { arrival: no_time, order_by: no_time }
+import ./offers { Offer, no_offer }
 
 // All that a site's offers depend on, apart from its stock.
 pub data Route { hours: Hours, packing_minutes: u32, runs: List<Run> }
@@ -35,12 +30,6 @@ pub spec fn choose(shelf: Offer, warehouse: Offer) -> Promise? {
   }
 
   Promise { arrival: try Minute.of(offer.arrival), order_by: try Minute.of(offer.order_by), source }
-}
-
-// What the website shows of a promise, which is all but its source.
-pub inline fn label_of(promise: Promise?) -> Offer {
-  made = promise else return no_offer
-  Offer { arrival: made.arrival, order_by: made.order_by }
 }
 
 // What one run offers, for a unit that can be packed from `ready` on.

@@ -14,7 +14,8 @@ import ./kinds { Flags, Kind, Outlook, Prospects, an_outlook_lasts, beats }
 import ./memory
 import ./minutes { Minute, no_time }
 import ./network { Network, kinds_repeat_the_fields }
-import ./route { Offer, Route, label_of, no_offer }
+import ./offers { Offer, label_of, no_offer }
+import ./route { Route }
 import ./supply { Edit, Readiness, Supply, bits_show_readiness, lapses, ready_after }
 import ./timetable { Timetable }
 

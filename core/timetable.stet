@@ -8,7 +8,8 @@ import ./chain { Run, Site, run_bytes }
 import ./hours { Opening, opening_bytes }
 import ./memory { prefetch_start }
 import ./minutes { no_time }
-import ./route { Offer, Route, no_offer }
+import ./offers { Offer, no_offer }
+import ./route { Route }
 
 // A search compares this many deadlines at once.
 const page_size = 16
