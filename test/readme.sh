@@ -1,66 +1,7 @@
 #!/bin/sh
 set -e
-# Callers copy README.md's payment example, so this tests its very text, as the body of `pay`.
+# Checks that tests/readme_payment.tests has the very text of README.md's payment example.
 
-mkdir -p tmp/readme
-trap 'rm -r tmp/readme' EXIT
-{
-  echo 'import promises { Board, Chain, Line }'
-  echo 'fn pay(edit board: Board, edit chain: Chain, lines: [Line]) {'
-  sed -n '/^### Paying for it/,/^```$/p' README.md | sed '1,/^```stet$/d; $d; s/^./  &/'
-  echo '}'
-} > tmp/readme/payment.stet
-
-cat > tmp/readme/payment.tests <<'END'
-import promises { Minute, promise_for }
-import random
-import system { FakeStdout }
-import ../../tests/pharmacy { insulin, lines_of, pharmacy }
-
-// Pays for a basket, and returns the labels that the example prints, which stands for storing them.
-fn passed_on(edit board: Board, edit chain: Chain, lines: [Line]) -> List<Text> {
-  var stdout = FakeStdout.new()
-  with Console = edit stdout { pay(edit board, edit chain, lines) }
-  printed = stdout.out.utf8_lossy()
-  printed.lines().filter(line => line.contains(" at ")).map(line => "{line}")
-}
-
-test "paying for the last insulin passes on its label" {
-  var board = Board(), chain = pharmacy()
-  _ = board.refresh(chain, 540)
-  expect passed_on(edit board, edit chain, lines_of([(52, insulin)])) == ["1 at 0: unavailable"]
-}
-
-// Every label, worked out with no board.
-fn labels_at(chain: Chain, now: Minute) -> List<Text> {
-  var labels = List<Text>()
-  for branch in 0..chain.branches.size {
-    for product in 0..chain.must_stay_cold.size {
-      promise = promise_for(chain, branch, product, now)
-      label = promise.map(made => "{made.arrival}, order by {made.order_by}")
-      labels.push("{product} at {branch}: {label else "unavailable"}")
-    }
-  }
-
-  labels
-}
-
-test "whatever is paid for, just the labels that have changed are passed on" (seed: u32) {
-  var rng = random.new(seed), board = Board(), chain = pharmacy()
-  _ = board.refresh(chain, 540)
-  var shown = labels_at(chain, 540)
-  for _ in 0..20 {
-    lines = List.filled_by(1 + rng.below(2), _ => Line {
-      product: rng.below(3),
-      quantity: u32([1, 2, 5, 20, 50][rng.below(5)]),
-    })
-
-    passed = passed_on(edit board, edit chain, lines)
-    current = labels_at(chain, 550)
-    expect passed == current.filter(label => not shown.has(label))
-    shown = current
-  }
-}
-END
-
-stet test tmp/readme/payment.tests
+mkdir -p tmp
+sed -n '/^### Paying for it/,/^```$/p' README.md | sed '1,/^```stet$/d; $d' > tmp/payment.txt
+sed -n '/^fn pay(/,/^}/p' tests/readme_payment.tests | sed '1d; $d; s/^  //' | diff tmp/payment.txt -
