@@ -25,7 +25,7 @@ fn main() {
     warehouse_runs: [Run { cutoff: 720, arrival: 1020, is_cooled: true }],
   }
 
-  chain = Chain { must_stay_cold: [false, true], warehouses: [warehouse], branches: [branch] }
+  var chain = Chain { must_stay_cold: [false, true], warehouses: [warehouse], branches: [branch] }
 
   var board = Board()  // Keep it for the next refresh.
   for (at, product) in board.refresh(chain, 540) {
@@ -54,10 +54,6 @@ fn main() {
 - **If you know which stock records changed, use `update`.** `refresh` has to read every record to
   find out. Anything else, such as new hours, runs or products, needs a `refresh`. That goes by the
   chain alone, so make the same changes to your chain before then.
-  ```stet
-  sold_out = promises.StockChange { place: :branch(0), product: 0, stock: Stock {} }
-  for (at, product) in board.update([sold_out], 545) { … }
-  ```
 - **Nothing is promised, quoted or reserved from uneven lists.** They're uneven if `must_stay_cold`,
   the branch's shelf and its warehouse don't all have the same number of products. A refresh checks
   every site's list, and `promise_for`, `quote_for` and `reservation_for` check just those three.
@@ -76,6 +72,19 @@ fn main() {
 - **A promise is for one unit, and doesn't reserve it.**
 - **Building an opening that doesn't close after it opens, or a run that arrives before its cutoff,
   panics,** so check times that come from outside.
+
+### Updating a board
+```stet
+sold_out = promises.StockChange { place: :branch(0), product: 0, stock: Stock {} }
+chain.branches[0].shelf.stock[0] = sold_out.stock
+for (at, product) in board.update([sold_out], 545) {
+  label = board.promise(at, product).map(made => "{made.arrival}, order by {made.order_by}")
+  Console.print("{product}: {label else "unavailable"}")
+}
+```
+```text
+0: unavailable
+```
 
 ### Adding and withdrawing
 **Products, branches and warehouses keep their positions, and new ones go at the end.** A position
@@ -129,8 +138,7 @@ warehouse by 1020: 1 of 1
   `:empty_basket`, or else the first bad line's position, in `:zero_quantity` or `:unknown_product`.
 
 ### Paying for it
-When the customer pays, reserve the quote's units. With the board, chain and lines above, and
-`var chain` so that it can be changed:
+When the customer pays, reserve the quote's units. With the board, chain and lines above:
 
 ```stet
 :quote(quote) = promises.quote_for(chain, 0, 540, lines, accepts_two_parcels: true) else return
