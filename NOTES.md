@@ -26,12 +26,6 @@ None.
 ## Other rules
 The owner has decided these:
 - Changes that cancel out within one update don't change a label.
-- A late restock stops counting until it's booked in or given a new time. So a promise that rests on
-  a restock expires when the restock is due.
-- A warehouse order goes straight to the customer, so the warehouse's hours count and the branch's
-  don't. Each branch has one warehouse.
-- The last run is the same board's last refresh or update. Nothing is saved, so after a restart
-  every label is reported once.
 - A parcel's packing starts when the order is placed and all its units are free. If it needs more
   than the unreserved units on hand, it rests on that restock.
 
