@@ -39,8 +39,6 @@ pub proof fn a_cold_product_has_a_cooled_courier(board: Board, branch: Size, pro
 pub proof fn a_quote_spoils_nothing(quote: Quote, order: Order, parcel: Parcel, item: Item) {
   require is_best(:quote(quote), order), quote.parcels.has(parcel), parcel.items.has(item)
   claim parcel.run.is_cooled or not order.chain.must_stay_cold[item.product]
-
-  prove can_send(parcel, order.chain, order.branch, quote.order_by)
 }
 
 pub proof fn a_paid_parcel_spoils_nothing(payment: Payment, parcel: Parcel) {
@@ -75,8 +73,6 @@ pub proof fn a_quote_takes_nothing_reserved(
     and (item.quantity + stock.reserved <= stock.on_hand
       or (item.quantity + stock.reserved <= stock.on_hand + stock.incoming
         and order.now <= quote.order_by <= stock.restock_at <= parcel.run.cutoff))
-
-  prove can_send(parcel, order.chain, order.branch, quote.order_by)
 }
 
 // This is from the side of whoever paid first. No unit is promised to two customers, and a restock
